@@ -1,0 +1,120 @@
+// Numbers with no rounding error. Each is a whole number of units of 10^-1074, which is fine enough
+// to hold every F64 as well as the decimals that people type, so the two can be compared exactly.
+import big { Integer }
+
+pub const decimal_places = 1074
+
+// Every number with this many digits before its point is below the largest F64.
+const max_whole_digits = 308
+
+const units_in_one = power_of_ten(decimal_places)
+
+pub type Exact { units: Integer }
+
+pub table NumberError | message: Str {
+  malformed           | "expected a number, such as 12.5 or 3e-6"
+  too_large           | "a number has to be smaller than 1e308"
+  too_fine            | "a number can't have more than 1074 decimal places"
+}
+
+fn power_of_ten(exponent: Size) -> Integer { Integer.from_int(10).pow(exponent) }
+
+// The number of units, for claims.
+pub spec fn Exact.value(self) -> Int { @units.value() }
+
+pub fn Exact.zero() -> Exact { Exact { units: Integer.from_int(0) } }
+
+pub fn Exact.is_at_most(self, other: Exact) -> Bool {
+  claim result == (@value() <= other.value())
+
+  @units.compare(other.units) <= 0
+}
+
+pub fn Exact.negate(self) -> Exact { Exact { units: @units.neg() } }
+
+// Reads a decimal with no sign, such as 12, 0.5, .5 or 3e-6.
+pub fn Exact.parse(text: Str) -> Exact {
+  lowered = text.lower_ascii()
+  (mantissa, exponent_text) = lowered.cut('e')
+  (whole, after_point) = mantissa.cut('.')
+  fraction = after_point else ""
+  digits = whole + fraction
+  if digits.is_empty() or not digits.bytes.all(byte => byte.is_digit()) {
+    fail NumberError.malformed
+  }
+
+  exponent = (exponent_text else "0").to_int() else fail NumberError.malformed
+  first = digits.bytes.find_where(byte => byte != '0') else return Exact.zero()
+  significant = digits.trim_chars("0")
+
+  // The limits are tested first, since 1e999999999 would take minutes to build.
+  whole_digits = i128(exponent) + whole.size - first
+  if whole_digits > max_whole_digits { fail NumberError.too_large }
+  trailing_zeros = whole_digits - significant.size + decimal_places
+  if trailing_zeros < 0 { fail NumberError.too_fine }
+
+  number = Integer.parse_decimal(significant) else panic("there are too few digits to be refused")
+  Exact { units: number.mul(power_of_ten(Int(trailing_zeros))) }
+}
+
+// Shows every digit, with an exponent only if the number is very large or very small.
+pub Exact is Shown {
+  fn text(self) -> Text {
+    if @units.is_zero() { return "0" }
+    sign = if @units.negative { "-" } else { "" }
+    all_digits = @units.magnitude.decimal()
+    sign + with_point(all_digits.trim_chars("0"), all_digits.size - decimal_places)
+  }
+}
+
+// Writes the number 0.DIGITS times 10^whole_digits.
+fn with_point(digits: Str, whole_digits: Int) -> Text {
+  if not (-8 <= whole_digits <= 20) { return "{with_point(digits, 1)}e{whole_digits - 1}" }
+  if whole_digits <= 0 { return "0." + "0".repeat(-whole_digits) + digits }
+  if whole_digits >= digits.size { return digits.pad_end(whole_digits, '0') }
+  "{digits[..whole_digits]}.{digits[whole_digits..]}"
+}
+
+pub fn Exact.of_float(float: F64) -> Exact {
+  require float.is_finite()
+
+  // The float is mantissa * 2^(exponent - 53). No float is finer than 2^-1074, and 2^1074 divides
+  // units_in_one, so a shift to the right drops only zeros.
+  (fraction, exponent) = float.frexp()
+  mantissa = fraction.ldexp(53).to_int() else panic("a float has 53 bits")
+  scaled = units_in_one.mul_int(mantissa)
+  Exact {
+    units: if exponent >= 53 { scaled.shl(exponent - 53) } else { scaled.shr(53 - exponent) },
+  }
+}
+
+// Returns the largest float that isn't above this number, or none if the number is too large.
+pub fn Exact.float_below(self) -> F64? {
+  claim if result is some(float) {
+    float.is_finite() and Exact.of_float(float).value() <= @value()
+  }
+
+  // The nearest float is at most one step too high.
+  var float = try @units.divide_to_float(units_in_one)
+  while float.is_finite() {
+    if Exact.of_float(float).is_at_most(self) { return float }
+    float = float.nextafter(-F64.infinity())
+  }
+
+  none
+}
+
+// Returns the smallest float that isn't below this number, or none if the number is too large.
+pub fn Exact.float_above(self) -> F64? {
+  claim if result is some(float) {
+    float.is_finite() and @value() <= Exact.of_float(float).value()
+  }
+
+  var float = try @units.divide_to_float(units_in_one)
+  while float.is_finite() {
+    if @is_at_most(Exact.of_float(float)) { return float }
+    float = float.nextafter(F64.infinity())
+  }
+
+  none
+}
