@@ -1,0 +1,37 @@
+// Compares a result's range with the tolerance. Both are exact, so no rounding can tip a verdict.
+import ./exact { Exact }
+
+// The numbers from low to high, including both.
+pub data Range { low: Exact, high: Exact } where low.is_at_most(high)
+
+pub Range is Shown {
+  fn text(self) -> Text { "{@low} to {@high}" }
+}
+
+pub spec fn Range.includes(self, number: Exact) -> Bool {
+  @low.value() <= number.value() <= @high.value()
+}
+
+pub table Verdict | title: Str {
+  pass            | "PASS"
+  failed          | "FAIL"
+  too_close       | "TOO CLOSE TO CALL"
+}
+
+pub fn judge(range: Range, tolerance: Range) -> Verdict {
+  // It says pass exactly when the whole range is within tolerance, and fail exactly when all of it
+  // is outside.
+  claim (result == :pass) == every number: Exact {
+    if range.includes(number) { tolerance.includes(number) }
+  }
+
+  claim (result == :failed) == every number: Exact {
+    if range.includes(number) { not tolerance.includes(number) }
+  }
+
+  prove range.includes(range.low) and range.includes(range.high)
+  prove tolerance.includes(tolerance.low)
+  if tolerance.low.is_at_most(range.low) and range.high.is_at_most(tolerance.high) { return :pass }
+  overlaps = tolerance.low.is_at_most(range.high) and range.low.is_at_most(tolerance.high)
+  if overlaps { :too_close } else { :failed }
+}
