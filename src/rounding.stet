@@ -1,0 +1,56 @@
+// Arithmetic that's rounded down and up. rounding.c answers the port, and nothing is proved about
+// it, so the rest of the program gets its answers only after they've been checked here.
+
+pub type Operation = add | subtract | multiply | divide
+
+// The exact result of an operation, rounded each way.
+pub data Pair { down: F64, up: F64 }
+
+pub port Rounding {
+  calculate(operation: Operation, left: F64, right: F64) readonly -> Pair
+  square_root(operand: F64) readonly -> Pair
+}
+
+// The C code returned a pair that can't be right.
+pub data BadPair { pair: Pair, nearest: F64 }
+
+// A result is beyond the largest float.
+pub data Overflow {}
+
+pub spec fn Pair.surrounds(self, nearest: F64) -> Bool {
+  @down.is_finite() and @up.is_finite() and @down <= nearest <= @up
+}
+
+// Rounding to the nearest float gives one of the two results, so a true pair has it in between.
+fn checked(pair: Pair, nearest: F64) -> Pair {
+  claim succeeds == pair.surrounds(nearest)
+  claim if succeeds { identical(result, pair) }
+
+  if not (pair.down <= nearest <= pair.up) { fail BadPair { pair, nearest } }
+  if not (pair.down.is_finite() and pair.up.is_finite()) { fail Overflow {} }
+  pair
+}
+
+pub fn add(left: F64, right: F64) -> Pair {
+  checked(Rounding.calculate(:add, left, right), left + right)
+}
+
+pub fn subtract(left: F64, right: F64) -> Pair {
+  checked(Rounding.calculate(:subtract, left, right), left - right)
+}
+
+pub fn multiply(left: F64, right: F64) -> Pair {
+  checked(Rounding.calculate(:multiply, left, right), left * right)
+}
+
+pub fn divide(left: F64, right: F64) -> Pair {
+  require right != 0.0
+
+  checked(Rounding.calculate(:divide, left, right), left / right)
+}
+
+pub fn square_root(operand: F64) -> Pair {
+  require operand >= 0.0
+
+  checked(Rounding.square_root(operand), operand.sqrt())
+}
