@@ -1,0 +1,170 @@
+// The interval rules. Each gives a range that holds the operation's exact result for any operands
+// in the given ranges. The claims say so of the result in ordinary floats, which shows that a rule
+// uses the right ends of its operands. Going on to the exact result relies on the C code.
+import ./exact { Exact }
+import ./rounding { Pair }
+import ./verdict { Range }
+
+pub data Interval { low: F64, high: F64 } where low.is_finite() and high.is_finite() and low <= high
+
+pub spec fn Interval.includes(self, number: F64) -> Bool { @low <= number <= @high }
+
+// Returns the narrowest interval that holds all of an exact range, or none if it's too large.
+pub fn Interval.around(range: Range) -> Interval? {
+  claim if result is some(interval) {
+    Exact.of_float(interval.low).value() <= range.low.value()
+      and range.high.value() <= Exact.of_float(interval.high).value()
+  }
+
+  Interval { low: try range.low.float_below(), high: try range.high.float_above() }
+}
+
+pub fn Interval.to_range(self) -> Range {
+  Range { low: Exact.of_float(@low), high: Exact.of_float(@high) }
+}
+
+pub fn Interval.has_zero(self) -> Bool { @low <= 0.0 <= @high }
+
+pub fn Interval.negate(self) -> Interval {
+  claim every x: F64 {
+    if @includes(x) { result.includes(-x) }
+  }
+
+  Interval { low: -@high, high: -@low }
+}
+
+pub fn Interval.abs(self) -> Interval {
+  claim every x: F64 {
+    if @includes(x) { result.includes(x.abs()) }
+  }
+
+  if @low >= 0.0 { return self }
+  if @high <= 0.0 { return @negate() }
+  Interval { low: 0.0, high: max(-@low, @high) }
+}
+
+pub fn Interval.add(self, other: Interval) -> Interval {
+  claim if succeeds {
+    every x: F64, y: F64 {
+      if @includes(x) and other.includes(y) { result.includes(x + y) }
+    }
+  }
+
+  prove every x: F64, y: F64 {
+    if @includes(x) and other.includes(y) { @low + other.low <= x + y <= @high + other.high }
+  } by {
+    prove @low + other.low <= x + other.low <= x + y <= x + other.high <= @high + other.high
+  }
+
+  Interval { low: rounding.add(@low, other.low).down, high: rounding.add(@high, other.high).up }
+}
+
+pub fn Interval.subtract(self, other: Interval) -> Interval {
+  claim if succeeds {
+    every x: F64, y: F64 {
+      if @includes(x) and other.includes(y) { result.includes(x - y) }
+    }
+  }
+
+  prove every x: F64, y: F64 {
+    if @includes(x) and other.includes(y) { @low - other.high <= x - y <= @high - other.low }
+  } by {
+    prove @low - other.high <= x - other.high <= x - y <= x - other.low <= @high - other.low
+  }
+
+  Interval {
+    low: rounding.subtract(@low, other.high).down,
+    high: rounding.subtract(@high, other.low).up,
+  }
+}
+
+pub fn Interval.multiply(self, other: Interval) -> Interval {
+  claim if succeeds {
+    every x: F64, y: F64 {
+      if @includes(x) and other.includes(y) { result.includes(x * y) }
+    }
+  }
+
+  prove every x: F64, y: F64 {
+    if @includes(x) and other.includes(y) {
+      is_between(x * y, x * other.low, x * other.high)
+        and is_between(x * other.low, @low * other.low, @high * other.low)
+        and is_between(x * other.high, @low * other.high, @high * other.high)
+    }
+  }
+
+  spanning(
+    rounding.multiply(@low, other.low),
+    rounding.multiply(@low, other.high),
+    rounding.multiply(@high, other.low),
+    rounding.multiply(@high, other.high),
+  )
+}
+
+pub fn Interval.divide(self, divisor: Interval) -> Interval {
+  proved require not divisor.includes(0.0)
+  claim if succeeds {
+    every x: F64, y: F64 {
+      if @includes(x) and divisor.includes(y) { result.includes(x / y) }
+    }
+  }
+
+  prove every x: F64, y: F64 {
+    if @includes(x) and divisor.includes(y) {
+      is_between(x / y, x / divisor.low, x / divisor.high)
+        and is_between(x / divisor.low, @low / divisor.low, @high / divisor.low)
+        and is_between(x / divisor.high, @low / divisor.high, @high / divisor.high)
+    }
+  }
+
+  spanning(
+    rounding.divide(@low, divisor.low),
+    rounding.divide(@low, divisor.high),
+    rounding.divide(@high, divisor.low),
+    rounding.divide(@high, divisor.high),
+  )
+}
+
+spec fn is_between(x: F64, a: F64, b: F64) -> Bool { a <= x <= b or b <= x <= a }
+
+// A product or a quotient is at its lowest and its highest at two of its four corners.
+fn spanning(a: Pair, b: Pair, c: Pair, d: Pair) -> Interval {
+  Interval {
+    low: min(min(a.down, b.down), min(c.down, d.down)),
+    high: max(max(a.up, b.up), max(c.up, d.up)),
+  }
+}
+
+pub fn Interval.square_root(self) -> Interval {
+  proved require @low >= 0.0
+  claim if succeeds {
+    every x: F64 {
+      if @includes(x) { result.includes(x.sqrt()) }
+    }
+  }
+
+  Interval { low: rounding.square_root(@low).down, high: rounding.square_root(@high).up }
+}
+
+pub type Exponent = Int where it >= 1
+
+pub spec fn float_power(x: F64, exponent: Int) -> F64 {
+  if exponent <= 1 { return x }
+  half = float_power(x, exponent / 2).abs()
+  if exponent % 2 == 0 { half * half } else { half * half * x }
+}
+
+pub fn Interval.power(self, exponent: Exponent) -> Interval {
+  claim if succeeds {
+    every x: F64 {
+      if @includes(x) { result.includes(float_power(x, exponent)) }
+    }
+  }
+
+  if exponent == 1 { return self }
+
+  // Without its sign, a square can't come out negative.
+  half = @power(exponent / 2).abs()
+  square = half.multiply(half)
+  if exponent % 2 == 0 { square } else { square.multiply(self) }
+}
