@@ -1,6 +1,5 @@
+import ./helpers { span }
 import ./rounding { Overflow }
-
-fn span(low: F64, high: F64) -> Interval { Interval { low, high } }
 
 test "each rule takes the right ends" {
   expect span(1.0, 2.0).add(span(10.0, 20.0)) == span(11.0, 22.0)

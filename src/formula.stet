@@ -1,0 +1,75 @@
+// A formula, and its range when each measurement is an interval.
+import ./exact { Exact }
+import ./interval { Exponent, Interval, float_power }
+
+pub type Formula =
+  | number(Exact, Interval)  // as it was typed, and the floats around it
+  | measurement(Size)        // a position in the list of measurements
+  | negate(Formula)
+  | abs(Formula)
+  | square_root(Operand)
+  | power(Formula, Exponent)
+  | add(Formula, Formula)
+  | subtract(Formula, Formula)
+  | multiply(Formula, Formula)
+  | divide(Formula, Operand)
+
+// A part of a formula that keeps its text, since the user may have to be told about it.
+pub data Operand { formula: Formula, text: Text }
+
+pub type Risk = zero_divisor | negative_root
+
+// The formula might have no value, because of this operand.
+pub data Undefined { risk: Risk, operand: Operand }
+
+// The formula's result in ordinary floats, for one value of each measurement.
+pub spec fn Formula.float_value(self, point: [F64]) -> F64 {
+  match self {
+    :number(_, floats) => floats.low
+    :measurement(index) => point.get(index) else F64.nan()
+    :negate(inner) => -inner.float_value(point)
+    :abs(inner) => inner.float_value(point).abs()
+    :square_root(operand) => operand.formula.float_value(point).sqrt()
+    :power(base, exponent) => float_power(base.float_value(point), exponent)
+    :add(left, right) => left.float_value(point) + right.float_value(point)
+    :subtract(left, right) => left.float_value(point) - right.float_value(point)
+    :multiply(left, right) => left.float_value(point) * right.float_value(point)
+    :divide(left, divisor) => left.float_value(point) / divisor.formula.float_value(point)
+  }
+}
+
+// Whether each of the point's values is in its measurement's interval.
+pub spec fn is_inside(point: [F64], inputs: [Interval]) -> Bool {
+  point.size == inputs.size and every i in 0..inputs.size { inputs[i].includes(point[i]) }
+}
+
+// Applies the interval rules. The range may be too wide if a measurement is used more than once,
+// since the rules treat each use as if it could have a different value.
+pub fn Formula.range_over(self, inputs: [Interval]) -> Interval {
+  claim if succeeds {
+    every point: List<F64> {
+      if is_inside(point, inputs) { result.includes(@float_value(point)) }
+    }
+  }
+
+  match self {
+    :number(_, floats) => floats
+    :measurement(index) => inputs[index]
+    :negate(inner) => inner.range_over(inputs).negate()
+    :abs(inner) => inner.range_over(inputs).abs()
+    :square_root(operand) => {
+      range = operand.formula.range_over(inputs)
+      if range.low < 0.0 { fail Undefined { risk: :negative_root, operand } }
+      range.square_root()
+    }
+    :power(base, exponent) => base.range_over(inputs).power(exponent)
+    :add(left, right) => left.range_over(inputs).add(right.range_over(inputs))
+    :subtract(left, right) => left.range_over(inputs).subtract(right.range_over(inputs))
+    :multiply(left, right) => left.range_over(inputs).multiply(right.range_over(inputs))
+    :divide(left, divisor) => {
+      range = divisor.formula.range_over(inputs)
+      if range.has_zero() { fail Undefined { risk: :zero_divisor, operand: divisor } }
+      left.range_over(inputs).divide(range)
+    }
+  }
+}
