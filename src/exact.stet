@@ -32,6 +32,20 @@ pub fn Exact.is_at_most(self, other: Exact) -> Bool {
 
 pub fn Exact.negate(self) -> Exact { Exact { units: @units.neg() } }
 
+pub fn Exact.abs(self) -> Exact { Exact { units: @units.abs() } }
+
+pub fn Exact.add(self, other: Exact) -> Exact { Exact { units: @units.add(other.units) } }
+
+pub fn Exact.subtract(self, other: Exact) -> Exact { Exact { units: @units.sub(other.units) } }
+
+// Returns this percentage of a number, or none if that has too many decimal places.
+pub fn Exact.percent_of(self, whole: Exact) -> Exact? {
+  division = @units.mul(whole.units).div_rem_floor(units_in_one.mul_int(100))
+    else panic("the divisor is a power of ten")
+
+  if division.remainder.is_zero() { Exact { units: division.quotient } } else { none }
+}
+
 // Reads a decimal with no sign, such as 12, 0.5, .5 or 3e-6.
 pub fn Exact.parse(text: Str) -> Exact {
   lowered = text.lower_ascii()

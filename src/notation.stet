@@ -19,7 +19,7 @@ pub type Names = Map<Text, Size>
 // Reads the rest of the input.
 pub fn read_formula(edit input: Scanner, names: Names) -> Formula {
   start = token_start(edit input)
-  if input.rest.cut('#').0.trim_end().size > max_formula_size {
+  if input.rest.trim_end().size > max_formula_size {
     fail input.error("a formula can't be longer than {max_formula_size} characters")
   }
 

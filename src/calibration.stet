@@ -1,0 +1,110 @@
+// Reads a calibration file, whose lines may come in any order:
+//
+//     formula: volts / amps
+//     tolerance: 100 +/- 0.5%
+//     volts = 9.998 to 10.002
+//     amps = 0.1 +/- 0.00005  # a comment
+import scan { ParseError, Scanner }
+import ./exact { Exact, NumberError }
+import ./formula { Formula }
+import ./interval { Interval }
+import ./notation { Names, read_formula, read_name, read_number, token_start }
+import ./verdict { Range }
+
+// A range as it was typed, and the floats around it.
+pub data Given { exact: Range, floats: Interval }
+
+pub data Measurement { name: Text, range: Given }
+
+pub data Calibration { formula: Formula, tolerance: Given, measurements: List<Measurement> }
+
+pub fn Calibration.inputs(self) -> List<Interval> {
+  @measurements.map(measurement => measurement.range.floats)
+}
+
+// A mistake in the file, with its place if it has one.
+pub data Mistake { message: Text }
+
+fn Mistake.on_line(index: Size, error: ParseError) -> Mistake {
+  Mistake { message: "line {index + 1}, column {error.column}: {error.message}" }
+}
+
+// What the lines have given so far. The formula is left unread until every name is known.
+type Draft {
+  formula: (Size, Scanner)? = none,
+  tolerance: Given? = none,
+  measurements: List<Measurement> = [],
+  names: Names = Map(),
+}
+
+pub fn parse(text: Str) -> Calibration {
+  var draft = Draft {}
+  for index, line in text.trim_prefix("\u{feff}").lines() {
+    draft.read_line(index, line) catch e { fail Mistake.on_line(index, e) }
+  }
+
+  (index, unread) = draft.formula else fail Mistake { message: "there's no formula: line" }
+  var input = copy unread
+  formula = read_formula(edit input, draft.names) catch e { fail Mistake.on_line(index, e) }
+  tolerance = draft.tolerance else fail Mistake { message: "there's no tolerance: line" }
+  Calibration { formula, tolerance, measurements: draft.measurements }
+}
+
+fn Draft.read_line(edit self, index: Size, line: Str) {
+  from line
+
+  var input = scan.new(line.cut('#').0)
+  start = token_start(edit input)
+  if input.is_at_end() { return }
+
+  name = read_name(edit input) else ""
+  if name == "formula" and input.eat_token(":") {
+    if @formula is not none { fail input.error_at(start, "there's already a formula") }
+    @formula = (index, input)
+  } else if name == "tolerance" and input.eat_token(":") {
+    if @tolerance is not none { fail input.error_at(start, "there's already a tolerance") }
+    @tolerance = read_given(edit input)
+  } else if name != "" and input.eat_token("=") {
+    if @names.has(name) { fail input.error_at(start, "{name} is already given") }
+    @names[name] = @measurements.size
+    @measurements.push(Measurement { name, range: read_given(edit input) })
+  } else {
+    fail input.error_at(start, "expected formula:, tolerance: or a name and =")
+  }
+}
+
+// Reads a range that takes up the rest of the line.
+fn read_given(edit input: Scanner) -> Given {
+  start = token_start(edit input)
+  (low, high) = read_ends(edit input)
+  if input.skip_to_token() is not none {
+    fail input.error("expected a range such as 9.9 to 10.1, 10 +/- 0.1 or 10 +/- 1%")
+  }
+
+  if not low.is_at_most(high) {
+    fail input.error_at(start, "the low value is above the high one")
+  }
+
+  exact = Range { low, high }
+  floats = Interval.around(exact) else fail input.error_at(start, NumberError.too_large.message)
+  Given { exact, floats }
+}
+
+fn read_ends(edit input: Scanner) -> (Exact, Exact) {
+  first = read_signed_number(edit input)
+  if input.eat_token("to") { return (first, read_signed_number(edit input)) }
+  if not (input.eat_token("+/-") or input.eat_token("±")) { return (first, first) }
+
+  var margin = read_number(edit input)
+  if input.eat_token("%") {
+    margin = margin.percent_of(first.abs()) else fail input.error(NumberError.too_fine.message)
+  }
+
+  (first.subtract(margin), first.add(margin))
+}
+
+fn read_signed_number(edit input: Scanner) -> Exact {
+  if input.eat_token("-") { return read_number(edit input).negate() }
+  _ = input.eat_token("+")
+  read_number(edit input)
+}

@@ -1,0 +1,47 @@
+import ./helpers { span }
+
+test "a file may have comments, blank lines and any order" {
+  calibration = parse(
+    "\u{feff}# Shunt\r\nformula: volts / amps # ohms\r\n\r\n amps = 2\r\nvolts=4 to 8\r\ntolerance: 3"
+  )
+
+  expect calibration.measurements.map(measurement => measurement.name) == ["amps", "volts"]
+  expect calibration.formula.range_over(calibration.inputs()) == span(2.0, 4.0)
+  expect "{calibration.tolerance.exact}" == "3 to 3"
+}
+
+fn tolerance(text: Str) -> Text {
+  calibration = parse("formula: 1\ntolerance: {text}") catch mistake { return mistake.message }
+  "{calibration.tolerance.exact}"
+}
+
+test tolerance {
+  "0.1"                           => "0.1 to 0.1"
+  "-0.3 to +0.1"                  => "-0.3 to 0.1"
+  "0.3 +/- 0.1"                   => "0.2 to 0.4"
+  "-5±1e-3"                       => "-5.001 to -4.999"
+  "-200 +/- 0.05%"                => "-200.1 to -199.9"
+  "2 to 1"                        => "line 2, column 12: the low value is above the high one"
+  "0.10000000000000000001 to 0.1" => "line 2, column 12: the low value is above the high one"
+  "1 +/- -1"                      => "line 2, column 18: expected a number, such as 12.5 or 3e-6"
+  "1 to"                          => "line 2, column 16: expected a number, such as 12.5 or 3e-6"
+  "1,5"                           => "line 2, column 13: expected a range such as 9.9 to 10.1, 10 +/- 0.1 or 10 +/- 1%"
+  "9e307 +/- 200%"                => "line 2, column 12: a number has to be smaller than 1e308"
+  "1e-1074 +/- 1%"                => "line 2, column 26: a number can't have more than 1074 decimal places"
+}
+
+fn complaint(text: Str) -> Text {
+  _ = parse(text) catch mistake { return mistake.message }
+  "accepted"
+}
+
+test complaint {
+  ""                           => "there's no formula: line"
+  "formula: 1"                 => "there's no tolerance: line"
+  "formula: 1\nformula: 2"     => "line 2, column 1: there's already a formula"
+  "tolerance: 1\ntolerance: 2" => "line 2, column 1: there's already a tolerance"
+  "x = 1\nx = 1"               => "line 2, column 1: x is already given"
+  "x: 1"                       => "line 1, column 1: expected formula:, tolerance: or a name and ="
+  "= 1"                        => "line 1, column 1: expected formula:, tolerance: or a name and ="
+  "x = 1\n\nformula: x + y"    => "line 3, column 14: no measurement is named y"
+}
