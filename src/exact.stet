@@ -30,7 +30,11 @@ pub fn Exact.is_at_most(self, other: Exact) -> Bool {
   @units.compare(other.units) <= 0
 }
 
-pub fn Exact.negate(self) -> Exact { Exact { units: @units.neg() } }
+pub fn Exact.negate(self) -> Exact {
+  claim result.value() == -@value()
+
+  Exact { units: @units.neg() }
+}
 
 pub fn Exact.abs(self) -> Exact { Exact { units: @units.abs() } }
 
@@ -44,6 +48,26 @@ pub fn Exact.percent_of(self, whole: Exact) -> Exact? {
     else panic("the divisor is a power of ten")
 
   if division.remainder.is_zero() { Exact { units: division.quotient } } else { none }
+}
+
+// Counts the digits from the first that isn't 0 to the last decimal place.
+pub fn Exact.digit_count(self) -> Size { @units.magnitude.decimal().size }
+
+// Rounds down until this many of the last digits are 0.
+pub fn Exact.rounded_down(self, dropped_digits: Size) -> Exact {
+  claim result.value() <= @value()
+
+  proof big.power_is_nonnegative(10, dropped_digits)
+  division =
+    @units.div_rem_floor(power_of_ten(dropped_digits)) else panic("the divisor is a power of ten")
+
+  Exact { units: @units.sub(division.remainder) }
+}
+
+pub fn Exact.rounded_up(self, dropped_digits: Size) -> Exact {
+  claim result.value() >= @value()
+
+  @negate().rounded_down(dropped_digits).negate()
 }
 
 // Reads a decimal with no sign, such as 12, 0.5, .5 or 3e-6.

@@ -35,3 +35,26 @@ pub fn judge(range: Range, tolerance: Range) -> Verdict {
   overlaps = tolerance.low.is_at_most(range.high) and range.low.is_at_most(tolerance.high)
   if overlaps { :too_close } else { :failed }
 }
+
+// A range is shown with enough digits to give its width to 5, but no more than a float has.
+const width_digits = 5
+const float_digits = 17
+
+// Rounds a range outward so that it's easy to read, but keeps any digits that the verdict rests on.
+pub fn shortened(range: Range, tolerance: Range) -> Range {
+  claim every number: Exact {
+    if range.includes(number) { result.includes(number) }
+  }
+
+  claim judge(result, tolerance) == judge(range, tolerance)
+
+  width = range.high.subtract(range.low)
+  longest = max(range.low.digit_count(), range.high.digit_count())
+  most_dropped = max(width.digit_count() - width_digits, longest - float_digits)
+  for dropped in reverse 1..=most_dropped {
+    rounded = Range { low: range.low.rounded_down(dropped), high: range.high.rounded_up(dropped) }
+    if judge(rounded, tolerance) == judge(range, tolerance) { return rounded }
+  }
+
+  range
+}

@@ -1,0 +1,72 @@
+// These tests run the real main, and the real C code, on a simulated machine.
+import server/scenarios { CommandResult, run_command }
+import ./rounding { Pair, Rounding }
+
+const shunt = "formula: volts / amps\nvolts = 9.998 to 10.002\namps = 0.1 +/- 0.05%\n"
+
+fn with_tool(scene: fn()) {
+  scenarios.run(main, autostart: false, files: [("shunt", shunt + "tolerance: 99 to 101")], scene)
+}
+
+fn stopped(exit_code: u8, message: Str) -> CommandResult {
+  CommandResult { exit_code, stderr: "bounds: {message}\n" }
+}
+
+test "a file gets a report" with scenarios {
+  with_tool(() => {
+    expect run_command("shunt") == CommandResult {
+      stdout: """
+        PASS
+        Result:     99.93003 to 100.07004
+        Tolerance:  99 to 101
+
+        """,
+    }
+  })
+}
+
+test "the other verdicts have their own exit codes" with scenarios {
+  with_tool(() => {
+    outside = run_command("", input: shunt + "tolerance: 101 to 102")
+    expect outside.exit_code == 1 and outside.stdout.starts_with("FAIL\n")
+
+    astride = run_command("", input: shunt + "tolerance: 100 to 102")
+    expect astride.exit_code == 3 and astride.stdout.starts_with("TOO CLOSE TO CALL\n")
+  })
+}
+
+test "a result that's outside by less than the machine can hold doesn't pass" with scenarios {
+  with_tool(() => {
+    input = "formula: x\ntolerance: 0 to 1\nx = 1.00000000000000000000000001"
+    expect run_command("", input: input).exit_code == 3
+  })
+}
+
+test "a formula that might have no value gets no verdict" with scenarios {
+  with_tool(() => {
+    rest = "\ntolerance: 0 to 1\na = 1 to 2\nb = 1.5"
+    expect run_command("", input: "formula: 1 / (a - b)" + rest)
+      == stopped(4, "no verdict: the divisor (a - b) might be zero")
+    expect run_command("", input: "formula: sqrt(a - b)" + rest)
+      == stopped(4, "no verdict: sqrt(a - b) might be the root of a negative number")
+    expect run_command("", input: "formula: a^2000" + rest)
+      == stopped(4, "no verdict: a value in the formula might be too large to hold")
+  })
+}
+
+test "a pair that's out of order gets no verdict" with scenarios {
+  with_tool(() => {
+    Rounding.calculate.answer_next(Pair { down: 4.0, up: 2.0 })
+    expect run_command("", input: "formula: 1 + 2\ntolerance: 0 to 9")
+      == stopped(5, "no verdict: the C code rounded 3 down to 4 and up to 2")
+  })
+}
+
+test "bad input is reported" with scenarios {
+  with_tool(() => {
+    expect run_command("missing") == stopped(2, "\"missing\": no such file or folder")
+    expect run_command("", input: "formula: x")
+      == stopped(2, "line 1, column 10: no measurement is named x")
+    expect run_command("--help").stdout.contains("usage")
+  })
+}
