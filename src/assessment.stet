@@ -1,6 +1,9 @@
 // Takes a calibration to its verdict.
 import ./calibration { Calibration }
+import ./pieces { defined_pieces, hull }
 import ./verdict { Range, Verdict, judge, shortened }
+
+const max_splits = 2000
 
 pub type Assessment {
   pub readonly range: Range,
@@ -13,7 +16,7 @@ pub type Assessment {
 pub fn assess(calibration: Calibration) -> Assessment {
   claim if succeeds { result.tolerance == calibration.tolerance.exact }
 
-  bounds = calibration.formula.range_over(calibration.inputs())
+  bounds = hull(defined_pieces(calibration.formula, calibration.inputs(), max_splits))
   tolerance = calibration.tolerance.exact
   range = shortened(bounds.to_range(), tolerance)
   Assessment { range, tolerance, verdict: judge(range, tolerance) }

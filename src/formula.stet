@@ -73,3 +73,38 @@ pub fn Formula.range_over(self, inputs: [Interval]) -> Interval {
     }
   }
 }
+
+// How many steps a formula takes, and how often the interval rules read each measurement.
+pub data Census { steps: Int = 0, uses: Map<Size, Int> = Map() }
+
+pub fn Formula.census(self) -> Census {
+  var census = Census {}
+  census.count(self, 1)
+  census
+}
+
+fn Census.count(edit self, formula: Formula, uses: Int) {
+  @steps += 1
+  match formula {
+    :number(_, _) => {}
+    :measurement(index) => @uses.get_or_insert(index, 0) += uses
+    :negate(inner) | :abs(inner) => @count(inner, uses)
+    :square_root(operand) => @count(operand.formula, uses)
+
+    // An odd power multiplies a square by the base, so it reads the base twice.
+    :power(base, exponent) => @count(base, if exponent % 2 == 1 { 2 } else { uses })
+    :add(left, right) | :subtract(left, right) | :multiply(left, right) => {
+      @count(left, uses)
+      @count(right, uses)
+    }
+    :divide(left, divisor) => {
+      @count(left, uses)
+      @count(divisor.formula, uses)
+    }
+  }
+}
+
+// The measurements that are worth splitting. The rules lose nothing over one that they read once.
+pub fn Census.repeated(self) -> List<Size> {
+  @uses.filter_map((index, uses) => if uses > 1 { index } else { none })
+}

@@ -25,6 +25,32 @@ pub fn Interval.to_range(self) -> Range {
 
 pub fn Interval.has_zero(self) -> Bool { @low <= 0.0 <= @high }
 
+// Half of the width, which unlike the whole can't overflow. It's only an estimate.
+pub fn Interval.radius(self) -> F64 { @high / 2.0 - @low / 2.0 }
+
+// Returns none if there's no float between the ends.
+fn Interval.middle(self) -> F64? {
+  middle = @low / 2.0 + @high / 2.0
+  if @low < middle < @high { middle } else { none }
+}
+
+// Narrows the interval to its middle, if it has one.
+pub fn Interval.pinned(self) -> Interval {
+  middle = @middle() else return self
+  Interval { low: middle, high: middle }
+}
+
+// Cuts at zero where it can, since a product is bounded best when its operands' signs are known.
+pub fn Interval.halves(self) -> (Interval, Interval)? {
+  // The halves share an end, so not even a number that falls between two floats is lost.
+  claim if result is some((lower, upper)) {
+    lower.low == @low and lower.high == upper.low and upper.high == @high
+  }
+
+  cut = if @low < 0.0 < @high { 0.0 } else { try @middle() }
+  (Interval { low: @low, high: cut }, Interval { low: cut, high: @high })
+}
+
 pub fn Interval.negate(self) -> Interval {
   claim every x: F64 {
     if @includes(x) { result.includes(-x) }

@@ -1,0 +1,87 @@
+// Splits the measurements' ranges into pieces that together hold every combination of values.
+import ./formula { Formula, Undefined, is_inside }
+import ./interval { Interval }
+import ./rounding { BadPair, Overflow }
+
+// An interval for each measurement.
+pub type Inputs = List<Interval>
+
+// Some of the measurements' values, and the formula's range over them.
+pub data Piece { inputs: Inputs, range: Interval }
+
+pub fn Piece.new(formula: Formula, inputs: [Interval]) -> Piece {
+  Piece { inputs, range: formula.range_over(inputs) }
+}
+
+pub fn with_input(inputs: [Interval], index: Size, input: Interval) -> Inputs {
+  var changed = copy inputs
+  changed[index] = input
+  changed
+}
+
+// Finds the input that widens the range most, which is the one that leaves least when it's pinned.
+fn widest_input(formula: Formula, inputs: [Interval]) -> Size? {
+  candidates = formula.census().repeated().filter(index => inputs[index].halves() is not none)
+  remaining = candidates.map(index => {
+    formula.range_over(with_input(inputs, index, inputs[index].pinned())).radius()
+  })
+
+  candidates[try remaining.find_min_by(radius => radius)]
+}
+
+// Halves the input that widens the formula's range most. Returns none if no split can narrow it.
+pub fn split(formula: Formula, inputs: [Interval]) -> (Inputs, Inputs)? {
+  index = try widest_input(formula, inputs)
+  (lower, upper) = try inputs[index].halves()
+  (with_input(inputs, index, lower), with_input(inputs, index, upper))
+}
+
+type Outcome = bounded(Piece) | undefined(Undefined) | overflowed
+
+fn outcome(formula: Formula, inputs: [Interval]) -> Outcome {
+  piece = Piece.new(formula, inputs) catch e {
+    match e {
+      Undefined(undefined) => return :undefined(undefined)
+      Overflow(_) => return :overflowed
+      BadPair(bad) => fail bad
+    }
+  }
+
+  :bounded(piece)
+}
+
+// Splits until no divisor might be zero and no square root's operand might be negative, since the
+// interval rules can make one look so when it isn't. Fails if that takes more than `max_splits`.
+pub fn defined_pieces(formula: Formula, inputs: [Interval], max_splits: Int) -> List<Piece> {
+  var waiting: List<Inputs> = [inputs], pieces = List<Piece>(), splits = 0, has_overflowed = false
+  while waiting.pop() is some(next) {
+    match outcome(formula, next) {
+      :bounded(piece) => pieces.push(piece)
+      :undefined(undefined) => {
+        if splits >= max_splits { fail undefined }
+        (lower, upper) = split(undefined.operand.formula, next) else fail undefined
+        waiting.push(lower)
+        waiting.push(upper)
+        splits += 1
+      }
+
+      // A quotient overflows when its divisor nears zero, and then the divisor is what to report.
+      :overflowed => has_overflowed = true
+    }
+  }
+
+  if has_overflowed { fail Overflow {} }
+  pieces
+}
+
+// Returns the narrowest interval that holds every piece's range.
+pub fn hull(pieces: [Piece]) -> Interval {
+  require not pieces.is_empty()
+
+  var hull = pieces[0].range
+  for piece in pieces {
+    hull = Interval { low: min(hull.low, piece.range.low), high: max(hull.high, piece.range.high) }
+  }
+
+  hull
+}
