@@ -1,14 +1,13 @@
 // Takes a calibration to its verdict.
 import ./calibration { Calibration }
-import ./pieces { defined_pieces, hull }
+import ./search { Bounds, tighten }
 import ./verdict { Range, Verdict, judge, shortened }
-
-const max_splits = 2000
 
 pub type Assessment {
   pub readonly range: Range,
   pub readonly tolerance: Range,
   pub readonly verdict: Verdict,
+  bounds: Bounds,
 }
   // The verdict is about the very range that's shown.
   claim @verdict == judge(@range, @tolerance)
@@ -16,17 +15,19 @@ pub type Assessment {
 pub fn assess(calibration: Calibration) -> Assessment {
   claim if succeeds { result.tolerance == calibration.tolerance.exact }
 
-  bounds = hull(defined_pieces(calibration.formula, calibration.inputs(), max_splits))
+  bounds = tighten(calibration.formula, calibration.inputs(), calibration.tolerance.floats)
   tolerance = calibration.tolerance.exact
-  range = shortened(bounds.to_range(), tolerance)
-  Assessment { range, tolerance, verdict: judge(range, tolerance) }
+  range = shortened(bounds.range.to_range(), tolerance)
+  Assessment { range, tolerance, verdict: judge(range, tolerance), bounds }
 }
 
 pub fn Assessment.report(self) -> Text {
+  caveat = if @bounds.is_tight { "" } else { ", and stopped early: the true range may be narrower" }
   """
     {@verdict.title}
     Result:     {@range}
     Tolerance:  {@tolerance}
+    Splits:     {@bounds.splits}{caveat}
 
     """
 }

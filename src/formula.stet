@@ -90,9 +90,11 @@ fn Census.count(edit self, formula: Formula, uses: Int) {
     :measurement(index) => @uses.get_or_insert(index, 0) += uses
     :negate(inner) | :abs(inner) => @count(inner, uses)
     :square_root(operand) => @count(operand.formula, uses)
-
-    // An odd power multiplies a square by the base, so it reads the base twice.
-    :power(base, exponent) => @count(base, if exponent % 2 == 1 { 2 } else { uses })
+    :power(base, exponent) => {
+      // A power takes a square for each bit of its exponent. An odd one also reads the base again.
+      @steps += exponent.to_radix(2).size
+      @count(base, if exponent % 2 == 1 { 2 } else { uses })
+    }
     :add(left, right) | :subtract(left, right) | :multiply(left, right) => {
       @count(left, uses)
       @count(right, uses)

@@ -1,0 +1,80 @@
+// Tightens the bounds on a formula, by splitting whichever piece reaches furthest on each side.
+import ./extremes { Extremes, Side, probe_middle }
+import ./formula { Formula }
+import ./interval { Interval }
+import ./pieces { Piece, defined_pieces, hull, split }
+
+// A bound is tight when it's beyond the results that were seen by at most this share of their
+// width.
+const tight_share = 0.001
+
+// How many steps of the formula each stage may spend on splits. This limits work and not time, so
+// that a file gets the same answer on every machine.
+const default_work = 300_000
+
+pub data Bounds { range: Interval, seen: Extremes, splits: Int, is_tight: Bool }
+
+pub fn tighten(
+  formula: Formula,
+  inputs: [Interval],
+  tolerance: Interval,
+  work: Size = default_work,
+) -> Bounds {
+  // A split tries each repeated measurement, and then bounds a probe and the two halves.
+  census = formula.census()
+  max_splits = work / (census.steps * (census.repeated().size + 3))
+
+  var pieces = defined_pieces(formula, inputs, max_splits)
+  var seen = Extremes.find(formula, inputs)
+  for side in Side.all {
+    pieces = refined(formula, pieces, side, tolerance, max_splits, edit seen)
+  }
+
+  range = hull(pieces)
+  is_tight = Side.all.all(side => is_tight_on(side, range, seen.range()))
+  Bounds { range, seen, splits: pieces.size - 1, is_tight }
+}
+
+// Splits the piece that reaches furthest on one side, until that side's bound is settled.
+fn refined(
+  formula: Formula,
+  take pieces: List<Piece>,
+  side: Side,
+  tolerance: Interval,
+  max_splits: Int,
+  edit seen: Extremes,
+) -> List<Piece> {
+  var queue = Heap.of(pieces, (a, b) => reaches_further(side, a, b))
+  for _ in 0..max_splits {
+    furthest = queue.peek() else panic("there's always a piece")
+    seen.keep_if_further(probe_middle(formula, furthest.inputs))
+    if is_settled(side, furthest.range, seen.range(), tolerance) { break }
+
+    (lower, upper) = split(formula, furthest.inputs) else break
+    queue.pop((a, b) => reaches_further(side, a, b))
+    queue.push(Piece.new(formula, lower), (a, b) => reaches_further(side, a, b))
+    queue.push(Piece.new(formula, upper), (a, b) => reaches_further(side, a, b))
+  }
+
+  queue.into_list()
+}
+
+fn reaches_further(side: Side, a: Piece, b: Piece) -> Bool {
+  side.reach(a.range) > side.reach(b.range)
+}
+
+fn is_tight_on(side: Side, bounds: Interval, seen: Interval) -> Bool {
+  side.reach(bounds) - side.reach(seen) <= 2.0 * tight_share * seen.radius()
+}
+
+// Even a tight bound isn't settled while it could still move past a limit of the tolerance, since
+// that might change the verdict.
+fn is_settled(side: Side, bounds: Interval, seen: Interval, tolerance: Interval) -> Bool {
+  if side.reach(bounds) <= side.reach(seen) { return true }
+  could_cross = [tolerance.low, tolerance.high].any(limit => match side {
+    :lower => bounds.low <= limit <= seen.low
+    :upper => seen.high <= limit <= bounds.high
+  })
+
+  is_tight_on(side, bounds, seen) and not could_cross
+}
