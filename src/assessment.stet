@@ -1,5 +1,6 @@
 // Takes a calibration to its verdict.
 import ./calibration { Calibration }
+import ./samples { check_samples }
 import ./search { Bounds, tighten }
 import ./verdict { Range, Verdict, judge, shortened }
 
@@ -16,8 +17,11 @@ pub fn assess(calibration: Calibration) -> Assessment {
   claim if succeeds { result.tolerance == calibration.tolerance.exact }
 
   bounds = tighten(calibration.formula, calibration.inputs(), calibration.tolerance.floats)
+  exact_bounds = bounds.range.to_range()
+  check_samples(calibration, exact_bounds)
+
   tolerance = calibration.tolerance.exact
-  range = shortened(bounds.range.to_range(), tolerance)
+  range = shortened(exact_bounds, tolerance)
   Assessment { range, tolerance, verdict: judge(range, tolerance), bounds }
 }
 

@@ -42,6 +42,25 @@ pub fn Exact.add(self, other: Exact) -> Exact { Exact { units: @units.add(other.
 
 pub fn Exact.subtract(self, other: Exact) -> Exact { Exact { units: @units.sub(other.units) } }
 
+// This and the next two are rounded down to a whole unit.
+pub fn Exact.multiply(self, other: Exact) -> Exact {
+  division =
+    @units.mul(other.units).div_rem_floor(units_in_one) else panic("the divisor is a power of ten")
+
+  Exact { units: division.quotient }
+}
+
+// Returns none if the divisor is zero.
+pub fn Exact.divide(self, divisor: Exact) -> Exact? {
+  Exact { units: (try @units.mul(units_in_one).div_rem_floor(divisor.units)).quotient }
+}
+
+// Returns none if the number is negative.
+pub fn Exact.square_root(self) -> Exact? {
+  if @units.negative { return none }
+  Exact { units: @units.mul(units_in_one).magnitude.sqrt().to_integer() }
+}
+
 // Returns this percentage of a number, or none if that has too many decimal places.
 pub fn Exact.percent_of(self, whole: Exact) -> Exact? {
   division = @units.mul(whole.units).div_rem_floor(units_in_one.mul_int(100))

@@ -8,6 +8,7 @@ import ./assessment { assess }
 import ./calibration { Calibration }
 import ./formula { Undefined }
 import ./rounding { BadPair, Overflow }
+import ./samples { StraySample }
 import ./verdict { Verdict }
 
 // Bounds a calibration's result. Exits with 0 for a pass, 1 for a fail and 3 if it's too close to
@@ -59,6 +60,8 @@ fn run(options: Options) -> Verdict {
     fail match e {
       Undefined(undefined) => no_verdict(no_bounds, explain(undefined))
       Overflow(_) => no_verdict(no_bounds, "a value in the formula might be too large to hold")
+      StraySample(sample) =>
+        no_verdict(failed_check, "the bounds miss a sampled result, at [{sample.values}]")
       BadPair(bad) => no_verdict(
         failed_check,
         "the C code rounded {bad.nearest} down to {bad.pair.down} and up to {bad.pair.up}",

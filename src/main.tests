@@ -63,6 +63,22 @@ test "a pair that's out of order gets no verdict" with scenarios {
   })
 }
 
+// What the C code would be if the rounding mode had no effect.
+shared type AlwaysNearest {}
+
+AlwaysNearest is Rounding {
+  forward calculate
+
+  fn square_root(self, operand: F64) -> Pair { Pair { down: operand.sqrt(), up: operand.sqrt() } }
+}
+
+test "bounds that miss a sample get no verdict" with scenarios, Rounding = AlwaysNearest {} {
+  with_tool(() => {
+    expect run_command("", input: "formula: sqrt(x)\ntolerance: 0 to 9\nx = 2")
+      == stopped(5, "no verdict: the bounds miss a sampled result, at [x = 2]")
+  })
+}
+
 test "bad input is reported" with scenarios {
   with_tool(() => {
     expect run_command("missing") == stopped(2, "\"missing\": no such file or folder")

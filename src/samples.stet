@@ -1,0 +1,60 @@
+// Checks the bounds against results that are worked out with neither floats nor the C code.
+//
+// Each step of a sample is rounded to 1074 decimal places. Every float is exact at that precision,
+// so this rounding can't cross a correct bound, and the check needs no allowance for error.
+import random
+import ./calibration { Calibration }
+import ./exact { Exact }
+import ./formula { Formula }
+import ./interval { Exponent }
+import ./verdict { Range }
+
+const sample_count = 128
+
+// The formula has no result within the bounds for these values of the measurements.
+pub data StraySample { values: Text }
+
+pub fn check_samples(calibration: Calibration, bounds: Range) {
+  var rng = random.new(1)
+  for number in 0..sample_count {
+    // Half of the samples are at corners, where the extremes usually are.
+    point = calibration.measurements.map(measurement => {
+      range = measurement.range.exact
+      share = if number % 2 == 0 { F64(rng.below(2)) } else { rng.float() }
+      range.low.add(range.high.subtract(range.low).multiply(Exact.of_float(share)))
+    })
+
+    is_within = exact_value(calibration.formula, point) is some(value)
+      and bounds.low.is_at_most(value)
+      and value.is_at_most(bounds.high)
+
+    if not is_within { fail StraySample { values: describe(calibration, point) } }
+  }
+}
+
+fn describe(calibration: Calibration, point: [Exact]) -> Text {
+  List.filled_by(point.size, i => "{calibration.measurements[i].name} = {point[i]}").join(", ")
+}
+
+// Returns none if a divisor is zero, or a square root's operand is negative.
+fn exact_value(formula: Formula, point: [Exact]) -> Exact? {
+  match formula {
+    :number(number, _) => number
+    :measurement(index) => point[index]
+    :negate(inner) => (try exact_value(inner, point)).negate()
+    :abs(inner) => (try exact_value(inner, point)).abs()
+    :square_root(operand) => (try exact_value(operand.formula, point)).square_root()
+    :power(base, exponent) => exact_power(try exact_value(base, point), exponent)
+    :add(a, b) => (try exact_value(a, point)).add(try exact_value(b, point))
+    :subtract(a, b) => (try exact_value(a, point)).subtract(try exact_value(b, point))
+    :multiply(a, b) => (try exact_value(a, point)).multiply(try exact_value(b, point))
+    :divide(a, b) => (try exact_value(a, point)).divide(try exact_value(b.formula, point))
+  }
+}
+
+fn exact_power(base: Exact, exponent: Exponent) -> Exact {
+  if exponent == 1 { return copy base }
+  half = exact_power(base, exponent / 2)
+  square = half.multiply(half)
+  if exponent % 2 == 0 { square } else { square.multiply(base) }
+}
