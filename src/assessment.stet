@@ -1,4 +1,5 @@
 // Takes a calibration to its verdict.
+import ./advice { Advice, worth_retaking }
 import ./calibration { Calibration }
 import ./samples { check_samples }
 import ./search { Bounds, tighten }
@@ -9,6 +10,7 @@ pub type Assessment {
   pub readonly tolerance: Range,
   pub readonly verdict: Verdict,
   bounds: Bounds,
+  advice: Advice?,
 }
   // The verdict is about the very range that's shown.
   claim @verdict == judge(@range, @tolerance)
@@ -22,7 +24,8 @@ pub fn assess(calibration: Calibration) -> Assessment {
 
   tolerance = calibration.tolerance.exact
   range = shortened(exact_bounds, tolerance)
-  Assessment { range, tolerance, verdict: judge(range, tolerance), bounds }
+  advice = worth_retaking(calibration, bounds.seen)
+  Assessment { range, tolerance, verdict: judge(range, tolerance), bounds, advice }
 }
 
 pub fn Assessment.report(self) -> Text {
@@ -31,7 +34,14 @@ pub fn Assessment.report(self) -> Text {
     {@verdict.title}
     Result:     {@range}
     Tolerance:  {@tolerance}
+    Retake:     {describe(@advice)}
     Splits:     {@bounds.splits}{caveat}
 
     """
+}
+
+fn describe(advice: Advice?) -> Text {
+  chosen = advice else return "nothing, since no one measurement would narrow the result"
+  percent = (100.0 * chosen.gain).to_fixed(0)
+  "{chosen.name} (knowing it exactly would narrow the result by about {percent}%)"
 }

@@ -19,6 +19,7 @@ test "a file gets a report" with scenarios {
         PASS
         Result:     99.93003 to 100.07004
         Tolerance:  99 to 101
+        Retake:     amps (knowing it exactly would narrow the result by about 71%)
         Splits:     0
 
         """,
