@@ -11,6 +11,7 @@ pub type Assessment {
   pub readonly verdict: Verdict,
   bounds: Bounds,
   advice: Advice?,
+  unused_names: List<Text>,
 }
   // The verdict is about the very range that's shown.
   claim @verdict == judge(@range, @tolerance)
@@ -25,18 +26,26 @@ pub fn assess(calibration: Calibration) -> Assessment {
   tolerance = calibration.tolerance.exact
   range = shortened(exact_bounds, tolerance)
   advice = worth_retaking(calibration, bounds.seen)
-  Assessment { range, tolerance, verdict: judge(range, tolerance), bounds, advice }
+  Assessment {
+    range,
+    tolerance,
+    verdict: judge(range, tolerance),
+    bounds,
+    advice,
+    unused_names: calibration.unused_names(),
+  }
 }
 
 pub fn Assessment.report(self) -> Text {
   caveat = if @bounds.is_tight { "" } else { ", and stopped early: the true range may be narrower" }
+  unused = if @unused_names.is_empty() { "" } else { "Not used:   {@unused_names.join(", ")}\n" }
   """
     {@verdict.title}
     Result:     {@range}
     Tolerance:  {@tolerance}
     Retake:     {describe(@advice)}
     Splits:     {@bounds.splits}{caveat}
-
+    {unused}
     """
 }
 

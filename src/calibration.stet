@@ -22,6 +22,17 @@ pub fn Calibration.inputs(self) -> List<Interval> {
   @measurements.map(measurement => measurement.range.floats)
 }
 
+// The measurements that the formula never mentions, which may be a sign of a slip in it.
+pub fn Calibration.unused_names(self) -> List<Text> {
+  uses = @formula.census().uses
+  var names = List<Text>()
+  for index, measurement in @measurements {
+    if not uses.has(index) { names.push(measurement.name) }
+  }
+
+  names
+}
+
 // A mistake in the file, with its place if it has one.
 pub data Mistake { message: Text }
 

@@ -37,6 +37,13 @@ test "the other verdicts have their own exit codes" with scenarios {
   })
 }
 
+test "measurements that the formula leaves out are listed" with scenarios {
+  with_tool(() => {
+    report = run_command("", input: shunt + "tolerance: 100\nleads = 0.01\nroom = 23").stdout
+    expect report.ends_with("Splits:     0\nNot used:   leads, room\n")
+  })
+}
+
 test "a result that's outside by less than the machine can hold doesn't pass" with scenarios {
   with_tool(() => {
     input = "formula: x\ntolerance: 0 to 1\nx = 1.00000000000000000000000001"
