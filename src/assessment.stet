@@ -1,6 +1,8 @@
 // Takes a calibration to its verdict.
 import ./advice { Advice, worth_retaking }
 import ./calibration { Calibration }
+import ./exact { Exact }
+import ./formula { is_inside }
 import ./samples { check_samples }
 import ./search { Bounds, tighten }
 import ./verdict { Range, Verdict, judge, shortened }
@@ -18,6 +20,24 @@ pub type Assessment {
 
 pub fn assess(calibration: Calibration) -> Assessment {
   claim if succeeds { result.tolerance == calibration.tolerance.exact }
+
+  // The bounds hold the formula's result in floats, wherever the measurements are in their ranges.
+  claim if succeeds {
+    every point: List<F64> {
+      if is_inside(point, calibration.inputs()) {
+        result.bounds.range.includes(calibration.formula.float_value(point))
+      }
+    }
+  }
+
+  // The range that's shown holds all of the bounds.
+  claim if succeeds {
+    result.range.includes(Exact.of_float(result.bounds.range.low))
+      and result.range.includes(Exact.of_float(result.bounds.range.high))
+  }
+
+  // There's no verdict unless the samples were checked.
+  claim if succeeds { check_samples returned _ }
 
   bounds = tighten(calibration.formula, calibration.inputs(), calibration.tolerance.floats)
   exact_bounds = bounds.range.to_range()

@@ -103,6 +103,8 @@ fn read_term(edit input: Scanner, names: Names) -> Formula {
   if input.eat_token("(") { return read_to_parenthesis(edit input, names).formula }
   if input.skip_to_token() is some(byte) and mantissa_bytes.has(byte) {
     number = read_number(edit input)
+
+    // allow(slow-guard): it's one comparison for each number in the formula.
     floats = Interval.around(Range { low: number, high: number })
     return :number(number, floats else panic("a number that was read is within the floats"))
   }

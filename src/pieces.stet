@@ -9,7 +9,22 @@ pub type Inputs = List<Interval>
 // Some of the measurements' values, and the formula's range over them.
 pub data Piece { inputs: Inputs, range: Interval }
 
+// Whether the point is among the piece's values, and its result is in the piece's range.
+pub spec fn Piece.covers(self, formula: Formula, point: [F64]) -> Bool {
+  is_inside(point, @inputs) and @range.includes(formula.float_value(point))
+}
+
+pub spec fn is_covered(pieces: [Piece], formula: Formula, point: [F64]) -> Bool {
+  any piece in pieces { piece.covers(formula, point) }
+}
+
 pub fn Piece.new(formula: Formula, inputs: [Interval]) -> Piece {
+  claim if succeeds {
+    every point: List<F64> {
+      if is_inside(point, inputs) { result.covers(formula, point) }
+    }
+  }
+
   Piece { inputs, range: formula.range_over(inputs) }
 }
 
@@ -31,6 +46,12 @@ fn widest_input(formula: Formula, inputs: [Interval]) -> Size? {
 
 // Halves the input that widens the formula's range most. Returns none if no split can narrow it.
 pub fn split(formula: Formula, inputs: [Interval]) -> (Inputs, Inputs)? {
+  claim if succeeds and result is some((first, second)) {
+    every point: List<F64> {
+      if is_inside(point, inputs) { is_inside(point, first) or is_inside(point, second) }
+    }
+  }
+
   index = try widest_input(formula, inputs)
   (lower, upper) = try inputs[index].halves()
   (with_input(inputs, index, lower), with_input(inputs, index, upper))
@@ -53,8 +74,20 @@ fn outcome(formula: Formula, inputs: [Interval]) -> Outcome {
 // Splits until no divisor might be zero and no square root's operand might be negative, since the
 // interval rules can make one look so when it isn't. Fails if that takes more than `max_splits`.
 pub fn defined_pieces(formula: Formula, inputs: [Interval], max_splits: Int) -> List<Piece> {
+  claim if succeeds {
+    every point: List<F64> {
+      if is_inside(point, inputs) { is_covered(result, formula, point) }
+    }
+  }
+
   var waiting: List<Inputs> = [inputs], pieces = List<Piece>(), splits = 0, has_overflowed = false
   while waiting.pop() is some(next) {
+    invariant has_overflowed or every point: List<F64> {
+      if is_inside(point, inputs) {
+        is_covered(pieces, formula, point) or any part in waiting { is_inside(point, part) }
+      }
+    }
+
     match outcome(formula, next) {
       :bounded(piece) => pieces.push(piece)
       :undefined(undefined) => {
@@ -77,6 +110,9 @@ pub fn defined_pieces(formula: Formula, inputs: [Interval], max_splits: Int) -> 
 // Returns the narrowest interval that holds every piece's range.
 pub fn hull(pieces: [Piece]) -> Interval {
   require not pieces.is_empty()
+  claim every piece in pieces {
+    result.low <= piece.range.low and piece.range.high <= result.high
+  }
 
   var hull = pieces[0].range
   for piece in pieces {

@@ -1,8 +1,8 @@
 // Tightens the bounds on a formula, by splitting whichever piece reaches furthest on each side.
 import ./extremes { Extremes, Side, probe_middle }
-import ./formula { Formula }
+import ./formula { Formula, is_inside }
 import ./interval { Interval }
-import ./pieces { Piece, defined_pieces, hull, split }
+import ./pieces { Piece, defined_pieces, hull, is_covered, split }
 
 // A bound is tight when it's beyond the results that were seen by at most this share of their
 // width.
@@ -20,6 +20,12 @@ pub fn tighten(
   tolerance: Interval,
   work: Size = default_work,
 ) -> Bounds {
+  claim if succeeds {
+    every point: List<F64> {
+      if is_inside(point, inputs) { result.range.includes(formula.float_value(point)) }
+    }
+  }
+
   // A split tries each repeated measurement, and then bounds a probe and the two halves.
   census = formula.census()
   max_splits = work / (census.steps * (census.repeated().size + 3))
@@ -44,8 +50,18 @@ fn refined(
   max_splits: Int,
   edit seen: Extremes,
 ) -> List<Piece> {
+  claim if succeeds {
+    every point: List<F64> {
+      if is_covered(old pieces, formula, point) { is_covered(result, formula, point) }
+    }
+  }
+
   var queue = Heap.of(pieces, (a, b) => reaches_further(side, a, b))
   for _ in 0..max_splits {
+    invariant every point: List<F64> {
+      if is_covered(old pieces, formula, point) { is_covered(queue.items(), formula, point) }
+    }
+
     furthest = queue.peek() else panic("there's always a piece")
     seen.keep_if_further(probe_middle(formula, furthest.inputs))
     if is_settled(side, furthest.range, seen.range(), tolerance) { break }
