@@ -45,3 +45,31 @@ test complaint {
   "= 1"                        => "line 1, column 1: expected formula:, tolerance: or a name and ="
   "x = 1\n\nformula: x + y"    => "line 3, column 14: no measurement is named y"
 }
+
+// Random text rarely gets far into the parser, so it's built from these.
+table Fragment | text: Str {
+  formula      | "\nformula:"
+  tolerance    | "\ntolerance:"
+  measurement  | "\nx ="
+  variable     | "x"
+  digit        | "9"
+  point        | "."
+  exponent     | "e"
+  huge         | "9223372036854775807"
+  minus        | "-"
+  over         | "/"
+  power        | "^"
+  root         | "sqrt("
+  close        | ")"
+  to           | " to "
+  margin       | "±"
+  percent      | "%"
+  comment      | "#"
+}
+
+test "any text is read, or is refused with its place" (fragments: List<Fragment>) {
+  rest = fragments.map(fragment => fragment.text).join("")
+  outcome =
+    complaint(each("x = 1\ntolerance: 1\nformula: ", "formula: x\nx = 1\ntolerance: ") + rest)
+  expect outcome == "accepted" or outcome.starts_with("line ")
+}
