@@ -76,7 +76,6 @@ pub fn Exact.digit_count(self) -> Size { @units.magnitude.decimal().size }
 pub fn Exact.rounded_down(self, dropped_digits: Size) -> Exact {
   claim result.value() <= @value()
 
-  proof big.power_is_nonnegative(10, dropped_digits)
   division =
     @units.div_rem_floor(power_of_ten(dropped_digits)) else panic("the divisor is a power of ten")
 

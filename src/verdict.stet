@@ -29,8 +29,6 @@ pub fn judge(range: Range, tolerance: Range) -> Verdict {
     if range.includes(number) { not tolerance.includes(number) }
   }
 
-  prove range.includes(range.low) and range.includes(range.high)
-  prove tolerance.includes(tolerance.low)
   if tolerance.low.is_at_most(range.low) and range.high.is_at_most(tolerance.high) { return :pass }
   overlaps = tolerance.low.is_at_most(range.high) and range.low.is_at_most(tolerance.high)
   if overlaps { :too_close } else { :failed }
