@@ -1,4 +1,77 @@
 # Measurement Bounds Calculator
 
-Pushes measured ranges through a calibration formula, and says whether an instrument passes, fails
-or is too close to call.
+Give it a calibration formula, a range for each measurement and a tolerance. It bounds the result,
+says whether the instrument passes, fails or is too close to call, and names the measurement that's
+most worth taking again.
+
+Build it with `stet release -o out/bounds`, which needs a C compiler. Keep the out folder together.
+
+    $ cat samples/shunt.txt
+    # A 100 ohm standard resistor, checked by Ohm's law. It passes.
+    formula: volts / amps
+    tolerance: 100 +/- 0.1%
+
+    volts = 9.998 to 10.002
+    amps = 0.1 +/- 0.05%
+
+    $ out/bounds samples/shunt.txt
+    PASS
+    Result:     99.93003 to 100.07004
+    Tolerance:  99.9 to 100.1
+    Retake:     amps (knowing it exactly would narrow the result by about 71%)
+    Splits:     0
+
+    $ out/bounds samples/gain.txt
+    bounds: no verdict: the divisor (in_high - in_low) might be zero
+
+With no file, it reads standard input. samples/ has three more calibrations.
+
+| Exit code | Meaning |
+|-|-|
+| 0 | Pass: the whole range is within tolerance. |
+| 1 | Fail: all of it is outside. |
+| 3 | Too close to call. |
+| 4 | No verdict: a divisor might be zero, a square root's operand might be negative, or a value might be too large. |
+| 5 | No verdict: one of the program's checks on itself failed. |
+| 2 | There's a mistake in the file or the command, or it couldn't read or write. |
+
+## Writing a calibration
+- The lines may come in any order, and `#` starts a comment.
+- A measurement or the tolerance is `9.9 to 10.1`, `10 +/- 0.1` (or `10 ± 0.1`), `10 +/- 1%`, or one
+  exact number such as `3.9083e-3`.
+- A name has ASCII letters, digits and `_`, and doesn't start with a digit.
+- The formula is one line, with `+ - * /`, parentheses, `sqrt(…)`, `abs(…)`, and `^` with a whole
+  number from 1 up. `-x^2` means `-(x^2)`. For π, give a range, as samples/pressure_gauge.txt does.
+- The bounds are tightest when each name appears once, so write `(a - b)^2` and not `(a - b) * (a - b)`.
+
+## How it works
+Each typed range is widened to the floats on either side of it. The interval rules then take those
+through the formula, with a little C (src/rounding.c) rounding each step down and up.
+
+The rules overestimate when a measurement appears twice, so the program takes the piece of the
+ranges that reaches furthest, halves the measurement that widens it most, and repeats. It stops when
+each bound is beyond the results that it has seen by at most 0.1% of their spread, and no limit of
+the tolerance is in that gap. It also stops after a fixed amount of work, a second or two. The
+bounds still hold then, and the report says if they may be loose.
+
+## What's proved, checked and tested
+**Proved,** for every run that gives a verdict:
+- It says pass exactly when all of the range that it shows is within tolerance, and fail exactly
+  when all of it is outside. These are exact comparisons of decimals.
+- Wherever the measurements are in their ranges, the formula's result *in ordinary floats* is within
+  the bounds. So every interval rule takes the right ends, and splitting loses nothing.
+- It never divides by a range that includes zero.
+- Shortening the bounds for the report never narrows them, and never changes the verdict.
+
+**Checked on every run:**
+- The floats that stand for a typed range are at or outside its ends.
+- Each pair from the C code is in order, with the ordinary float result between its ends.
+- 128 sampled results, worked out to 1,074 decimal places with no floats, are within the bounds.
+
+**Only tested:**
+- That the C code rounds correctly, and restores the rounding mode. The step from the result in
+  floats to the *true* result rests on that rounding. test/against_fractions.py checks the whole
+  program against Python's fractions.
+- Reading the file, finding a float's exact value, and printing the numbers and messages.
+- That a sound calibration gets a verdict at all, how tight its bounds get, and which measurement
+  is named.
