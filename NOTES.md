@@ -1,9 +1,9 @@
 # Notes
 
 ## Open questions about the spec
-- **Is a result that is exactly on a limit within tolerance?** Taken as yes. But if that limit is a
-  decimal that the machine can't hold, such as 0.1, the bounds reach just past it, and the verdict
-  is "too close to call". It errs that way so that it can't pass an instrument wrongly.
+- **Is a result that is exactly on a limit within tolerance?** Taken as yes. But if reaching it
+  takes a number that the machine can't hold, such as 0.1, the bounds go just past it, and the
+  verdict is "too close to call". It errs that way so that it can't pass an instrument wrongly.
 - **What does "most worth taking again" mean?** Taken as the measurement that would narrow the
   result most if it were known exactly, and came out at the middle of its range.
 - **Should a measurement that the formula reads only once be split?** Taken as no, since that can't
