@@ -1,10 +1,15 @@
+import arrays
 import ./calibration
 import ./search { tighten }
 
-fn advice(formula: Str, x: Str, y: Str) -> Text {
-  read = calibration.parse("formula: {formula}\ntolerance: 1e9\nx = {x}\ny = {y}")
+fn advice_for(file: Str) -> Advice? {
+  read = calibration.parse(file)
   bounds = tighten(read.formula, read.inputs(), read.tolerance.floats, work: 1000)
-  chosen = worth_retaking(read, bounds.seen) else return "none"
+  worth_retaking(read, bounds.seen)
+}
+
+fn advice(formula: Str, x: Str, y: Str) -> Text {
+  chosen = advice_for("formula: {formula}\ntolerance: 1e9\nx = {x}\ny = {y}") else return "none"
   "{chosen.name} {chosen.gain.to_fixed(2)}"
 }
 
@@ -30,4 +35,82 @@ test "a tie goes to the first measurement" {
 test "nothing is named if nothing would help" {
   expect advice("x / y", "0.1", "0.3") == "none"
   expect advice("0 * x", "0 to 1", "0 to 1") == "none"
+}
+
+// The rest checks the advice against a model, on formulas whose true range is easy to work out.
+// Each is a function of a ratio that only rises or only falls as any one measurement moves, so the
+// ratio's extremes are at corners. Which corners depends on the other measurements.
+type Small = Int where -4 <= it <= 4
+type Shape = plain | size | root | square | arch
+data Drawn { shape: Shape, terms: [Small; 7], tilt: Small, ranges: [(Small, Small); 3] }
+
+const names: List<Text> = ["x", "y", "z"]
+
+fn Drawn.file(self) -> Text {
+  [a, b, c, d, e, f, g] = @terms
+  top = "({a} + {b} * x + {c} * y + {d} * z + {e} * x * y + {f} * x * z + {g} * y * z)"
+  bottom = "(40 + {@tilt} * (x - y))"
+  formula = match @shape {
+    :plain => "{top} / {bottom}"
+    :size => "abs({top}) / {bottom}"
+    :root => "sqrt(abs({top} / {bottom}))"
+    :square => "{top} * {top} / {bottom}^2"
+    :arch => "{top} / {bottom} * (0.2 - {top} / {bottom})"
+  }
+
+  var file = "formula: {formula}\ntolerance: 1e9\n"
+  for index, (one, other) in @ranges {
+    file.add("{names[index]} = {min(one, other)} to {max(one, other)}\n")
+  }
+
+  file
+}
+
+fn Drawn.true_width(self, ends: [[F64; 2]]) -> F64 {
+  [a, b, c, d, e, f, g] = arrays.map(@terms, term => F64(term))
+  ratios = ends[0]
+    .flat_map(x => ends[1].flat_map(y => ends[2].map(z => {
+      (a + b * x + c * y + d * z + e * x * y + f * x * z + g * y * z)
+        / (40.0 + F64(@tilt) * (x - y))
+    })))
+    .sorted()
+
+  // Every shape has its extremes at the ratio's own, or where it turns, which is at 0 or 0.1.
+  (low, high) = (ratios[0], ratios[7])
+  results = [low, high, F64(0).clamp(low, high), F64(0.1).clamp(low, high)]
+    .map(ratio => match @shape {
+      :plain => ratio
+      :size => ratio.abs()
+      :root => ratio.abs().sqrt()
+      :square => ratio * ratio
+      :arch => ratio * (0.2 - ratio)
+    })
+    .sorted()
+
+  results[3] - results[0]
+}
+
+// The share of the width that goes when each measurement is known exactly.
+fn Drawn.true_gains(self) -> List<F64> {
+  ends = @ranges.map(((one, other)) => [F64(one), F64(other)])
+  whole = @true_width(ends)
+  List.filled_by(3, index => {
+    var pinned = copy ends
+    pinned[index] = [(ends[index][0] + ends[index][1]) / 2.0; 2]
+    if whole == 0.0 { 0.0 } else { 1.0 - @true_width(pinned) / whole }
+  })
+}
+
+test "the advice is the first measurement that really narrows the result most" (drawn: Drawn) {
+  set_time_limit(120s)
+  gains = drawn.true_gains()
+  most = gains.max() else panic("there are three")
+  advised = advice_for(drawn.file())
+  expect (advised is none) == (most < 1e-9)
+  if advised is some(chosen) {
+    expect names.find(chosen.name) == gains.find_where(gain => gain > most - 1e-9)
+
+    // Rounding to a whole percentage can add half a point more.
+    expect chosen.gain.is_near(most, 0.005)
+  }
 }
