@@ -1,0 +1,49 @@
+import ./helpers { parse }
+
+fn swing(formula: Str, low: F64, high: F64) -> (F64, F64) {
+  found = swings(parse(formula), [Interval { low, high }])[0]
+  (found.low, found.high)
+}
+
+test "a swing is the slope times the radius, and may have no limit" {
+  expect swing("x - x", 0.0, 2.0) == (0.0, 0.0)
+  expect swing("x * x", 0.0, 4.0) == (0.0, 16.0)
+  expect swing("abs(x)", -2.0, 2.0) == (-2.0, 2.0)
+  expect swing("x^3", -2.0, 2.0) == (0.0, 24.0)
+  expect swing("sqrt(x)", 0.0, 4.0) == (0.5, F64.infinity())
+  expect swing("0 * sqrt(x)", 0.0, 4.0) == (0.0, 0.0)
+  expect swing("x / (x - x + 1)", 0.0, 4.0) == (-F64.infinity(), F64.infinity())
+}
+
+test "a slope that's too small for a float isn't lost" {
+  expect swing("1 / x", 1e200, 2e200).1 < -1e-201
+}
+
+// Two values of a measurement, in sixteenths.
+data Move { start: i8, end: i8 }
+
+test "the range and the swings hold the change between any two points" (moves: [Move; 3]) {
+  starts = moves.map(move => F64(move.start) / 16.0)
+  ends = moves.map(move => F64(move.end) / 16.0)
+  inputs =
+    List.filled_by(3, i => Interval { low: min(starts[i], ends[i]), high: max(starts[i], ends[i]) })
+  for text in [
+    "x * y - abs(y - z) * z^1",
+    "sqrt(abs(x)) / (9 + y) + -z^3",
+    "(x - y)^2 / (z * x + 65)",
+  ] {
+    formula = parse(text)
+    before = formula.range_over(starts.map(x => Interval { low: x, high: x })).low
+    after = formula.range_over(ends.map(x => Interval { low: x, high: x })).low
+
+    range = rough_range(formula, inputs)
+    expect range.low - 1e-9 <= before <= range.high + 1e-9
+
+    var change = Span.at(0.0)
+    for i, half in swings(formula, inputs) {
+      change = change.add(half.multiply(Span.at(F64(2).copysign(ends[i] - starts[i]))))
+    }
+
+    expect change.low - 1e-9 <= after - before <= change.high + 1e-9
+  }
+}
