@@ -27,7 +27,7 @@ pub fn Extremes.find(formula: Formula, inputs: [Interval]) -> Extremes {
   for index in formula.census().repeated() {
     for side in Side.all {
       for end in [inputs[index].low, inputs[index].high] {
-        moved = with_input(extremes.on(side).inputs, index, Interval { low: end, high: end })
+        moved = with_input(extremes.on(side).inputs, index, Interval.at(end))
         extremes.keep_if_further(Piece.new(formula, moved))
       }
     }

@@ -9,6 +9,8 @@ pub data Interval { low: F64, high: F64 } where low.is_finite() and high.is_fini
 
 pub spec fn Interval.includes(self, number: F64) -> Bool { @low <= number <= @high }
 
+pub fn Interval.at(number: F64) -> Interval { Interval { low: number, high: number } }
+
 // Returns the narrowest interval that holds all of an exact range, or none if it's too large.
 pub fn Interval.around(range: Range) -> Interval? {
   claim if result is some(interval) {

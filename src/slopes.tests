@@ -33,8 +33,8 @@ test "the range and the swings hold the change between any two points" (moves: [
     "(x - y)^2 / (z * x + 65)",
   ] {
     formula = parse(text)
-    before = formula.range_over(starts.map(x => Interval { low: x, high: x })).low
-    after = formula.range_over(ends.map(x => Interval { low: x, high: x })).low
+    before = formula.range_over(starts.map(Interval.at)).low
+    after = formula.range_over(ends.map(Interval.at)).low
 
     range = rough_range(formula, inputs)
     expect range.low - 1e-9 <= before <= range.high + 1e-9
