@@ -5,7 +5,7 @@ import ./search { tighten }
 fn advice_for(file: Str) -> Advice? {
   read = calibration.parse(file)
   bounds = tighten(read.formula, read.inputs(), read.tolerance.floats, work: 1000)
-  worth_retaking(read, bounds.seen)
+  worth_retaking(read, bounds)
 }
 
 fn advice(formula: Str, x: Str, y: Str) -> Text {

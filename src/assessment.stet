@@ -45,7 +45,7 @@ pub fn assess(calibration: Calibration) -> Assessment {
 
   tolerance = calibration.tolerance.exact
   range = shortened(exact_bounds, tolerance)
-  advice = worth_retaking(calibration, bounds.seen)
+  advice = worth_retaking(calibration, bounds)
   Assessment {
     range,
     tolerance,

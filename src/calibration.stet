@@ -14,6 +14,13 @@ import ./verdict { Range }
 // A range as it was typed, and the floats around it.
 pub data Given { exact: Range, floats: Interval }
 
+// Narrows the range to its exact middle.
+pub fn Given.pinned(self) -> Given {
+  middle = @exact.low.add(@exact.high).multiply(Exact.of_float(0.5))
+  exact = Range { low: middle, high: middle }
+  Given { exact, floats: Interval.around(exact) else panic("both ends are within the floats") }
+}
+
 pub data Measurement { name: Text, range: Given }
 
 pub data Calibration { formula: Formula, tolerance: Given, measurements: List<Measurement> }

@@ -61,6 +61,9 @@ pub fn Exact.square_root(self) -> Exact? {
   Exact { units: @units.mul(units_in_one).magnitude.sqrt().to_integer() }
 }
 
+// The nearest float to the quotient. Returns none if that's too large, or if `whole` is zero.
+pub fn Exact.share_of(self, whole: Exact) -> F64? { @units.divide_to_float(whole.units) }
+
 // Returns this percentage of a number, or none if that has too many decimal places.
 pub fn Exact.percent_of(self, whole: Exact) -> Exact? {
   division = @units.mul(whole.units).div_rem_floor(units_in_one.mul_int(100))

@@ -17,7 +17,7 @@ pub fn Side.reach(self, range: Interval) -> F64 {
   }
 }
 
-pub type Extremes { pub readonly lowest: Piece, pub readonly highest: Piece }
+pub type Extremes { lowest: Piece, highest: Piece }
 
 // Starts from the middle, and tries each repeated measurement at its ends in turn. That finds the
 // true extremes of a formula that only rises or only falls with each measurement.

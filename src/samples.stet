@@ -24,12 +24,19 @@ pub fn check_samples(calibration: Calibration, bounds: Range) {
       range.low.add(range.high.subtract(range.low).multiply(Exact.of_float(share)))
     })
 
-    is_within = exact_value(calibration.formula, point) is some(value)
-      and bounds.low.is_at_most(value)
-      and value.is_at_most(bounds.high)
-
-    if not is_within { fail StraySample { values: describe(calibration, point) } }
+    _ = checked_sample(calibration, point, bounds)
   }
+}
+
+// Returns the result for one value of each measurement, or fails if it isn't within the bounds.
+pub fn checked_sample(calibration: Calibration, point: [Exact], bounds: Range) -> Exact {
+  if exact_value(calibration.formula, point) is some(value)
+      and bounds.low.is_at_most(value)
+      and value.is_at_most(bounds.high) {
+    return value
+  }
+
+  fail StraySample { values: describe(calibration, point) }
 }
 
 fn describe(calibration: Calibration, point: [Exact]) -> Text {

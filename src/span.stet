@@ -16,7 +16,9 @@ pub fn Span.magnitude(self) -> F64 { max(-@low, @high) }
 
 pub fn Span.negate(self) -> Span { Span { low: -@high, high: -@low } }
 
-pub fn Span.abs(self) -> Span { Span { low: max(0.0, max(@low, -@high)), high: @magnitude() } }
+pub fn Span.abs(self) -> Span {
+  Span { low: max(0.0, max(@low, -@high)), high: @magnitude() }
+}
 
 pub fn Span.add(self, other: Span) -> Span { between(@low + other.low, @high + other.high) }
 

@@ -12,6 +12,11 @@ pub spec fn Range.includes(self, number: Exact) -> Bool {
   @low.value() <= number.value() <= @high.value()
 }
 
+// The number in the range that's nearest to this one.
+pub fn Range.nearest(self, take number: Exact) -> Exact {
+  if number.is_at_most(@low) { @low } else if @high.is_at_most(number) { @high } else { number }
+}
+
 pub table Verdict | title: Str {
   pass            | "PASS"
   failed          | "FAIL"
