@@ -2,17 +2,17 @@
 // bounds or the verdict.
 import ./calibration { Calibration }
 import ./exact { Exact }
-import ./extremes { Side }
-import ./formula { Formula }
-import ./peak { highest_point }
+import ./peak { Point, blur_at, highest_point }
 import ./samples { checked_sample }
 import ./search { Bounds }
 
 // `gain` is the share of the result's range that would go if the measurement were known exactly.
 pub data Advice { name: Text, gain: F64 }
 
-// Gains that differ by less than this are a tie, which goes to the measurement that's listed first.
-const rounding_noise = 1e-9
+// Gains are a tie if rounding could account for their difference, which is taken to be within these
+// limits. The widest is a tenth of a percentage point.
+const least_noise = 1e-9
+const most_noise = 0.001
 
 // How many steps of the formula all of the searches together may spend on splits.
 const default_work = 8_000_000
@@ -28,43 +28,55 @@ pub fn worth_retaking(
   whole = width(calibration, bounds, work / 4)
 
   // A width that's below every float may be just the rounding of the last decimal places.
-  if whole.float_below() == 0.0 { return none }
+  whole_size = whole.size.float_below() else F64.max_value()
+  if whole_size == 0.0 { return none }
 
+  measurements = calibration.measurements
   used = calibration.formula.census().uses.keys().sorted()
-  var best: Advice? = none, retaken = copy calibration
-  for index in used {
-    measurement = calibration.measurements[index]
-    retaken.measurements[index].range = measurement.range.pinned()
-    remaining = width(retaken, bounds, work / 4 * 3 / used.size)
-    retaken.measurements[index].range = measurement.range
-    if whole.is_at_most(remaining) { continue }
+  candidates = used.filter(index => measurements[index].range.can_narrow())
 
-    gain = 1.0 - (remaining.share_of(whole) else panic("it's less than the whole"))
-    if gain > (best?.gain else 0.0) + rounding_noise {
-      best = Advice { name: measurement.name, gain }
-    }
+  var gains = List<F64>(), blur = whole.blur, retaken = copy calibration
+  for index in candidates {
+    retaken.measurements[index].range = measurements[index].range.pinned()
+    remaining = width(retaken, bounds, work / 4 * 3 / candidates.size)
+    retaken.measurements[index].range = measurements[index].range
+
+    gains.push(1.0 - (remaining.size.share_of(whole.size) else F64.max_value()))
+    blur = max(blur, remaining.blur)
   }
 
-  best
+  best = try first_best(gains, noise: (blur / whole_size).clamp(least_noise, most_noise))
+  Advice { name: measurements[candidates[best]].name, gain: gains[best] }
 }
 
-fn width(calibration: Calibration, bounds: Bounds, work: Size) -> Exact {
-  highest = extreme(calibration, :upper, bounds, work / 2)
-  highest.subtract(extreme(calibration, :lower, bounds, work / 2)).abs()
+// The first gain that ties with the largest, of those that are more than noise.
+fn first_best(gains: [F64], noise: F64) -> Size? {
+  most = try gains.max()
+  gains.find_where(gain => gain > noise and gain + noise >= most)
 }
 
-// The furthest result that can be found on one side. Floats find where it is, but it's worked out
-// from the typed ranges, so that rounding can't break a tie or pass for a gain.
-fn extreme(calibration: Calibration, side: Side, bounds: Bounds, work: Size) -> Exact {
-  goal: Formula = match side {
-    :lower => :negate(calibration.formula)
-    :upper => calibration.formula
+// From the lowest result that was found to the highest. Rounding may have hidden `blur` more.
+type Width { size: Exact, blur: F64 }
+
+fn width(calibration: Calibration, bounds: Bounds, work: Size) -> Width {
+  formula = calibration.formula
+  inputs = calibration.inputs()
+  radius = bounds.seen.range().radius()
+  highest = highest_point(formula, inputs, radius, work / 2)
+  lowest = highest_point(:negate(formula), inputs, radius, work / 2)
+  Width {
+    size: result_at(highest, calibration, bounds)
+      .subtract(result_at(lowest, calibration, bounds))
+      .abs(),
+    blur: blur_at(formula, inputs, highest) + blur_at(formula, inputs, lowest),
   }
+}
 
-  floats = highest_point(goal, calibration.inputs(), bounds.seen.range().radius(), work)
-  point = List.filled_by(floats.size, i => {
-    calibration.measurements[i].range.exact.nearest(Exact.of_float(floats[i]))
+// Works out a result without floats, and with a typed end or middle in place of a float beside it.
+fn result_at(point: Point, calibration: Calibration, bounds: Bounds) -> Exact {
+  typed = List.filled_by(point.size, i => {
+    calibration.measurements[i].range.exact.nearest(Exact.of_float(point[i]))
   })
 
-  checked_sample(calibration, point, bounds.range.to_range())
+  checked_sample(calibration, typed, bounds.range.to_range())
 }

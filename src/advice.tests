@@ -2,10 +2,10 @@ import arrays
 import ./calibration
 import ./search { tighten }
 
-fn advice_for(file: Str) -> Advice? {
+fn advice_for(file: Str, work: Size = default_work) -> Advice? {
   read = calibration.parse(file)
   bounds = tighten(read.formula, read.inputs(), read.tolerance.floats, work: 1000)
-  worth_retaking(read, bounds)
+  worth_retaking(read, bounds, work)
 }
 
 fn advice(formula: Str, x: Str, y: Str) -> Text {
@@ -35,6 +35,32 @@ test "a tie goes to the first measurement" {
 test "nothing is named if nothing would help" {
   expect advice("x / y", "0.1", "0.3") == "none"
   expect advice("0 * x", "0 to 1", "0 to 1") == "none"
+}
+
+test "rounding doesn't pass for a gain" {
+  expect advice("x / 3 * 3 - x", "1 to 3", "0") == "none"
+  expect advice("abs(x - y)", "0.1 +/- 1e-20", "0.1 +/- 2e-20") == "none"
+}
+
+test "rounding doesn't break a tie" {
+  formula = each("x - y", "abs(x - y)", "sqrt(abs(x - y))")
+  (x, y) =
+    each(("1e7", "10000000.0003"), ("10000000.0003", "1e7"), ("1", "1.0003"), ("1.0003", "1"))
+  expect advice(formula, "{x} +/- 0.001", "{y} +/- 0.001").starts_with("x ")
+}
+
+test "a near tie isn't a tie" {
+  expect advice("x / y", "1 +/- 0.1%", "1 +/- 0.1%") == "y 0.50"
+}
+
+test "nothing is named if the others can still reach both extremes, but a small gain is" {
+  expect advice("abs(abs(x) - abs(y))", "0 +/- 0.3", "0 +/- 0.3") == "none"
+  expect advice("abs(abs(x) - abs(y))", "0 +/- 0.3", "0 +/- 0.300001") == "y 0.00"
+}
+
+test "when the work runs out, there's still an estimate" {
+  file = "formula: abs(x - y) / y\ntolerance: 1\nx = 9.998 +/- 0.003\ny = 10 +/- 0.005"
+  expect advice_for(file, work: 0) is some(chosen) and 0.0 < chosen.gain <= 1.0
 }
 
 // The rest checks the advice against a model, on formulas whose true range is easy to work out.

@@ -34,6 +34,17 @@ pub fn highest_point(formula: Formula, inputs: [Interval], radius: F64, work: Si
   search.best
 }
 
+// How much the result changes within a few floats of a point. No search can get closer than that.
+pub fn blur_at(formula: Formula, inputs: [Interval], point: Point) -> F64 {
+  nearby = List.filled_by(point.size, i => {
+    step = 4.0 * F64.epsilon() * point[i].abs()
+    Interval { low: max(point[i] - step, inputs[i].low), high: min(point[i] + step, inputs[i].high) }
+  })
+
+  range = rough_range(formula, nearby)
+  range.high - range.low
+}
+
 // Some of the measurements' values, with the result at their middle and a bound on how high it
 // gets.
 type Region { inputs: Inputs, middle: F64, bound: F64, next_split: Size? }
