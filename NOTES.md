@@ -1,13 +1,9 @@
 # Notes
 
 ## Open questions about the spec
-- **Is a result that is exactly on a limit within tolerance?** Taken as yes. But if reaching it
-  takes a number that the machine can't hold, such as 0.1, the bounds go just past it, and the
-  verdict is "too close to call". It errs that way so that it can't pass an instrument wrongly.
-- **What does "most worth taking again" mean?** Taken as the measurement that would narrow the
-  result most if it were known exactly, and came out at the middle of its range.
-- **Should a measurement that the formula reads only once be split?** Taken as no, since that can't
-  tighten the bounds. So a formula with no repeated name or odd power reports 0 splits.
+- **Is the narrowing a share of the true range, or of the range that's shown?** Taken as the true
+  range. They differ noticeably only when the report says that it stopped early, or when rounding
+  makes up much of the width.
 
 ## Rules that must always hold
 1. The true answer is never outside the range I'm given, even when I type a decimal that the machine
@@ -18,6 +14,10 @@
 5. If a pair from the C code is out of order, or a sampled result lands outside the bounds, I get an
    error and no verdict.
 6. The C code leaves the rounding mode as it found it.
+7. Unless the work runs out, no other measurement would narrow the result by over one percentage
+   point more than the one that's named.
+8. Unless the work runs out, the percentage is within one point of the narrowing that I'd really
+   get. README.md says when it runs out.
 
 ## Other rules
 - A divisor or a square root's operand that only looks unsafe is split until it's cleared, or until
@@ -26,8 +26,17 @@
 - If a formula has several unsafe operands, only the first that's found is named.
 - The range is shown with enough digits to give its width to five, up to 17 in all, and with more
   only if the verdict needs them.
-- A measurement to retake is named with every verdict, unless none would help. A tie goes to the one
-  that's listed first.
+- A result that's exactly on a limit is within tolerance. But the verdict goes by the range shown,
+  so it's "too close to call" if a number such as 0.1 takes the bounds just past the limit.
+- A measurement that the formula reads once isn't split, so a formula with no repeated name or odd
+  power reports 0 splits. The searches for the advice aren't counted in that line.
+- A measurement to retake is named with every verdict, unless none would help, even if its
+  narrowing rounds to 0%.
+- Two narrowings are a tie if they differ by less than a billionth of the width, and a smaller
+  narrowing counts as none. That margin grows where rounding could hide more, up to a tenth of a
+  percentage point.
+- A measurement whose range falls between two neighboring floats, such as `0.1 +/- 1e-20`, isn't
+  named, since knowing it exactly wouldn't change the range that's shown.
 - A measurement that the formula doesn't use is allowed, and is listed in the report.
 - The same file always gets the same report.
 - A number has to be below 1e308 and have at most 1,074 decimal places. One that doesn't is refused,

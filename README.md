@@ -54,6 +54,21 @@ each bound is beyond the results that it has seen by at most 0.1% of their sprea
 the tolerance is in that gap. It also stops after a fixed amount of work, a second or two. The
 bounds still hold then, and the report says if they may be loose.
 
+## Which measurement to retake
+It names the measurement that narrows the result's whole range most when it's known exactly, at the
+middle of its range, while all the others keep their full ranges. The percentage is the share of the
+true range's width that goes. A tie goes to the one listed first, and nothing is named only if no
+one measurement would help.
+
+To find that, it searches for the lowest and highest results, and then again with each measurement
+pinned. It follows the formula's slopes, and splits a range only where they could change sign.
+
+**The work is limited.** These searches share 8 million steps of the formula, a second or two. That
+can run out when the result peaks inside many of the ranges at once, or when many repeated names
+nearly cancel. A search also can't split finer than a float, which matters if a range's ends agree
+to about 14 digits. In either case the line gives the best estimate so far, in the same words, and
+its name or percentage may be off by more than a point.
+
 ## What's proved, checked and tested
 **Proved,** for every run that gives a verdict:
 - It says pass exactly when all of the range that it shows is within tolerance, and fail exactly
@@ -66,12 +81,14 @@ bounds still hold then, and the report says if they may be loose.
 **Checked on every run:**
 - The floats that stand for a typed range are at or outside its ends.
 - Each pair from the C code is in order, with the ordinary float result between its ends.
-- 128 sampled results, worked out to 1,074 decimal places with no floats, are within the bounds.
+- 128 sampled results, worked out to 1,074 decimal places with no floats, are within the bounds. So
+  are the lowest and highest results that the advice finds.
 
 **Only tested:**
 - That the C code rounds correctly, and restores the rounding mode. The step from the result in
   floats to the *true* result rests on that rounding. test/against_fractions.py checks the whole
   program against Python's fractions.
 - Reading the file, finding a float's exact value, and printing the numbers and messages.
-- That a sound calibration gets a verdict at all, how tight its bounds get, and which measurement
-  is named.
+- That a sound calibration gets a verdict at all, and how tight its bounds get.
+- Which measurement is named, and its percentage. src/advice.tests compares them with the true
+  narrowing, on drawn formulas whose ranges can be worked out directly.
