@@ -1,10 +1,11 @@
-import arrays
 import ./calibration
 import ./search { tighten }
 
 fn advice_for(file: Str, work: Size = default_work) -> Advice? {
   read = calibration.parse(file)
-  bounds = tighten(read.formula, read.inputs(), read.tolerance.floats, work: 1000)
+
+  // The advice has to be right however loose the bounds are.
+  bounds = tighten(read.formula, read.inputs(), read.tolerance.floats, work: 0)
   worth_retaking(read, bounds, work)
 }
 
@@ -93,7 +94,7 @@ fn Drawn.file(self) -> Text {
 }
 
 fn Drawn.true_width(self, ends: [[F64; 2]]) -> F64 {
-  [a, b, c, d, e, f, g] = arrays.map(@terms, term => F64(term))
+  [a, b, c, d, e, f, g] = @terms.map(term => F64(term)) else panic("there are seven")
   ratios = ends[0]
     .flat_map(x => ends[1].flat_map(y => ends[2].map(z => {
       (a + b * x + c * y + d * z + e * x * y + f * x * z + g * y * z)
