@@ -65,9 +65,9 @@ pinned. It follows the formula's slopes, and splits a range only where they coul
 
 **The work is limited.** These searches share 8 million steps of the formula, a second or two. That
 can run out when the result peaks inside many of the ranges at once, or when many repeated names
-nearly cancel. A search also can't split finer than a float, which matters if a range's ends agree
-to about 14 digits. In either case the line gives the best estimate so far, in the same words, and
-its name or percentage may be off by more than a point.
+nearly cancel. A search also can't see finer than a float, which matters if the ends of a
+measurement or of the result agree to about 14 digits. In either case the line gives the best
+estimate so far, in the same words, and its name or percentage may be off by more than a point.
 
 ## What's proved, checked and tested
 **Proved,** for every run that gives a verdict:

@@ -38,7 +38,10 @@ pub fn highest_point(formula: Formula, inputs: [Interval], radius: F64, work: Si
 pub fn blur_at(formula: Formula, inputs: [Interval], point: Point) -> F64 {
   nearby = List.filled_by(point.size, i => {
     step = 4.0 * F64.epsilon() * point[i].abs()
-    Interval { low: max(point[i] - step, inputs[i].low), high: min(point[i] + step, inputs[i].high) }
+    Interval {
+      low: max(point[i] - step, inputs[i].low),
+      high: min(point[i] + step, inputs[i].high),
+    }
   })
 
   range = rough_range(formula, nearby)
