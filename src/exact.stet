@@ -1,6 +1,8 @@
 // Numbers with no rounding error. Each is a whole number of units of 10^-1074, which is fine enough
 // to hold every F64 as well as the decimals that people type, so the two can be compared exactly.
-import big { Integer }
+part proofs/exact
+
+import big { Integer, power }
 
 pub const decimal_places = 1074
 
@@ -8,6 +10,12 @@ pub const decimal_places = 1074
 const max_whole_digits = 308
 
 const units_in_one = power_of_ten(decimal_places)
+
+// The smallest float is 2^-1074, which is 5^1074 units. Every float is a multiple of it.
+const units_in_smallest_float = Integer.from_int(5).pow(decimal_places)
+
+// A float's low 52 bits are its mantissa, and the next 11 are its exponent.
+const mantissa_limit = 1 << 52
 
 pub type Exact { units: Integer }
 
@@ -134,17 +142,29 @@ fn with_point(digits: Str, whole_digits: Int) -> Text {
   "{digits[..whole_digits]}.{digits[whole_digits..]}"
 }
 
+// How many times the smallest float goes into the one that has these bits, as IEEE 754 defines it.
+spec fn multiple_for(bits: Int) -> Int {
+  (exponent, mantissa) = (bits / mantissa_limit, bits % mantissa_limit)
+  if exponent == 0 { mantissa } else { (mantissa_limit + mantissa) * power(2, exponent - 1) }
+}
+
+// A finite float's value in units, for claims.
+pub spec fn float_units(float: F64) -> Int {
+  opaque
+
+  size = multiple_for(float.abs().bits()) * units_in_smallest_float.value()
+  if float < 0.0 { -size } else { size }
+}
+
 pub fn Exact.of_float(float: F64) -> Exact {
   require float.is_finite()
+  claim result.value() == float_units(float)
 
-  // The float is mantissa * 2^(exponent - 53). No float is finer than 2^-1074, and 2^1074 divides
-  // units_in_one, so a shift to the right drops only zeros.
-  (fraction, exponent) = float.frexp()
-  mantissa = fraction.ldexp(53).to_int() else panic("a float has 53 bits")
-  scaled = units_in_one.mul_int(mantissa)
-  Exact {
-    units: if exponent >= 53 { scaled.shl(exponent - 53) } else { scaled.shr(53 - exponent) },
-  }
+  bits = Int(float.abs().bits())
+  exponent = bits / mantissa_limit
+  mantissa = bits % mantissa_limit + if exponent == 0 { 0 } else { mantissa_limit }
+  signed = if float < 0.0 { -mantissa } else { mantissa }
+  Exact { units: units_in_smallest_float.mul_int(signed).shl(max(exponent - 1, 0)) }
 }
 
 // Returns the largest float that isn't above this number, or none if the number is too large.

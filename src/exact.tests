@@ -43,6 +43,17 @@ test "a float's exact value has all of its digits" {
   expect Exact.of_float(F64.from_bits(1)).units == Integer.from_int(5).pow(1074)
 }
 
+test "a float's exact value is its fraction times its power of two" (bits: u64) {
+  float = F64.from_bits(bits)
+  if not float.is_finite() { return }
+  (fraction, exponent) = float.frexp()
+  mantissa = fraction.ldexp(53).to_int() else panic("a float has 53 bits")
+
+  // Both sides are multiplied by 2^1200, so that no shift drops a bit.
+  expect Exact.of_float(float).units.shl(1200)
+    == Integer.from_int(10).pow(1074).mul_int(mantissa).shl(exponent - 53 + 1200)
+}
+
 test "a decimal that the machine can't hold lies between two neighboring floats" {
   tenth = Exact.parse("0.1")
   expect tenth.float_below() == 0.09999999999999999 and tenth.float_above() == 0.1

@@ -1,0 +1,40 @@
+part of exact
+
+// Comparing or negating floats is the same as doing so to their exact values.
+pub proof fn floats_keep_their_order(a: F64, b: F64) {
+  require a.is_finite(), b.is_finite()
+  claim (a <= b) == (float_units(a) <= float_units(b))
+
+  unfold float_units(a)
+  unfold float_units(b)
+  (x, y) = (Int(a.abs().bits()), Int(b.abs().bits()))
+  prove (a.abs() <= b.abs()) == (x <= y)
+  prove (b.abs() <= a.abs()) == (y <= x)
+  prove (a == 0.0) == (x == 0), (b == 0.0) == (y == 0)
+  if x < y { more_bits_are_larger(x, y) }
+  if y < x { more_bits_are_larger(y, x) }
+  if x > 0 { more_bits_are_larger(0, x) }
+  if y > 0 { more_bits_are_larger(0, y) }
+}
+
+pub proof fn negating_is_exact(float: F64) {
+  require float.is_finite()
+  claim float_units(-float) == -float_units(float)
+
+  unfold float_units(float)
+  unfold float_units(-float)
+  prove (-float).abs().bits() == float.abs().bits()
+  prove if float == 0.0 { float.abs().bits() == 0 }
+}
+
+proof fn more_bits_are_larger(fewer: Int, more: Int) {
+  require 0 <= fewer < more
+  claim multiple_for(fewer) * units_in_smallest_float.value()
+    < multiple_for(more) * units_in_smallest_float.value()
+
+  prove units_in_smallest_float.value() > 0
+
+  (low, high) = (fewer / mantissa_limit, more / mantissa_limit)
+  if low < high { big.power_of_two_is_monotonic(low, high - 1) }
+  prove multiple_for(fewer) < multiple_for(more) by { cases low == high, low == 0 }
+}
