@@ -12,7 +12,8 @@ import ./notation { Names, read_formula, read_name, read_number, token_start }
 import ./verdict { Range }
 
 // A range as it was typed, and the floats around it.
-pub data Given { exact: Range, floats: Interval }
+pub type Given { pub readonly exact: Range, pub readonly floats: Interval }
+  claim @floats.encloses(@exact.low, @exact.high)
 
 // Narrows the range to its exact middle.
 pub fn Given.pinned(self) -> Given {

@@ -1,10 +1,11 @@
 // A formula, and its range when each measurement is an interval.
 import ./exact { Exact }
 import ./interval { Exponent, Interval, float_power }
+import ./verdict { Range }
 
 pub type Formula =
-  | number(Exact, Interval)  // as it was typed, and the floats around it
-  | measurement(Size)        // a position in the list of measurements
+  | number(Number)
+  | measurement(Size)  // a position in the list of measurements
   | negate(Formula)
   | abs(Formula)
   | square_root(Operand)
@@ -13,6 +14,18 @@ pub type Formula =
   | subtract(Formula, Formula)
   | multiply(Formula, Formula)
   | divide(Formula, Operand)
+
+// A number as it was typed, and the floats around it.
+pub type Number { pub readonly exact: Exact, pub readonly floats: Interval }
+  claim @floats.encloses(@exact, @exact)
+
+// Returns none if the number is too large.
+pub fn Number.new(exact: Exact) -> Number? {
+  claim if result is some(number) { number.exact == exact }
+
+  // allow(slow-guard): it's one comparison for each number in the formula.
+  Number { exact, floats: try Interval.around(Range { low: exact, high: exact }) }
+}
 
 // A part of a formula that keeps its text, since the user may have to be told about it.
 pub data Operand { formula: Formula, text: Text }
@@ -25,7 +38,7 @@ pub data Undefined { risk: Risk, operand: Operand }
 // The formula's result in ordinary floats, for one value of each measurement.
 pub spec fn Formula.float_value(self, point: [F64]) -> F64 {
   match self {
-    :number(_, floats) => floats.low
+    :number(number) => number.floats.low
     :measurement(index) => point.get(index) else F64.nan()
     :negate(inner) => -inner.float_value(point)
     :abs(inner) => inner.float_value(point).abs()
@@ -53,7 +66,7 @@ pub fn Formula.range_over(self, inputs: [Interval]) -> Interval {
   }
 
   match self {
-    :number(_, floats) => floats
+    :number(number) => number.floats
     :measurement(index) => inputs[index]
     :negate(inner) => inner.range_over(inputs).negate()
     :abs(inner) => inner.range_over(inputs).abs()
@@ -86,7 +99,7 @@ pub fn Formula.census(self) -> Census {
 fn Census.count(edit self, formula: Formula, uses: Int) {
   @steps += 1
   match formula {
-    :number(_, _) => {}
+    :number(_) => {}
     :measurement(index) => @uses.get_or_insert(index, 0) += uses
     :negate(inner) | :abs(inner) => @count(inner, uses)
     :square_root(operand) => @count(operand.formula, uses)

@@ -1,7 +1,7 @@
 // The interval rules. Each gives a range that holds the operation's exact result for any operands
 // in the given ranges. The claims say so of the result in ordinary floats, which shows that a rule
 // uses the right ends of its operands. Going on to the exact result relies on the C code.
-import ./exact { Exact }
+import ./exact { Exact, float_units }
 import ./rounding { Pair }
 import ./verdict { Range }
 
@@ -9,14 +9,16 @@ pub data Interval { low: F64, high: F64 } where low.is_finite() and high.is_fini
 
 pub spec fn Interval.includes(self, number: F64) -> Bool { @low <= number <= @high }
 
+// Whether the ends are at or outside those of an exact range.
+pub spec fn Interval.encloses(self, low: Exact, high: Exact) -> Bool {
+  float_units(@low) <= low.value() and high.value() <= float_units(@high)
+}
+
 pub fn Interval.at(number: F64) -> Interval { Interval { low: number, high: number } }
 
 // Returns the narrowest interval that holds all of an exact range, or none if it's too large.
 pub fn Interval.around(range: Range) -> Interval? {
-  claim if result is some(interval) {
-    Exact.of_float(interval.low).value() <= range.low.value()
-      and range.high.value() <= Exact.of_float(interval.high).value()
-  }
+  claim if result is some(interval) { interval.encloses(range.low, range.high) }
 
   Interval { low: try range.low.float_below(), high: try range.high.float_above() }
 }

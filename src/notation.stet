@@ -2,9 +2,8 @@
 // a sign, and then ^.
 import scan { Scanner }
 import ./exact { Exact }
-import ./formula { Formula, Operand }
-import ./interval { Exponent, Interval }
-import ./verdict { Range }
+import ./formula { Formula, Number, Operand }
+import ./interval { Exponent }
 
 // A formula's tree is walked by recursion, and this keeps its depth within the stack.
 pub const max_formula_size = 10_000
@@ -102,11 +101,8 @@ fn read_exponent(edit input: Scanner) -> Exponent {
 fn read_term(edit input: Scanner, names: Names) -> Formula {
   if input.eat_token("(") { return read_to_parenthesis(edit input, names).formula }
   if input.skip_to_token() is some(byte) and mantissa_bytes.has(byte) {
-    number = read_number(edit input)
-
-    // allow(slow-guard): it's one comparison for each number in the formula.
-    floats = Interval.around(Range { low: number, high: number })
-    return :number(number, floats else panic("a number that was read is within the floats"))
+    number = Number.new(read_number(edit input))
+    return :number(number else panic("a number that was read is within the floats"))
   }
 
   start = input.offset()

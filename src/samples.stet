@@ -46,7 +46,7 @@ fn describe(calibration: Calibration, point: [Exact]) -> Text {
 // Returns none if a divisor is zero, or a square root's operand is negative.
 fn exact_value(formula: Formula, point: [Exact]) -> Exact? {
   match formula {
-    :number(number, _) => number
+    :number(number) => number.exact
     :measurement(index) => point[index]
     :negate(inner) => (try exact_value(inner, point)).negate()
     :abs(inner) => (try exact_value(inner, point)).abs()

@@ -26,7 +26,7 @@ type Operands { stack: List<Span> = [] }
 
 fn Operands.evaluate(edit self, formula: Formula, inputs: [Interval]) -> Span {
   match formula {
-    :number(_, floats) => Span.over(floats)
+    :number(number) => Span.over(number.floats)
     :measurement(index) => Span.over(inputs[index])
     :negate(inner) => @evaluate(inner, inputs).negate()
     :abs(inner) => @keep(@evaluate(inner, inputs)).abs()
@@ -49,7 +49,7 @@ fn Operands.evaluate(edit self, formula: Formula, inputs: [Interval]) -> Span {
 // against each measurement in the part.
 fn Operands.pass_down(edit self, part: Formula, slope: Span, edit slopes: [Span]) {
   match part {
-    :number(_, _) => {}
+    :number(_) => {}
     :measurement(index) => slopes[index] = slopes[index].add(slope)
     :negate(inner) => @pass_down(inner, slope.negate(), edit slopes)
     :abs(inner) => @pass_down(inner, slope.multiply(slope_of_abs(@pop())), edit slopes)
