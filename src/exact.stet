@@ -3,6 +3,7 @@
 part proofs/exact
 
 import big { Integer, power }
+import ./fraction { Fraction }
 
 pub const decimal_places = 1074
 
@@ -29,6 +30,10 @@ fn power_of_ten(exponent: Size) -> Integer { Integer.from_int(10).pow(exponent) 
 
 // The number of units, for claims.
 pub spec fn Exact.value(self) -> Int { @units.value() }
+
+pub spec fn Exact.fraction(self) -> Fraction { of_units(@value()) }
+
+spec fn of_units(units: Int) -> Fraction { Fraction { top: units, bottom: units_in_one.value() } }
 
 pub fn Exact.zero() -> Exact { Exact { units: Integer.from_int(0) } }
 
@@ -155,6 +160,8 @@ pub spec fn float_units(float: F64) -> Int {
   size = multiple_for(float.abs().bits()) * units_in_smallest_float.value()
   if float < 0.0 { -size } else { size }
 }
+
+pub spec fn float_fraction(float: F64) -> Fraction { of_units(float_units(float)) }
 
 pub fn Exact.of_float(float: F64) -> Exact {
   require float.is_finite()

@@ -1,5 +1,6 @@
 // Arithmetic that's rounded down and up. rounding.c answers the port, and nothing is proved about
 // it, so the rest of the program gets its answers only after they've been checked here.
+import ./exact { float_fraction }
 
 pub type Operation = add | subtract | multiply | divide
 
@@ -17,8 +18,35 @@ pub data BadPair { pair: Pair, nearest: F64 }
 // A result is beyond the largest float.
 pub data Overflow {}
 
-pub spec fn Pair.surrounds(self, nearest: F64) -> Bool {
-  @down.is_finite() and @up.is_finite() and @down <= nearest <= @up
+pub spec fn Pair.is_finite(self) -> Bool { @down.is_finite() and @up.is_finite() }
+
+pub spec fn Pair.surrounds(self, nearest: F64) -> Bool { @is_finite() and @down <= nearest <= @up }
+
+// All that the claims about true results assume: no pair that the C code has returned misses the
+// true result of its operation. rounding.tests tries that on the real code.
+pub spec fn has_rounded_outward() -> Bool {
+  (every Rounding.calculate(operation, left, right) returned pair {
+    if pair.is_finite() { pair.holds_result(operation, left, right) }
+  })
+    and (every Rounding.square_root(operand) returned pair {
+      if pair.is_finite() { pair.holds_root(operand) }
+    })
+}
+
+pub spec fn Pair.holds_result(self, operation: Operation, left: F64, right: F64) -> Bool {
+  (x, y) = (float_fraction(left), float_fraction(right))
+  (down, up) = (float_fraction(@down), float_fraction(@up))
+  match operation {
+    :add => x.add(y).is_within(down, up)
+    :subtract => x.subtract(y).is_within(down, up)
+    :multiply => x.multiply(y).is_within(down, up)
+    :divide => y.top != 0 and x.divide(y).is_within(down, up)
+  }
+}
+
+pub spec fn Pair.holds_root(self, operand: F64) -> Bool {
+  (down, up) = (float_fraction(@down), float_fraction(@up))
+  float_fraction(operand).is_within(down.multiply(down), up.multiply(up))
 }
 
 // Rounding to the nearest float gives one of the two results, so a true pair has it in between.

@@ -1,4 +1,5 @@
 // These tests call the real C code, except where `answer_next` sets its result.
+import random
 
 test "a result that the machine can't hold is rounded both ways" {
   expect add(1.0, 1e-30) == Pair { down: 1.0, up: 1.0000000000000002 }
@@ -37,4 +38,32 @@ test "a pair that's out of order, or that misses the result, is refused" {
 
   Rounding.square_root.answer_next(Pair { down: 2.1, up: 1.9 })
   expect square_root(4.0) fails BadPair { .. }
+}
+
+// This runs the very condition that the claims use, so they can't be resting on one that's false.
+fn try_each_operation(left: F64, right: F64) {
+  tested claim has_rounded_outward()
+
+  for operation in Operation.all {
+    if operation != :divide or right != 0.0 { _ = Rounding.calculate(operation, left, right) }
+  }
+
+  _ = Rounding.square_root(left.abs())
+}
+
+test "the C code keeps to what the proofs assume, on floats of any size" (seed: u64) {
+  set_time_limit(120s)
+  var rng = random.new(seed)
+  left = (2.0 * rng.float() - 1.0).ldexp(rng.below(2100) - 1076)
+  far = (2.0 * rng.float() - 1.0).ldexp(rng.below(2100) - 1076)
+  near = left * (2.0 * rng.float() - 1.0)
+  try_each_operation(left, far)
+  try_each_operation(left, near)
+}
+
+const edges = [0.0, F64.from_bits(1), 2.2250738585072014e-308, 0.1, 1.0, 3.0, F64.max_value()]
+
+test "the C code keeps to what the proofs assume, at the edges of the floats" {
+  set_time_limit(120s)
+  try_each_operation(each(edges) * each(1.0, -1.0), each(edges) * each(1.0, -1.0))
 }
