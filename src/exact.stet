@@ -33,7 +33,9 @@ pub spec fn Exact.value(self) -> Int { @units.value() }
 
 pub spec fn Exact.fraction(self) -> Fraction { of_units(@value()) }
 
-spec fn of_units(units: Int) -> Fraction { Fraction { top: units, bottom: units_in_one.value() } }
+pub spec fn of_units(units: Int) -> Fraction {
+  Fraction { top: units, bottom: units_in_one.value() }
+}
 
 pub fn Exact.zero() -> Exact { Exact { units: Integer.from_int(0) } }
 

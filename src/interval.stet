@@ -1,13 +1,24 @@
 // The interval rules. Each gives a range that holds the operation's exact result for any operands
-// in the given ranges. The claims say so of the result in ordinary floats, which shows that a rule
-// uses the right ends of its operands. Going on to the exact result relies on the C code.
-import ./exact { Exact, float_units }
-import ./rounding { Pair }
+// in the given ranges. Each has a claim about that true result, which relies on the C code, and one
+// about the result in ordinary floats, which holds whatever the C code returns.
+part proofs/interval
+
+import big
+import ./exact { Exact, float_fraction, float_units, of_units }
+import ./fraction { Ends, Fraction }
+import ./rounding { Pair, has_rounded_outward }
 import ./verdict { Range }
 
 pub data Interval { low: F64, high: F64 } where low.is_finite() and high.is_finite() and low <= high
 
 pub spec fn Interval.includes(self, number: F64) -> Bool { @low <= number <= @high }
+
+pub spec fn Interval.ends(self) -> Ends {
+  Ends { low: float_fraction(@low), high: float_fraction(@high) }
+}
+
+// Like `includes`, but for a number that needn't be a float.
+pub spec fn Interval.holds(self, number: Fraction) -> Bool { @ends().holds(number) }
 
 // Whether the ends are at or outside those of an exact range.
 pub spec fn Interval.encloses(self, low: Exact, high: Exact) -> Bool {
@@ -60,12 +71,25 @@ pub fn Interval.negate(self) -> Interval {
     if @includes(x) { result.includes(-x) }
   }
 
+  claim every x: Fraction {
+    if @holds(x) { result.holds(x.negate()) }
+  }
+
+  proof exact.negating_is_exact(@low)
+  proof exact.negating_is_exact(@high)
+
   Interval { low: -@high, high: -@low }
 }
 
 pub fn Interval.abs(self) -> Interval {
   claim every x: F64 {
     if @includes(x) { result.includes(x.abs()) }
+  }
+
+  claim every x: Fraction {
+    if @holds(x) { result.holds(x.abs()) }
+  } by {
+    size_is_held(x, self, result)
   }
 
   if @low >= 0.0 { return self }
@@ -78,6 +102,14 @@ pub fn Interval.add(self, other: Interval) -> Interval {
     every x: F64, y: F64 {
       if @includes(x) and other.includes(y) { result.includes(x + y) }
     }
+  }
+
+  claim every x: Fraction, y: Fraction {
+    if succeeds and has_rounded_outward() and @holds(x) and other.holds(y) {
+      result.holds(x.add(y))
+    }
+  } by {
+    fraction.sum_is_held(x, @ends(), y, other.ends(), result.ends())
   }
 
   prove every x: F64, y: F64 {
@@ -94,6 +126,14 @@ pub fn Interval.subtract(self, other: Interval) -> Interval {
     every x: F64, y: F64 {
       if @includes(x) and other.includes(y) { result.includes(x - y) }
     }
+  }
+
+  claim every x: Fraction, y: Fraction {
+    if succeeds and has_rounded_outward() and @holds(x) and other.holds(y) {
+      result.holds(x.subtract(y))
+    }
+  } by {
+    fraction.difference_is_held(x, @ends(), y, other.ends(), result.ends())
   }
 
   prove every x: F64, y: F64 {
@@ -113,6 +153,14 @@ pub fn Interval.multiply(self, other: Interval) -> Interval {
     every x: F64, y: F64 {
       if @includes(x) and other.includes(y) { result.includes(x * y) }
     }
+  }
+
+  claim every x: Fraction, y: Fraction {
+    if succeeds and has_rounded_outward() and @holds(x) and other.holds(y) {
+      result.holds(x.multiply(y))
+    }
+  } by {
+    fraction.product_is_held(x, @ends(), y, other.ends(), result.ends())
   }
 
   prove every x: F64, y: F64 {
@@ -139,6 +187,16 @@ pub fn Interval.divide(self, divisor: Interval) -> Interval {
     }
   }
 
+  claim every x: Fraction, y: Fraction {
+    if succeeds and has_rounded_outward() and @holds(x) and divisor.holds(y) {
+      y.top != 0 and result.holds(x.divide(y))
+    }
+  } by {
+    exact.sign_is_kept(divisor.low)
+    exact.sign_is_kept(divisor.high)
+    fraction.quotient_is_held(x, @ends(), y, divisor.ends(), result.ends())
+  }
+
   prove every x: F64, y: F64 {
     if @includes(x) and divisor.includes(y) {
       is_between(x / y, x / divisor.low, x / divisor.high)
@@ -159,10 +217,29 @@ spec fn is_between(x: F64, a: F64, b: F64) -> Bool { a <= x <= b or b <= x <= a 
 
 // A product or a quotient is at its lowest and its highest at two of its four corners.
 fn spanning(a: Pair, b: Pair, c: Pair, d: Pair) -> Interval {
+  proved require a.is_finite(), b.is_finite(), c.is_finite(), d.is_finite()
+  claim every x: Fraction {
+    if a.holds(x) or b.holds(x) or c.holds(x) or d.holds(x) { result.holds(x) }
+  } by {
+    pair_is_held(x, a, result)
+    pair_is_held(x, b, result)
+    pair_is_held(x, c, result)
+    pair_is_held(x, d, result)
+  }
+
   Interval {
     low: min(min(a.down, b.down), min(c.down, d.down)),
     high: max(max(a.up, b.up), max(c.up, d.up)),
   }
+}
+
+// How far a true square root is worked out: to 1,074 decimal places, and any number more.
+pub spec data Places { extra: Int }
+
+pub spec fn Places.root_of(self, x: Fraction) -> Fraction {
+  require x.top >= 0
+
+  x.square_root(of_units(1).bottom * big.power(10, @extra))
 }
 
 pub fn Interval.square_root(self) -> Interval {
@@ -171,6 +248,14 @@ pub fn Interval.square_root(self) -> Interval {
     every x: F64 {
       if @includes(x) { result.includes(x.sqrt()) }
     }
+  }
+
+  claim every x: Fraction, places: Places {
+    if succeeds and has_rounded_outward() and @holds(x) {
+      x.top >= 0 and result.holds(places.root_of(x))
+    }
+  } by {
+    root_is_held(x, places, self, result)
   }
 
   Interval { low: rounding.square_root(@low).down, high: rounding.square_root(@high).up }
@@ -189,6 +274,10 @@ pub fn Interval.power(self, exponent: Exponent) -> Interval {
     every x: F64 {
       if @includes(x) { result.includes(float_power(x, exponent)) }
     }
+  }
+
+  claim every x: Fraction {
+    if succeeds and has_rounded_outward() and @holds(x) { result.holds(x.power(exponent)) }
   }
 
   if exponent == 1 { return self }

@@ -1,6 +1,7 @@
 // Arithmetic that's rounded down and up. rounding.c answers the port, and nothing is proved about
 // it, so the rest of the program gets its answers only after they've been checked here.
 import ./exact { float_fraction }
+import ./fraction { Fraction }
 
 pub type Operation = add | subtract | multiply | divide
 
@@ -33,20 +34,23 @@ pub spec fn has_rounded_outward() -> Bool {
     })
 }
 
+pub spec fn Pair.holds(self, number: Fraction) -> Bool {
+  number.is_within(float_fraction(@down), float_fraction(@up))
+}
+
 pub spec fn Pair.holds_result(self, operation: Operation, left: F64, right: F64) -> Bool {
   (x, y) = (float_fraction(left), float_fraction(right))
-  (down, up) = (float_fraction(@down), float_fraction(@up))
   match operation {
-    :add => x.add(y).is_within(down, up)
-    :subtract => x.subtract(y).is_within(down, up)
-    :multiply => x.multiply(y).is_within(down, up)
-    :divide => y.top != 0 and x.divide(y).is_within(down, up)
+    :add => @holds(x.add(y))
+    :subtract => @holds(x.subtract(y))
+    :multiply => @holds(x.multiply(y))
+    :divide => y.top != 0 and @holds(x.divide(y))
   }
 }
 
 pub spec fn Pair.holds_root(self, operand: F64) -> Bool {
   (down, up) = (float_fraction(@down), float_fraction(@up))
-  float_fraction(operand).is_within(down.multiply(down), up.multiply(up))
+  @down >= 0.0 and float_fraction(operand).is_within(down.multiply(down), up.multiply(up))
 }
 
 // Rounding to the nearest float gives one of the two results, so a true pair has it in between.

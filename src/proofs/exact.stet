@@ -38,3 +38,24 @@ proof fn more_bits_are_larger(fewer: Int, more: Int) {
   if low < high { big.power_of_two_is_monotonic(low, high - 1) }
   prove multiple_for(fewer) < multiple_for(more) by { cases low == high, low == 0 }
 }
+
+pub proof fn units_keep_their_order(a: Int, b: Int) {
+  claim (a <= b) == of_units(a).is_at_most(of_units(b))
+}
+
+pub proof fn fractions_keep_order(a: F64, b: F64) {
+  require a.is_finite(), b.is_finite()
+  claim (a <= b) == float_fraction(a).is_at_most(float_fraction(b))
+
+  floats_keep_their_order(a, b)
+  units_keep_their_order(float_units(a), float_units(b))
+}
+
+pub proof fn sign_is_kept(float: F64) {
+  require float.is_finite()
+  claim (float > 0.0) == (float_units(float) > 0), (float < 0.0) == (float_units(float) < 0)
+
+  negating_is_exact(float)
+  floats_keep_their_order(float, -float)
+  floats_keep_their_order(-float, float)
+}
