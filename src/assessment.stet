@@ -2,7 +2,9 @@
 import ./advice { Advice, worth_retaking }
 import ./calibration { Calibration }
 import ./exact { Exact }
-import ./formula { is_inside }
+import ./formula { Truth, is_inside }
+import ./interval
+import ./rounding { has_rounded_outward }
 import ./samples { check_samples }
 import ./search { Bounds, tighten }
 import ./verdict { Range, Verdict, judge, shortened }
@@ -20,6 +22,18 @@ pub type Assessment {
 
 pub fn assess(calibration: Calibration) -> Assessment {
   claim if succeeds { result.tolerance == calibration.tolerance.exact }
+
+  // Wherever the measurements are in the ranges that were typed, there's a true answer, and it's in
+  // the range that's shown.
+  claim every truth: Truth {
+    if succeeds and has_rounded_outward() and calibration.allows(truth) {
+      calibration.formula.true_value(truth) is some(answer) and result.range.holds(answer)
+    }
+  } by {
+    if calibration.formula.true_value(truth) is some(answer) {
+      interval.shown_range_holds(answer, result.bounds.range, result.range)
+    }
+  }
 
   // The bounds hold the formula's result in floats, wherever the measurements are in their ranges.
   claim if succeeds {

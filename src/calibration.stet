@@ -6,7 +6,7 @@
 //     amps = 0.1 +/- 0.00005  # a comment
 import scan { ParseError, Scanner }
 import ./exact { Exact, NumberError }
-import ./formula { Formula }
+import ./formula { Formula, Truth }
 import ./interval { Interval }
 import ./notation { Names, read_formula, read_name, read_number, token_start }
 import ./verdict { Range }
@@ -29,7 +29,24 @@ pub data Measurement { name: Text, range: Given }
 
 pub data Calibration { formula: Formula, tolerance: Given, measurements: List<Measurement> }
 
+// Whether each measurement is in its range, exactly as that was typed.
+pub spec fn Calibration.allows(self, truth: Truth) -> Bool {
+  truth.values.size == @measurements.size
+    and every i, measurement in @measurements { measurement.range.exact.holds(truth.values[i]) }
+}
+
 pub fn Calibration.inputs(self) -> List<Interval> {
+  claim every truth: Truth {
+    if @allows(truth) { truth.is_in(result) }
+  } by {
+    prove every i, measurement in @measurements {
+      measurement.range.floats.holds(truth.values[i])
+    } by {
+      given = measurement.range
+      interval.range_is_held(truth.values[i], given.exact.low, given.exact.high, given.floats)
+    }
+  }
+
   @measurements.map(measurement => measurement.range.floats)
 }
 

@@ -37,6 +37,9 @@ pub spec fn of_units(units: Int) -> Fraction {
   Fraction { top: units, bottom: units_in_one.value() }
 }
 
+// Even a divisor that comes within 1e-1074 of zero counts, since no fraction makes x * x - 2 zero.
+pub spec fn is_near_zero(number: Fraction) -> Bool { not of_units(1).is_at_most(number.abs()) }
+
 pub fn Exact.zero() -> Exact { Exact { units: Integer.from_int(0) } }
 
 pub fn Exact.is_at_most(self, other: Exact) -> Bool {

@@ -1,6 +1,8 @@
 // A formula, and its range when each measurement is an interval.
-import ./exact { Exact }
-import ./interval { Exponent, Interval, float_power }
+import ./exact { Exact, is_near_zero }
+import ./fraction { Fraction }
+import ./interval { Exponent, Interval, Places, float_power }
+import ./rounding { has_rounded_outward }
 import ./verdict { Range }
 
 pub type Formula =
@@ -56,6 +58,46 @@ pub spec fn is_inside(point: [F64], inputs: [Interval]) -> Bool {
   point.size == inputs.size and every i in 0..inputs.size { inputs[i].includes(point[i]) }
 }
 
+// What the measurements really are, and how far square roots are worked out. Claims are about every
+// Truth, and a range includes its ends, so they cover the numbers that fractions only approach too.
+pub spec data Truth { values: List<Fraction>, places: Places }
+
+pub spec fn Truth.is_in(self, inputs: [Interval]) -> Bool {
+  opaque
+
+  @values.size == inputs.size and every i in 0..inputs.size { inputs[i].holds(@values[i]) }
+}
+
+// The true answer, from the numbers as they were typed. It's none if a divisor is zero, or a square
+// root's operand is negative.
+pub spec fn Formula.true_value(self, truth: Truth) -> Fraction? {
+  match self {
+    :number(number) => number.exact.fraction()
+    :measurement(index) => truth.values.get(index)
+    :negate(inner) => (try inner.true_value(truth)).negate()
+    :abs(inner) => (try inner.true_value(truth)).abs()
+    :square_root(operand) => {
+      value = try operand.formula.true_value(truth)
+      if value.top < 0 { none } else { truth.places.root_of(value) }
+    }
+    :power(base, exponent) => (try base.true_value(truth)).power(exponent)
+    :add(a, b) => (try a.true_value(truth)).add(try b.true_value(truth))
+    :subtract(a, b) => (try a.true_value(truth)).subtract(try b.true_value(truth))
+    :multiply(a, b) => (try a.true_value(truth)).multiply(try b.true_value(truth))
+    :divide(a, b) => {
+      divisor = try b.formula.true_value(truth)
+      if is_near_zero(divisor) { none } else { (try a.true_value(truth)).divide(divisor) }
+    }
+  }
+}
+
+// Whether there's a true answer, and it's in the range.
+pub spec fn Formula.has_answer_in(self, range: Interval, truth: Truth) -> Bool {
+  opaque
+
+  @true_value(truth) is some(answer) and range.holds(answer)
+}
+
 // Applies the interval rules. The range may be too wide if a measurement is used more than once,
 // since the rules treat each use as if it could have a different value.
 pub fn Formula.range_over(self, inputs: [Interval]) -> Interval {
@@ -65,8 +107,22 @@ pub fn Formula.range_over(self, inputs: [Interval]) -> Interval {
     }
   }
 
+  claim if succeeds and has_rounded_outward() {
+    every truth: Truth {
+      if truth.is_in(inputs) { @has_answer_in(result, truth) }
+    }
+  }
+
   match self {
-    :number(number) => number.floats
+    :number(number) => {
+      proof interval.range_is_held(
+        number.exact.fraction(),
+        number.exact,
+        number.exact,
+        number.floats,
+      )
+      number.floats
+    }
     :measurement(index) => inputs[index]
     :negate(inner) => inner.range_over(inputs).negate()
     :abs(inner) => inner.range_over(inputs).abs()

@@ -4,7 +4,7 @@
 part proofs/interval
 
 import big
-import ./exact { Exact, float_fraction, float_units, of_units }
+import ./exact { Exact, float_fraction, float_units, is_near_zero, of_units }
 import ./fraction { Ends, Fraction }
 import ./rounding { Pair, has_rounded_outward }
 import ./verdict { Range }
@@ -60,6 +60,12 @@ pub fn Interval.halves(self) -> (Interval, Interval)? {
   // The halves share an end, so not even a number that falls between two floats is lost.
   claim if result is some((lower, upper)) {
     lower.low == @low and lower.high == upper.low and upper.high == @high
+  }
+
+  claim if result is some((lower, upper)) {
+    every x: Fraction {
+      if @holds(x) { lower.holds(x) or upper.holds(x) }
+    }
   }
 
   cut = if @low < 0.0 < @high { 0.0 } else { try @middle() }
@@ -189,11 +195,12 @@ pub fn Interval.divide(self, divisor: Interval) -> Interval {
 
   claim every x: Fraction, y: Fraction {
     if succeeds and has_rounded_outward() and @holds(x) and divisor.holds(y) {
-      y.top != 0 and result.holds(x.divide(y))
+      not is_near_zero(y) and result.holds(x.divide(y))
     }
   } by {
     exact.sign_is_kept(divisor.low)
     exact.sign_is_kept(divisor.high)
+    stays_off_zero(y, divisor)
     fraction.quotient_is_held(x, @ends(), y, divisor.ends(), result.ends())
   }
 

@@ -1,7 +1,8 @@
 // Splits the measurements' ranges into pieces that together hold every combination of values.
-import ./formula { Formula, Undefined, is_inside }
+import ./formula { Formula, Truth, Undefined, is_inside }
+import ./fraction { Fraction }
 import ./interval { Interval }
-import ./rounding { BadPair, Overflow }
+import ./rounding { BadPair, Overflow, has_rounded_outward }
 
 // An interval for each measurement.
 pub type Inputs = List<Interval>
@@ -18,10 +19,25 @@ pub spec fn is_covered(pieces: [Piece], formula: Formula, point: [F64]) -> Bool 
   any piece in pieces { piece.covers(formula, point) }
 }
 
+// The same two, for the true values and the true answer.
+pub spec fn Piece.holds(self, formula: Formula, truth: Truth) -> Bool {
+  truth.is_in(@inputs) and formula.has_answer_in(@range, truth)
+}
+
+pub spec fn is_held(pieces: [Piece], formula: Formula, truth: Truth) -> Bool {
+  any piece in pieces { piece.holds(formula, truth) }
+}
+
 pub fn Piece.new(formula: Formula, inputs: [Interval]) -> Piece {
   claim if succeeds {
     every point: List<F64> {
       if is_inside(point, inputs) { result.covers(formula, point) }
+    }
+  }
+
+  claim if succeeds and has_rounded_outward() {
+    every truth: Truth {
+      if truth.is_in(inputs) { result.holds(formula, truth) }
     }
   }
 
@@ -49,6 +65,13 @@ pub fn split(formula: Formula, inputs: [Interval]) -> (Inputs, Inputs)? {
   claim if succeeds and result is some((first, second)) {
     every point: List<F64> {
       if is_inside(point, inputs) { is_inside(point, first) or is_inside(point, second) }
+    }
+  }
+
+  // Nor is a value lost that falls between two floats.
+  claim if succeeds and result is some((first, second)) {
+    every truth: Truth {
+      if truth.is_in(inputs) { truth.is_in(first) or truth.is_in(second) }
     }
   }
 
@@ -80,11 +103,25 @@ pub fn defined_pieces(formula: Formula, inputs: [Interval], max_splits: Int) -> 
     }
   }
 
+  claim if succeeds and has_rounded_outward() {
+    every truth: Truth {
+      if truth.is_in(inputs) { is_held(result, formula, truth) }
+    }
+  }
+
   var waiting: List<Inputs> = [inputs], pieces = List<Piece>(), splits = 0, has_overflowed = false
   while waiting.pop() is some(next) {
     invariant has_overflowed or every point: List<F64> {
       if is_inside(point, inputs) {
         is_covered(pieces, formula, point) or any part in waiting { is_inside(point, part) }
+      }
+    }
+
+    invariant if has_rounded_outward() and not has_overflowed {
+      every truth: Truth {
+        if truth.is_in(inputs) {
+          is_held(pieces, formula, truth) or any part in waiting { truth.is_in(part) }
+        }
       }
     }
 
@@ -112,6 +149,14 @@ pub fn hull(pieces: [Piece]) -> Interval {
   require not pieces.is_empty()
   claim every piece in pieces {
     result.low <= piece.range.low and piece.range.high <= result.high
+  }
+
+  claim every piece in pieces {
+    every x: Fraction {
+      if piece.range.holds(x) { result.holds(x) }
+    }
+  } by {
+    interval.wider_interval_holds(x, piece.range, result)
   }
 
   var hull = pieces[0].range

@@ -1,8 +1,9 @@
 // Tightens the bounds on a formula, by splitting whichever piece reaches furthest on each side.
 import ./extremes { Extremes, Side, probe_middle }
-import ./formula { Formula, is_inside }
+import ./formula { Formula, Truth, is_inside }
 import ./interval { Interval }
-import ./pieces { Piece, defined_pieces, hull, is_covered, split }
+import ./pieces { Piece, defined_pieces, hull, is_covered, is_held, split }
+import ./rounding { has_rounded_outward }
 
 // A bound is tight when it's beyond the results that were seen by at most this share of their
 // width.
@@ -23,6 +24,12 @@ pub fn tighten(
   claim if succeeds {
     every point: List<F64> {
       if is_inside(point, inputs) { result.range.includes(formula.float_value(point)) }
+    }
+  }
+
+  claim if succeeds and has_rounded_outward() {
+    every truth: Truth {
+      if truth.is_in(inputs) { formula.has_answer_in(result.range, truth) }
     }
   }
 
@@ -56,10 +63,22 @@ fn refined(
     }
   }
 
+  claim if succeeds and has_rounded_outward() {
+    every truth: Truth {
+      if is_held(old pieces, formula, truth) { is_held(result, formula, truth) }
+    }
+  }
+
   var queue = Heap.of(pieces, (a, b) => reaches_further(side, a, b))
   for _ in 0..max_splits {
     invariant every point: List<F64> {
       if is_covered(old pieces, formula, point) { is_covered(queue.items(), formula, point) }
+    }
+
+    invariant if has_rounded_outward() {
+      every truth: Truth {
+        if is_held(old pieces, formula, truth) { is_held(queue.items(), formula, truth) }
+      }
     }
 
     furthest = queue.peek() else panic("there's always a piece")
@@ -67,9 +86,18 @@ fn refined(
     if is_settled(side, furthest.range, seen.range(), tolerance) { break }
 
     (lower, upper) = split(formula, furthest.inputs) else break
+    (first, second) = (Piece.new(formula, lower), Piece.new(formula, upper))
+    prove if has_rounded_outward() {
+      every truth: Truth {
+        if furthest.holds(formula, truth) {
+          first.holds(formula, truth) or second.holds(formula, truth)
+        }
+      }
+    }
+
     queue.pop((a, b) => reaches_further(side, a, b))
-    queue.push(Piece.new(formula, lower), (a, b) => reaches_further(side, a, b))
-    queue.push(Piece.new(formula, upper), (a, b) => reaches_further(side, a, b))
+    queue.push(first, (a, b) => reaches_further(side, a, b))
+    queue.push(second, (a, b) => reaches_further(side, a, b))
   }
 
   queue.into_list()

@@ -1,5 +1,6 @@
 // Compares a result's range with the tolerance. Both are exact, so no rounding can tip a verdict.
 import ./exact { Exact }
+import ./fraction { Fraction }
 
 // The numbers from low to high, including both.
 pub data Range { low: Exact, high: Exact } where low.is_at_most(high)
@@ -10,6 +11,11 @@ pub Range is Shown {
 
 pub spec fn Range.includes(self, number: Exact) -> Bool {
   @low.value() <= number.value() <= @high.value()
+}
+
+// Like `includes`, but for a number that needn't be a decimal.
+pub spec fn Range.holds(self, number: Fraction) -> Bool {
+  number.is_within(@low.fraction(), @high.fraction())
 }
 
 // The number in the range that's nearest to this one.

@@ -50,3 +50,35 @@ proof fn root_is_held(x: Fraction, places: Places, xs: Interval, roots: Interval
   fraction.wider_ends_hold(x, xs.ends(), squares)
   fraction.root_is_within(x, low, high, big.power(10, places.extra))
 }
+
+proof fn stays_off_zero(x: Fraction, xs: Interval) {
+  require xs.holds(x), not xs.includes(0.0)
+  claim not is_near_zero(x)
+
+  exact.sign_is_kept(xs.low)
+  exact.sign_is_kept(xs.high)
+  exact.units_keep_their_order(1, float_units(xs.low))
+  exact.units_keep_their_order(1, -float_units(xs.high))
+  fraction.order_is_transitive(of_units(1), xs.ends().low, x)
+  fraction.order_is_transitive(of_units(1), xs.ends().high.negate(), x.negate())
+}
+
+pub proof fn range_is_held(x: Fraction, low: Exact, high: Exact, floats: Interval) {
+  require floats.encloses(low, high)
+  claim if x.is_within(low.fraction(), high.fraction()) { floats.holds(x) }
+
+  exact.units_keep_their_order(float_units(floats.low), low.value())
+  exact.units_keep_their_order(high.value(), float_units(floats.high))
+  fraction.wider_ends_hold(x, Ends { low: low.fraction(), high: high.fraction() }, floats.ends())
+}
+
+pub proof fn shown_range_holds(x: Fraction, floats: Interval, shown: Range) {
+  require shown.low.value() <= float_units(floats.low),
+    float_units(floats.high) <= shown.high.value()
+  claim if floats.holds(x) { shown.holds(x) }
+
+  exact.units_keep_their_order(shown.low.value(), float_units(floats.low))
+  exact.units_keep_their_order(float_units(floats.high), shown.high.value())
+  wide = Ends { low: shown.low.fraction(), high: shown.high.fraction() }
+  fraction.wider_ends_hold(x, floats.ends(), wide)
+}
