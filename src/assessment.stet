@@ -35,6 +35,15 @@ pub fn assess(calibration: Calibration) -> Assessment {
     }
   }
 
+  // It never passes if the true answer is out of tolerance, and never fails if that's within it.
+  claim every truth: Truth {
+    if succeeds and has_rounded_outward() and calibration.allows(truth) {
+      calibration.formula.true_value(truth) is some(answer)
+        and result.verdict
+          != if calibration.tolerance.exact.holds(answer) { :failed } else { :pass }
+    }
+  }
+
   // The bounds hold the formula's result in floats, wherever the measurements are in their ranges.
   claim if succeeds {
     every point: List<F64> {
@@ -71,6 +80,12 @@ pub fn assess(calibration: Calibration) -> Assessment {
 }
 
 pub fn Assessment.report(self) -> Text {
+  claim result.starts_with(
+    "{title_for(@range, @tolerance)}\n"
+      + "Result:     {@range.low} to {@range.high}\n"
+      + "Tolerance:  {@tolerance.low} to {@tolerance.high}\n"
+  )
+
   caveat = if @bounds.is_tight { "" } else { ", and stopped early: the true range may be narrower" }
   unused = if @unused_names.is_empty() { "" } else { "Not used:   {@unused_names.join(", ")}\n" }
   """
@@ -81,6 +96,11 @@ pub fn Assessment.report(self) -> Text {
     Splits:     {@bounds.splits}{caveat}
     {unused}
     """
+}
+
+spec fn title_for(range: Range, tolerance: Range) -> Str {
+  if range.is_all_within(tolerance) { return "PASS" }
+  if range.is_all_outside(tolerance) { "FAIL" } else { "TOO CLOSE TO CALL" }
 }
 
 fn describe(advice: Advice?) -> Text {

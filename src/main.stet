@@ -9,7 +9,7 @@ import ./calibration { Calibration }
 import ./formula { Undefined }
 import ./rounding { BadPair, Overflow }
 import ./samples { StraySample }
-import ./verdict { Verdict }
+import ./verdict { Range, Verdict }
 
 // Bounds a calibration's result. Exits with 0 for a pass, 1 for a fail and 3 if it's too close to
 // call.
@@ -76,7 +76,30 @@ fn run(options: Options) -> Verdict {
   assessment.verdict
 }
 
+// The exit code that README.md gives for a range and a tolerance.
+spec fn documented_code(range: Range, tolerance: Range) -> Int {
+  if range.is_all_within(tolerance) { 0 } else if range.is_all_outside(tolerance) { 1 } else { 3 }
+}
+
 fn main() -> u8 {
+  // Apart from --help, all that it prints is one report, on the calibration that it read.
+  claim never uses Stdout except [io.write_stdout, cli.read, cli.report]
+  claim assess.calls.size <= 1, io.write_stdout.calls.size <= 1
+  claim before assess(given) {
+    any calibration.parse returned read { identical(given, read) }
+  }
+
+  claim before io.write_stdout(text) {
+    any assess returned made { text == made.report() }
+  }
+
+  // The exit code is that of the verdict if the report was printed, and that of no verdict if not.
+  claim if io.write_stdout returned _ {
+    every assess returned made { result == documented_code(made.range, made.tolerance) }
+  } else {
+    cli.report called or result is 2 | 4 | 5
+  }
+
   options = cli.read<Options>("bounds") catch e { return cli.report(e) }
   verdict = run(options) catch stop {
     return io.report(stop.exit_code, "bounds: {system.unquoted_line(stop.message)}")

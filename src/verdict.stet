@@ -1,4 +1,6 @@
 // Compares a result's range with the tolerance. Both are exact, so no rounding can tip a verdict.
+part proofs/verdict
+
 import ./exact { Exact }
 import ./fraction { Fraction }
 
@@ -16,6 +18,14 @@ pub spec fn Range.includes(self, number: Exact) -> Bool {
 // Like `includes`, but for a number that needn't be a decimal.
 pub spec fn Range.holds(self, number: Fraction) -> Bool {
   number.is_within(@low.fraction(), @high.fraction())
+}
+
+pub spec fn Range.is_all_within(self, tolerance: Range) -> Bool {
+  tolerance.low.value() <= @low.value() and @high.value() <= tolerance.high.value()
+}
+
+pub spec fn Range.is_all_outside(self, tolerance: Range) -> Bool {
+  @high.value() < tolerance.low.value() or tolerance.high.value() < @low.value()
 }
 
 // The number in the range that's nearest to this one.
@@ -38,6 +48,16 @@ pub fn judge(range: Range, tolerance: Range) -> Verdict {
 
   claim (result == :failed) == every number: Exact {
     if range.includes(number) { not tolerance.includes(number) }
+  }
+
+  // That goes for the numbers between the decimals too.
+  claim every x: Fraction {
+    if range.holds(x) {
+      (if result == :pass { tolerance.holds(x) })
+        and (if result == :failed { not tolerance.holds(x) })
+    }
+  } by {
+    verdict_covers_fractions(x, range, tolerance)
   }
 
   if tolerance.low.is_at_most(range.low) and range.high.is_at_most(tolerance.high) { return :pass }
