@@ -285,6 +285,8 @@ pub fn Interval.power(self, exponent: Exponent) -> Interval {
 
   claim every x: Fraction {
     if succeeds and has_rounded_outward() and @holds(x) { result.holds(x.power(exponent)) }
+  } by {
+    fraction.square_has_no_sign(x.power(exponent / 2))
   }
 
   if exponent == 1 { return self }

@@ -57,13 +57,12 @@ test "the C code keeps to what the proofs assume, on floats of any size" (seed: 
   left = (2.0 * rng.float() - 1.0).ldexp(rng.below(2100) - 1076)
   far = (2.0 * rng.float() - 1.0).ldexp(rng.below(2100) - 1076)
   near = left * (2.0 * rng.float() - 1.0)
-  try_each_operation(left, far)
-  try_each_operation(left, near)
+  for right in [far, near] { expect try_each_operation(left, right) succeeds }
 }
 
 const edges = [0.0, F64.from_bits(1), 2.2250738585072014e-308, 0.1, 1.0, 3.0, F64.max_value()]
 
 test "the C code keeps to what the proofs assume, at the edges of the floats" {
   set_time_limit(120s)
-  try_each_operation(each(edges) * each(1.0, -1.0), each(edges) * each(1.0, -1.0))
+  expect try_each_operation(each(edges) * each(1.0, -1.0), each(edges) * each(1.0, -1.0)) succeeds
 }

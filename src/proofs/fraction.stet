@@ -134,3 +134,5 @@ proof fn roots_keep_order(a: Int, b: Int) {
   require a >= 0, b >= 0
   claim (a <= b) == (a * a <= b * b)
 }
+
+pub proof fn square_has_no_sign(x: Fraction) { claim x.abs().multiply(x.abs()) == x.multiply(x) }
