@@ -1,7 +1,7 @@
 // Takes a calibration to its verdict.
 import ./advice { Advice, worth_retaking }
 import ./calibration { Calibration }
-import ./exact { Exact }
+import ./exact { Exact, float_units }
 import ./formula { Truth, is_inside }
 import ./interval
 import ./rounding { has_rounded_outward }
@@ -59,8 +59,17 @@ pub fn assess(calibration: Calibration) -> Assessment {
       and result.range.includes(Exact.of_float(result.bounds.range.high))
   }
 
-  // There's no verdict unless the samples were checked.
-  claim if succeeds { check_samples returned _ }
+  // There's no verdict unless this calibration's samples were checked against these very bounds.
+  claim if succeeds {
+    any check_samples(sampled, held_to) returned _ {
+      identical(sampled, calibration)
+        and held_to.low.value() == float_units(result.bounds.range.low)
+        and held_to.high.value() == float_units(result.bounds.range.high)
+    }
+  }
+
+  // Nor is there one if any sample strayed, even among those that the advice takes.
+  claim if succeeds { samples.checked_sample never failed }
 
   bounds = tighten(calibration.formula, calibration.inputs(), calibration.tolerance.floats)
   exact_bounds = bounds.range.to_range()

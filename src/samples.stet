@@ -15,6 +15,15 @@ const sample_count = 128
 pub data StraySample { values: Text }
 
 pub fn check_samples(calibration: Calibration, bounds: Range) {
+  // It returns only if 128 samples of this calibration were all within these bounds.
+  claim if succeeds {
+    checked_sample.calls.size == 128 and checked_sample never failed
+  }
+
+  claim before checked_sample(sampled, _, held_to) {
+    identical(sampled, calibration) and held_to == bounds
+  }
+
   var rng = random.new(1)
   for number in 0..sample_count {
     // Half of the samples are at corners, where the extremes usually are.
@@ -30,6 +39,10 @@ pub fn check_samples(calibration: Calibration, bounds: Range) {
 
 // Returns the result for one value of each measurement, or fails if it isn't within the bounds.
 pub fn checked_sample(calibration: Calibration, point: [Exact], bounds: Range) -> Exact {
+  claim if exact_value(calibration.formula, point) returns sample {
+    succeeds == (sample is some(value) and bounds.includes(value))
+  }
+
   if exact_value(calibration.formula, point) is some(value)
       and bounds.low.is_at_most(value)
       and value.is_at_most(bounds.high) {
