@@ -35,3 +35,7 @@ test "a pair that's out of order is an error, whichever stage asked for it" {
   // This has a divisor to clear, extremes to look for and bounds to tighten.
   expect_every_bad_pair_is_caught("sqrt(y) + 1 / (x * x - x + 1)")
 }
+
+test "a pair that's out of order is an error, even while it looks for a divisor to name" {
+  expect_every_bad_pair_is_caught("sqrt(x - 1) + 1 / (x * x - x + 1)")
+}

@@ -34,8 +34,9 @@ pub data Operand { formula: Formula, text: Text }
 
 pub type Risk = zero_divisor | negative_root
 
-// The formula might have no value, because of this operand.
-pub data Undefined { risk: Risk, operand: Operand }
+// The formula might have no value, because of this operand. If the work ran out, more splitting
+// might still have cleared it.
+pub data Undefined { risk: Risk, operand: Operand, ran_out_of_work: Bool = false }
 
 // The formula's result in ordinary floats, for one value of each measurement.
 pub spec fn Formula.float_value(self, point: [F64]) -> F64 {

@@ -16,6 +16,7 @@ test "a divisor that might be zero is named" {
   expect parse("3 + 0 / (x - 1) * 2").range_over(inputs) fails Undefined {
     risk: :zero_divisor,
     operand: Operand { text: "(x - 1)", .. },
+    ..,
   }
 }
 
@@ -28,5 +29,6 @@ test "a square root's operand may be zero, but not negative" {
   expect parse("sqrt( x - 1 )").range_over([span(0.5, 5.0)]) fails Undefined {
     risk: :negative_root,
     operand: Operand { text: "x - 1", .. },
+    ..,
   }
 }

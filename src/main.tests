@@ -63,6 +63,14 @@ test "a formula that might have no value gets no verdict" with scenarios {
   })
 }
 
+test "a divisor that might be zero isn't hidden by other trouble" with scenarios {
+  with_tool(() => {
+    formula = each("a^2000", "sqrt(a - b)") + " + 1 / (a - b)"
+    expect run_command("", input: "formula: {formula}\ntolerance: 0 to 1\na = 1 to 2\nb = 1.5")
+      == stopped(4, "no verdict: the divisor (a - b) might be zero")
+  })
+}
+
 test "a pair that's out of order gets no verdict" with scenarios {
   with_tool(() => {
     Rounding.calculate.answer_next(Pair { down: 4.0, up: 2.0 })

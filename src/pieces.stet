@@ -1,6 +1,5 @@
 // Splits the measurements' ranges into pieces that together hold every combination of values.
 import ./formula { Formula, Truth, Undefined, is_inside }
-import ./fraction { Fraction }
 import ./interval { Interval }
 import ./rounding { BadPair, Overflow, has_rounded_outward }
 
@@ -128,8 +127,8 @@ pub fn defined_pieces(formula: Formula, inputs: [Interval], max_splits: Int) -> 
     match outcome(formula, next) {
       :bounded(piece) => pieces.push(piece)
       :undefined(undefined) => {
-        if splits >= max_splits { fail undefined }
         (lower, upper) = split(undefined.operand.formula, next) else fail undefined
+        if splits >= max_splits { fail Undefined { ..undefined, ran_out_of_work: true } }
         waiting.push(lower)
         waiting.push(upper)
         splits += 1
@@ -151,12 +150,15 @@ pub fn hull(pieces: [Piece]) -> Interval {
     result.low <= piece.range.low and piece.range.high <= result.high
   }
 
-  claim every piece in pieces {
-    every x: Fraction {
-      if piece.range.holds(x) { result.holds(x) }
-    }
+  claim every formula: Formula, truth: Truth {
+    if is_held(pieces, formula, truth) { formula.has_answer_in(result, truth) }
   } by {
-    interval.wider_interval_holds(x, piece.range, result)
+    piece = pieces.first_where(each => each.holds(formula, truth)) else pieces[0]
+    unfold formula.has_answer_in(piece.range, truth)
+    unfold formula.has_answer_in(result, truth)
+    if formula.true_value(truth) is some(answer) {
+      interval.wider_interval_holds(answer, piece.range, result)
+    }
   }
 
   var hull = pieces[0].range

@@ -1,8 +1,9 @@
 // Tightens the bounds on a formula, by splitting whichever piece reaches furthest on each side.
+import ./divisors { safe_pieces }
 import ./extremes { Extremes, Side, probe_middle }
 import ./formula { Formula, Truth, is_inside }
 import ./interval { Interval }
-import ./pieces { Piece, defined_pieces, hull, is_covered, is_held, split }
+import ./pieces { Piece, hull, is_covered, is_held, split }
 import ./rounding { has_rounded_outward }
 
 // A bound is tight when it's beyond the results that were seen by at most this share of their
@@ -37,9 +38,15 @@ pub fn tighten(
   census = formula.census()
   max_splits = work / (census.steps * (census.repeated().size + 3))
 
-  var pieces = defined_pieces(formula, inputs, max_splits)
+  var pieces = safe_pieces(formula, inputs, max_splits)
   var seen = Extremes.find(formula, inputs)
   for side in Side.all {
+    invariant if has_rounded_outward() {
+      every truth: Truth {
+        if truth.is_in(inputs) { is_held(pieces, formula, truth) }
+      }
+    }
+
     pieces = refined(formula, pieces, side, tolerance, max_splits, edit seen)
   }
 

@@ -13,3 +13,7 @@ grep -qF 'Result:     1 to 2' out
 
 run 'x - x'
 grep -qF 'stopped early' out
+
+# The square root's trouble comes first, so then each of 190 nested divisors is looked at by itself.
+if run "sqrt(-x) + $(repeat '1/(1+' 190)1/(x-x+1e-9)$(repeat ')' 190)" 2> error; then exit 1; fi
+grep -qF 'the divisor (x-x+1e-9) might be zero' error

@@ -1,0 +1,56 @@
+import ./helpers { parse, span }
+
+// What the user is told, with x from 1 to 2 and y from 0 to 2.
+fn trouble(formula: Str) -> Text {
+  read = parse(formula)
+  _ = safe_pieces(read, [span(1.0, 2.0), span(0.0, 2.0)], 300) catch e {
+    return match e {
+      Undefined(undefined) => "{undefined.risk} {undefined.operand.text}"
+      Overflow(_) => "overflow"
+      BadPair(_) => "bad pair"
+    }
+  }
+
+  "none"
+}
+
+test trouble {
+  "x^2000 + 1 / (x - 1.5)"                         => "zero_divisor (x - 1.5)"
+  "sqrt(x - 1.5) + 1 / (y - 1)"                    => "zero_divisor (y - 1)"
+  "1 / (x*x - 2*x*y + y*y + 0.01) + 1 / (y - 0.3)" => "zero_divisor (y - 0.3)"
+  "1 / (y - 0.3) + 1 / (x - 1.5)"                  => "zero_divisor (y - 0.3)"
+  "1 / (x^2000 + 1 / y)"                           => "zero_divisor y"
+  "1 / (1 + sqrt(x - 1.5))"                        => "negative_root x - 1.5"
+  "1 / x^2000"                                     => "overflow"
+}
+
+// Each of these is a term of a sum, and says what's wrong with it.
+table Term  | text: Str               | trouble: Str {
+  crossing  | "1 / (x * x - 2)"       | "zero_divisor (x * x - 2)"
+  touching  | "-abs(x / (y - 0.3)^2)" | "zero_divisor (y - 0.3)^2"
+  at_an_end | "sqrt(x / y)^3"         | "zero_divisor y"
+  doubtful  | "1 / (x - x + 1e-9)"    | "zero_divisor (x - x + 1e-9)"
+  negative  | "sqrt(x - 1.5)"         | "negative_root x - 1.5"
+  huge      | "(x + 1)^2000"          | "overflow"
+  cleared   | "1 / (y * y - y + 1)"   | "none"
+  plain     | "y / x"                 | "none"
+}
+
+test "a divisor that reaches zero is named, whatever is beside it" {
+  zero = each(Term.crossing, Term.touching, Term.at_an_end)
+  other = each(Term.doubtful, Term.negative, Term.huge, Term.cleared, Term.plain)
+  expect trouble("{zero.text} + {other.text}") == zero.trouble
+  expect trouble("{other.text} - {zero.text}") == zero.trouble
+}
+
+test "a divisor that isn't cleared in time is named before other trouble" {
+  other = each(Term.negative, Term.huge, Term.cleared, Term.plain)
+  expect trouble("{other.text} + {Term.doubtful.text}") == Term.doubtful.trouble
+}
+
+test "a divisor that's safe is never blamed" {
+  safe = each(Term.cleared, Term.plain)
+  other = each(Term.all)
+  expect trouble("{safe.text} + {other.text}") == other.trouble
+  expect trouble("{other.text} + {safe.text}") == other.trouble
+}
