@@ -2,9 +2,9 @@
 import ./advice { Advice, worth_retaking }
 import ./calibration { Calibration }
 import ./exact { Exact, float_units }
-import ./formula { Truth, is_inside }
+import ./formula { Truth, Undefined, is_inside }
 import ./interval
-import ./rounding { has_rounded_outward }
+import ./rounding { BadPair, Overflow, has_rounded_outward }
 import ./samples { check_samples }
 import ./search { Bounds, tighten }
 import ./verdict { Range, Verdict, judge, shortened }
@@ -43,6 +43,18 @@ pub fn assess(calibration: Calibration) -> Assessment {
           != if calibration.tolerance.exact.holds(answer) { :failed } else { :pass }
     }
   }
+
+  // If the formula has no answer for some of the values, it says why and gives no verdict.
+  claim every truth: Truth {
+    if has_rounded_outward()
+        and calibration.allows(truth)
+        and calibration.formula.true_value(truth) is none {
+      fails Undefined or fails Overflow or fails BadPair
+    }
+  }
+
+  // What it calls a divisor is one of this formula's, and likewise a square root's operand.
+  claim if fails Undefined { risk, operand, .. } { calibration.formula.runs_risk(risk, operand) }
 
   // The bounds hold the formula's result in floats, wherever the measurements are in their ranges.
   claim if succeeds {

@@ -8,6 +8,8 @@ import ./rounding { BadPair, Overflow }
 // Like `defined_pieces`, which stops at the first trouble that it meets. That can hide a divisor,
 // so before this passes on anything else, it looks at each divisor by itself.
 pub fn safe_pieces(formula: Formula, inputs: [Interval], max_splits: Int) -> List<Piece> {
+  claim if fails Undefined { risk, operand, .. } { formula.runs_risk(risk, operand) }
+
   defined_pieces(formula, inputs, max_splits) catch e {
     match e {
       Undefined(undefined) => {
@@ -29,6 +31,8 @@ fn reaches_zero(undefined: Undefined) -> Bool {
 
 // Fails with a divisor that reaches zero, or else with the first that isn't cleared in time.
 fn check_divisors(formula: Formula, inputs: [Interval], max_splits: Int) {
+  claim if fails Undefined { risk, operand, .. } { formula.runs_risk(risk, operand) }
+
   divisors = divisors_in(formula)
 
   // Divisors that are inside each other share the work, so that it's no more than the formula's.
@@ -37,6 +41,10 @@ fn check_divisors(formula: Formula, inputs: [Interval], max_splits: Int) {
 
   var doubtful: Undefined? = none
   for divisor in divisors {
+    invariant if doubtful is some(first) { formula.runs_risk(first.risk, first.operand) }
+
+    proof formula.risks_include_those_of(:zero_divisor, divisor)
+
     undefined = trouble_with(divisor, inputs, splits_each) else continue
     if reaches_zero(undefined) { fail undefined }
     if doubtful is none { doubtful = undefined }
@@ -62,6 +70,8 @@ fn trouble_with(divisor: Operand, inputs: [Interval], max_splits: Int) -> Undefi
 
 // From left to right, with those inside a divisor before it.
 fn divisors_in(formula: Formula) -> List<Operand> {
+  claim every divisor in result { formula.runs_risk(:zero_divisor, divisor) }
+
   match formula {
     :number(_) | :measurement(_) => []
     :negate(inner) | :abs(inner) | :power(inner, _) => divisors_in(inner)

@@ -99,6 +99,31 @@ pub spec fn Formula.has_answer_in(self, range: Interval, truth: Truth) -> Bool {
   @true_value(truth) is some(answer) and range.holds(answer)
 }
 
+// Whether the operand is one of the formula's divisors, or is under one of its roots, as the risk
+// says.
+pub spec fn Formula.runs_risk(self, risk: Risk, named: Operand) -> Bool {
+  match self {
+    :number(_) | :measurement(_) => false
+    :negate(inner) | :abs(inner) | :power(inner, _) => inner.runs_risk(risk, named)
+    :square_root(operand) => (risk == :negative_root and identical(operand, named))
+      or operand.formula.runs_risk(risk, named)
+    :add(left, right) | :subtract(left, right) | :multiply(left, right) =>
+      left.runs_risk(risk, named) or right.runs_risk(risk, named)
+    :divide(left, divisor) => (risk == :zero_divisor and identical(divisor, named))
+      or left.runs_risk(risk, named)
+      or divisor.formula.runs_risk(risk, named)
+  }
+}
+
+// A divisor or a root that's inside one of the formula's operands is the formula's too.
+pub proof fn Formula.risks_include_those_of(self, risk: Risk, outer: Operand) {
+  claim every inner_risk: Risk, inner: Operand {
+    if @runs_risk(risk, outer) and outer.formula.runs_risk(inner_risk, inner) {
+      @runs_risk(inner_risk, inner)
+    }
+  }
+}
+
 // Applies the interval rules. The range may be too wide if a measurement is used more than once,
 // since the rules treat each use as if it could have a different value.
 pub fn Formula.range_over(self, inputs: [Interval]) -> Interval {
@@ -113,6 +138,8 @@ pub fn Formula.range_over(self, inputs: [Interval]) -> Interval {
       if truth.is_in(inputs) { @has_answer_in(result, truth) }
     }
   }
+
+  claim if fails Undefined { risk, operand, .. } { @runs_risk(risk, operand) }
 
   match self {
     :number(number) => {
@@ -138,10 +165,20 @@ pub fn Formula.range_over(self, inputs: [Interval]) -> Interval {
     :multiply(left, right) => left.range_over(inputs).multiply(right.range_over(inputs))
     :divide(left, divisor) => {
       range = divisor.formula.range_over(inputs)
-      if range.has_zero() { fail Undefined { risk: :zero_divisor, operand: divisor } }
+      check_divisor(divisor, range)
       left.range_over(inputs).divide(range)
     }
   }
+}
+
+fn check_divisor(divisor: Operand, range: Interval) {
+  claim if range.includes(0.0) {
+    fails Undefined { risk: :zero_divisor, operand, .. } and identical(operand, divisor)
+  } else {
+    succeeds
+  }
+
+  if range.has_zero() { fail Undefined { risk: :zero_divisor, operand: divisor } }
 }
 
 // How many steps a formula takes, and how often the interval rules read each measurement.

@@ -100,6 +100,17 @@ fn main() -> u8 {
     cli.report called or result is 2 | 4 | 5
   }
 
+  // The user is told of a divisor that might be zero, by its own text.
+  claim if assess failed Undefined { .. } { result == 4 and io.report.calls.size == 1 }
+  claim before io.report(_, line) {
+    every assess failed problem {
+      if problem is Undefined { risk: :zero_divisor, operand, .. } {
+        told = "no verdict: the divisor {operand.text} might be zero"
+        line == "bounds: {system.unquoted_line(told)}"
+      }
+    }
+  }
+
   options = cli.read<Options>("bounds") catch e { return cli.report(e) }
   verdict = run(options) catch stop {
     return io.report(stop.exit_code, "bounds: {system.unquoted_line(stop.message)}")

@@ -51,6 +51,8 @@ pub fn with_input(inputs: [Interval], index: Size, input: Interval) -> Inputs {
 
 // Finds the input that widens the range most, which is the one that leaves least when it's pinned.
 fn widest_input(formula: Formula, inputs: [Interval]) -> Size? {
+  claim if fails Undefined { risk, operand, .. } { formula.runs_risk(risk, operand) }
+
   candidates = formula.census().repeated().filter(index => inputs[index].halves() is not none)
   remaining = candidates.map(index => {
     formula.range_over(with_input(inputs, index, inputs[index].pinned())).radius()
@@ -108,6 +110,8 @@ pub fn defined_pieces(formula: Formula, inputs: [Interval], max_splits: Int) -> 
     }
   }
 
+  claim if fails Undefined { risk, operand, .. } { formula.runs_risk(risk, operand) }
+
   var waiting: List<Inputs> = [inputs], pieces = List<Piece>(), splits = 0, has_overflowed = false
   while waiting.pop() is some(next) {
     invariant has_overflowed or every point: List<F64> {
@@ -127,6 +131,7 @@ pub fn defined_pieces(formula: Formula, inputs: [Interval], max_splits: Int) -> 
     match outcome(formula, next) {
       :bounded(piece) => pieces.push(piece)
       :undefined(undefined) => {
+        proof formula.risks_include_those_of(undefined.risk, undefined.operand)
         (lower, upper) = split(undefined.operand.formula, next) else fail undefined
         if splits >= max_splits { fail Undefined { ..undefined, ran_out_of_work: true } }
         waiting.push(lower)

@@ -1,7 +1,7 @@
 // Tightens the bounds on a formula, by splitting whichever piece reaches furthest on each side.
 import ./divisors { safe_pieces }
 import ./extremes { Extremes, Side, probe_middle }
-import ./formula { Formula, Truth, is_inside }
+import ./formula { Formula, Truth, Undefined, is_inside }
 import ./interval { Interval }
 import ./pieces { Piece, hull, is_covered, is_held, split }
 import ./rounding { has_rounded_outward }
@@ -33,6 +33,8 @@ pub fn tighten(
       if truth.is_in(inputs) { formula.has_answer_in(result.range, truth) }
     }
   }
+
+  claim if fails Undefined { risk, operand, .. } { formula.runs_risk(risk, operand) }
 
   // A split tries each repeated measurement, and then bounds a probe and the two halves.
   census = formula.census()
@@ -75,6 +77,8 @@ fn refined(
       if is_held(old pieces, formula, truth) { is_held(result, formula, truth) }
     }
   }
+
+  claim if fails Undefined { risk, operand, .. } { formula.runs_risk(risk, operand) }
 
   var queue = Heap.of(pieces, (a, b) => reaches_further(side, a, b))
   for _ in 0..max_splits {
