@@ -61,13 +61,16 @@ true range's width that goes. A tie goes to the one listed first, and nothing is
 one measurement would help.
 
 To find that, it searches for the lowest and highest results, and then again with each measurement
-pinned. It follows the formula's slopes, and splits a range only where they could change sign.
+pinned. It follows the formula's slopes, and splits a range only where they could change sign. If
+rounding could hide over 0.1% of the width, it then tries the corners without floats, and moves one
+measurement at a time from the best point.
 
-**The work is limited.** These searches share 8 million steps of the formula, a second or two. That
-can run out when the result peaks inside many of the ranges at once, or when many repeated names
-nearly cancel. A search also can't see finer than a float, which matters if the ends of a
-measurement or of the result agree to about 14 digits. In either case the line gives the best
-estimate so far, in the same words, and its name or percentage may be off by more than a point.
+**The work is limited.** The searches in floats share 8 million steps of the formula, a second or
+two, and those without floats get about as long. That can run out when the result peaks inside many
+of the ranges at once, or when many repeated names nearly cancel. The search without floats can also
+settle on a lesser peak, which matters if the ends of a measurement, or of any value in the formula,
+agree to about 14 digits. In either case the line gives the best estimate so far, in the same words,
+and its name or percentage may be off by more than a point.
 
 ## What's proved, checked and tested
 **Proved,** for every run that gives a verdict:

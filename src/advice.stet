@@ -1,7 +1,10 @@
 // Picks the measurement that's most worth taking again. This is an estimate, and has no part in the
 // bounds or the verdict.
 import ./calibration { Calibration }
+import ./climb { furthest_result }
 import ./exact { Exact }
+import ./formula { Formula }
+import ./interval { Interval }
 import ./peak { Point, blur_at, highest_point }
 import ./samples { checked_sample }
 import ./search { Bounds }
@@ -28,7 +31,7 @@ pub fn worth_retaking(
   whole = width(calibration, bounds, work / 4)
 
   // A width that's below every float may be just the rounding of the last decimal places.
-  whole_size = whole.size.float_below() else F64.max_value()
+  whole_size = rough_size(whole.size)
   if whole_size == 0.0 { return none }
 
   measurements = calibration.measurements
@@ -38,7 +41,7 @@ pub fn worth_retaking(
   var gains = List<F64>(), blur = whole.blur, retaken = copy calibration
   for index in candidates {
     retaken.measurements[index].range = measurements[index].range.pinned()
-    remaining = width(retaken, bounds, work / 4 * 3 / candidates.size)
+    remaining = width(retaken, bounds, work / 4 * 3 / candidates.size, whole.is_coarse)
     retaken.measurements[index].range = measurements[index].range
 
     gains.push(1.0 - (remaining.size.share_of(whole.size) else F64.max_value()))
@@ -56,27 +59,46 @@ fn first_best(gains: [F64], noise: F64) -> Size? {
 }
 
 // From the lowest result that was found to the highest. Rounding may have hidden `blur` more.
-type Width { size: Exact, blur: F64 }
+// If that's too much for floats to steer the searches by, it `is_coarse`.
+type Width { size: Exact, blur: F64, is_coarse: Bool }
 
-fn width(calibration: Calibration, bounds: Bounds, work: Size) -> Width {
+// Finds out whether floats are too coarse, unless it's told, since that takes calls to the C code.
+fn width(calibration: Calibration, bounds: Bounds, work: Size, is_coarse: Bool? = none) -> Width {
   formula = calibration.formula
   inputs = calibration.inputs()
   radius = bounds.seen.range().radius()
   highest = highest_point(formula, inputs, radius, work / 2)
   lowest = highest_point(:negate(formula), inputs, radius, work / 2)
-  Width {
-    size: result_at(highest, calibration, bounds)
-      .subtract(result_at(lowest, calibration, bounds))
-      .abs(),
-    blur: blur_at(formula, inputs, highest) + blur_at(formula, inputs, lowest),
+  var blur = blur_at(formula, inputs, highest) + blur_at(formula, inputs, lowest)
+  if is_coarse is none {
+    blur += rounding_at(formula, highest) + rounding_at(formula, lowest)
   }
+
+  limits = bounds.range.to_range()
+  (top, bottom) = (as_typed(highest, calibration), as_typed(lowest, calibration))
+  size = checked_sample(calibration, top, limits)
+    .subtract(checked_sample(calibration, bottom, limits))
+    .abs()
+  if not (is_coarse else (blur > most_noise * rough_size(size))) {
+    return Width { size, blur, is_coarse: false }
+  }
+
+  high = furthest_result(calibration, limits, :upper, top, work / 2)
+  low = furthest_result(calibration, limits, :lower, bottom, work / 2)
+  Width { size: high.subtract(low).abs(), blur, is_coarse: true }
 }
 
-// Works out a result without floats, and with a typed end or middle in place of a float beside it.
-fn result_at(point: Point, calibration: Calibration, bounds: Bounds) -> Exact {
-  typed = List.filled_by(point.size, i => {
+// How much the rounding inside the formula could move its result at one point.
+fn rounding_at(formula: Formula, point: Point) -> F64 {
+  range = formula.range_over(point.map(Interval.at))
+  range.high - range.low
+}
+
+fn rough_size(size: Exact) -> F64 { size.float_below() else F64.max_value() }
+
+// The point without floats, and with a typed end or middle in place of a float beside it.
+fn as_typed(point: Point, calibration: Calibration) -> List<Exact> {
+  List.filled_by(point.size, i => {
     calibration.measurements[i].range.exact.nearest(Exact.of_float(point[i]))
   })
-
-  checked_sample(calibration, typed, bounds.range.to_range())
 }

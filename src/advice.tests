@@ -64,6 +64,33 @@ test "when the work runs out, there's still an estimate" {
   expect advice_for(file, work: 0) is some(chosen) and 0.0 < chosen.gain <= 1.0
 }
 
+// Two gauges' expansions, whose ratio is 1 to more digits than a float has.
+fn advice_on_expansion(a: Str, b: Str, t: Str) -> Text {
+  formula = "abs((1 + a * (t - 20)) / (1 + b * (t - 20)) - 1)"
+  chosen =
+    advice_for("formula: {formula}\ntolerance: 1\na = {a}\nb = {b}\nt = {t}") else return "none"
+  "{chosen.name} {chosen.gain.to_fixed(2)}"
+}
+
+// The gains were worked out in fractions. Floats alone gave a 0.77, b 1.00 and none.
+test "a change that's too fine for the floats inside the formula is still seen" {
+  expect advice_on_expansion(
+    "1.150000115e-5 +/- 9.2e-12",
+    "1.149999655e-5 +/- 4.6e-12",
+    "20.00001 +/- 8e-6",
+  ) == "a 0.50"
+  expect advice_on_expansion(
+    "1.149999999195e-5 +/- 5.75e-15",
+    "1.14999999425e-5 +/- 5.75e-14",
+    "19.999999998 +/- 1.8e-8",
+  ) == "t 0.90"
+  expect advice_on_expansion(
+    "1.15000000092e-5 +/- 8.05e-15",
+    "1.149999999977e-5 +/- 9.2e-16",
+    "19.999999988 +/- 6e-9",
+  ) == "a 0.59"
+}
+
 // The rest checks the advice against a model, on formulas whose true range is easy to work out.
 // Each is a function of a ratio that only rises or only falls as any one measurement moves, so the
 // ratio's extremes are at corners. Which corners depends on the other measurements.

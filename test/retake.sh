@@ -17,5 +17,9 @@ expect() {
 # Ten peaks, of which the last counts twice: 2 / 11.
 expect "$(sum_of 'X * (1 - X)') + j * (1 - j)" j 18
 
+# The same peaks, on a scale that's too fine for floats, so that it searches without them too.
+# That search stops 1% short of each peak, and may give either percentage within a point of 18.2.
+expect "(1 + 1e-20 * ($(sum_of 'X * (1 - X)') + j * (1 - j))) - 1" j '1[89]'
+
 # A standard deviation, which is a ten-way tie: 1 - sqrt(8.9 / 10).
 expect "sqrt(($(sum_of "(X - ($(sum_of X)) / 10)^2")) / 9)" a 6

@@ -1,0 +1,88 @@
+// Looks for a formula's lowest or highest result without floats. That's slow, so the advice only
+// does it when floats are too coarse to tell the results apart, as in (1 + tiny) - 1.
+import ./calibration { Calibration }
+import ./exact { Exact }
+import ./extremes { Side }
+import ./samples { checked_sample }
+import ./verdict { Range }
+
+// A step of the formula without floats counts as this many steps of work.
+const exact_step_cost = 50
+
+// Enough to come within 0.1% of the foot of a square root, which is the steepest that there is.
+const halvings = 24
+
+// Returns the furthest result on one side that it finds in `work` steps. It takes the best of
+// `start` and the corners, and then moves one measurement at a time, by shorter and shorter
+// strides.
+pub fn furthest_result(
+  calibration: Calibration,
+  bounds: Range,
+  side: Side,
+  start: [Exact],
+  work: Size,
+) -> Exact {
+  census = calibration.formula.census()
+  ranges = calibration.measurements.map(measurement => measurement.range.exact)
+  movable = census.uses.keys().filter(index => ranges[index].low != ranges[index].high)
+  tries = work / exact_step_cost / (census.steps + ranges.size)
+  reached = checked_sample(calibration, start, bounds)
+  var climb = Climb { calibration, bounds, side, best: start, reached }
+
+  // If there are too many corners to try them all, the work is better spent on moves.
+  corners = if Int(2).checked_pow(movable.size) is some(count) and count <= tries / 2 {
+    count
+  } else {
+    0
+  }
+
+  for corner in 0..corners {
+    var point = copy start, choices = corner
+    for index in movable {
+      point[index] = if choices % 2 == 0 { ranges[index].low } else { ranges[index].high }
+      choices /= 2
+    }
+
+    climb.visit(point)
+  }
+
+  for turn in 0..min(halvings * movable.size, (tries - corners) / 2) {
+    index = movable[turn % movable.size]
+    climb.try_both_ways(index, share: F64(0.5).powi(turn / movable.size))
+  }
+
+  climb.reached
+}
+
+// `best` is the furthest point so far, and `reached` is the result there.
+type Climb {
+  calibration: read Calibration,
+  bounds: read Range,
+  side: Side,
+  best: List<Exact>,
+  reached: Exact,
+}
+
+// Moves a measurement down and up by a share of its range, but not past its ends.
+fn Climb.try_both_ways(edit self, index: Size, share: F64) {
+  range = @calibration.measurements[index].range.exact
+  stride = range.high.subtract(range.low).multiply(Exact.of_float(share))
+  for moved in [@best[index].subtract(stride), @best[index].add(stride)] {
+    var point = copy @best
+    point[index] = range.nearest(moved)
+    @visit(point)
+  }
+}
+
+fn Climb.visit(edit self, take point: List<Exact>) {
+  value = checked_sample(@calibration, point, @bounds)
+  is_further = match @side {
+    :lower => not @reached.is_at_most(value)
+    :upper => not value.is_at_most(@reached)
+  }
+
+  if is_further {
+    @best = point
+    @reached = value
+  }
+}
