@@ -44,3 +44,55 @@ test "a formula that would overflow the stack is refused" {
   expect complaint(each("(", "-").repeat(5000) + "x") == "1: the formula is nested too deeply"
   expect complaint("x" + "+x".repeat(5000)) == "1: a formula can't be longer than 10000 characters"
 }
+
+// The proofs start from the formula that was read, so the rest checks that it's the one that was
+// written. It builds a formula and its text side by side, with only the parentheses that it needs.
+type Binding = sum | product | signed | term
+data Written { formula: Formula, text: Text, binding: Binding }
+
+fn written(take formula: Formula, text: Str, binding: Binding) -> Written {
+  Written { formula, text, binding }
+}
+
+// The text for a place that needs it to bind at least this tightly.
+fn Written.at(self, binding: Binding) -> Text {
+  if Int(@binding) >= Int(binding) { @text } else { "({@text})" }
+}
+
+type Operator = add | subtract | multiply | divide | negate | cube | abs | root
+
+fn apply(operator: Operator, a: Written, b: Written) -> Written {
+  (left, right) = (a.formula, b.formula)
+  match operator {
+    :add => written(:add(left, right), "{a.text} + {b.at(:product)}", :sum)
+    :subtract => written(:subtract(left, right), "{a.text}-{b.at(:product)}", :sum)
+    :multiply => written(:multiply(left, right), "{a.at(:product)}*{b.at(:signed)}", :product)
+    :divide => {
+      divisor = Operand { formula: right, text: b.at(:signed) }
+      written(:divide(left, divisor), "{a.at(:product)} / {divisor.text}", :product)
+    }
+    :negate => written(:negate(left), "-{a.at(:signed)}", :signed)
+    :cube => written(:power(left, 3), "{a.at(:term)}^3", :signed)
+    :abs => written(:abs(left), "abs({a.text})", :term)
+    :root => written(:square_root(Operand { formula: left, text: a.text }), "sqrt({a.text})", :term)
+  }
+}
+
+// Applies an operator to two of the latest four parts.
+type Back = Int where 1 <= it <= 4
+data Step { operator: Operator, left: Back, right: Back }
+
+// Each step can double the text, and this keeps it within the limit on a formula's size.
+type Steps = List<Step> where it.size <= 9
+
+test "a formula is read as it was written, with each divisor's own text" (steps: Steps) {
+  number = Number.new(Exact.parse("0.025")) else panic("it's within the floats")
+  var parts: List<Written> = [written(:number(number), "2.5e-2", :term)]
+  for index, name in ["x", "y", "z"] { parts.push(written(:measurement(index), name, :term)) }
+
+  for step in steps {
+    made = apply(step.operator, parts[parts.size - step.left], parts[parts.size - step.right])
+    expect parse(made.text) == made.formula
+    parts.push(made)
+  }
+}
