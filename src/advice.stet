@@ -27,6 +27,8 @@ pub fn worth_retaking(
   bounds: Bounds,
   work: Size = default_work,
 ) -> Advice? {
+  claim if succeeds { checked_sample never failed }
+
   // Every gain depends on the whole width, so that gets a quarter of the work.
   whole = width(calibration, bounds, work / 4)
 

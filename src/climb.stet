@@ -22,6 +22,8 @@ pub fn furthest_result(
   start: [Exact],
   work: Size,
 ) -> Exact {
+  claim if succeeds { checked_sample never failed }
+
   census = calibration.formula.census()
   ranges = calibration.measurements.map(measurement => measurement.range.exact)
   movable = census.uses.keys().filter(index => ranges[index].low != ranges[index].high)

@@ -3,7 +3,7 @@
 //
 // A *probe* is a piece whose repeated measurements are each pinned to one value. Apart from
 // rounding, the interval rules give its range exactly.
-import ./formula { Formula }
+import ./formula { Formula, Undefined }
 import ./interval { Interval }
 import ./pieces { Piece, with_input }
 
@@ -22,6 +22,8 @@ pub type Extremes { lowest: Piece, highest: Piece }
 // Starts from the middle, and tries each repeated measurement at its ends in turn. That finds the
 // true extremes of a formula that only rises or only falls with each measurement.
 pub fn Extremes.find(formula: Formula, inputs: [Interval]) -> Extremes {
+  claim if fails Undefined { risk, operand, .. } { formula.runs_risk(risk, operand) }
+
   middle = probe_middle(formula, inputs)
   var extremes = Extremes { lowest: middle, highest: middle }
   for index in formula.census().repeated() {

@@ -43,6 +43,10 @@ pub fn tighten(
   var pieces = safe_pieces(formula, inputs, max_splits)
   var seen = Extremes.find(formula, inputs)
   for side in Side.all {
+    invariant every point: List<F64> {
+      if is_inside(point, inputs) { is_covered(pieces, formula, point) }
+    }
+
     invariant if has_rounded_outward() {
       every truth: Truth {
         if truth.is_in(inputs) { is_held(pieces, formula, truth) }
@@ -98,6 +102,12 @@ fn refined(
 
     (lower, upper) = split(formula, furthest.inputs) else break
     (first, second) = (Piece.new(formula, lower), Piece.new(formula, upper))
+    prove every point: List<F64> {
+      if furthest.covers(formula, point) {
+        first.covers(formula, point) or second.covers(formula, point)
+      }
+    }
+
     prove if has_rounded_outward() {
       every truth: Truth {
         if furthest.holds(formula, truth) {
