@@ -73,25 +73,45 @@ agree to about 14 digits. In either case the line gives the best estimate so far
 and its name or percentage may be off by more than a point.
 
 ## What's proved, checked and tested
-**Proved,** for every run that gives a verdict:
-- It says pass exactly when all of the range that it shows is within tolerance, and fail exactly
-  when all of it is outside. These are exact comparisons of decimals.
-- Wherever the measurements are in their ranges, the formula's result *in ordinary floats* is within
-  the bounds. So every interval rule takes the right ends, and splitting loses nothing.
-- It never divides by a range that includes zero.
+The proofs start from the calibration as it was read, and end at the text that's printed. They say
+nothing of a run that crashes or never ends.
+
+**Proved, provided that the C code rounds correctly:**
+- Wherever the measurements are in their ranges, the *true* answer is in the range that's shown.
+  That's the answer in exact fractions, from the decimals of the ranges and of the formula's own
+  numbers, with square roots taken to 1,074 decimal places or any number more. So splitting loses no
+  value, even one that falls between two floats.
+- It never says pass if the true answer could be out of tolerance, or fail if it could be within.
+- If a divisor is zero for any values in the ranges, or a square root's operand is negative, there's
+  no verdict.
+
+**Proved, whatever the C code returns:**
+- The report's title is PASS exactly when all of the range that it shows is within the tolerance,
+  and FAIL exactly when all of it is outside. These are exact comparisons of decimals. Once the
+  report is printed, the exit code is the one for that title.
+- The formula's result *in ordinary floats* is within the bounds.
 - Shortening the bounds for the report never narrows them, and never changes the verdict.
+- It never divides by a range that includes zero. When it stops because of a divisor, it names one
+  of the formula's own divisors, says that it might be zero, and exits with 4.
+- There's no verdict unless 128 samples of this calibration were checked against the bounds that
+  are then shortened and shown, and no sample was outside them.
 
 **Checked on every run:**
-- The floats that stand for a typed range are at or outside its ends.
+- The floats that stand for a typed number or range are at or outside its ends.
 - Each pair from the C code is in order, with the ordinary float result between its ends.
-- 128 sampled results, worked out to 1,074 decimal places with no floats, are within the bounds. So
-  are the lowest and highest results that the advice finds.
+- Those 128 sampled results, worked out to 1,074 decimal places with no floats, are within the
+  bounds. So is each result that the advice works out in that way.
 
 **Only tested:**
-- That the C code rounds correctly, and restores the rounding mode. The step from the result in
-  floats to the *true* result rests on that rounding. test/against_fractions.py checks the whole
-  program against Python's fractions.
-- Reading the file, finding a float's exact value, and printing the numbers and messages.
+- That the C code rounds correctly, and restores the rounding mode. src/rounding.tests runs the very
+  condition that the proofs assume, on floats of every size. test/against_fractions.py checks the
+  whole program against Python's fractions.
+- Reading the file, including each divisor's text, and writing out a number's digits.
+- Which trouble is named: that it's a divisor that might be zero and not a safe one, and that a
+  square root or an overflow beside it doesn't hide it.
+- That a pair that's out of order ends the run, whichever stage asked for it.
+- Where the samples fall, and their arithmetic.
 - That a sound calibration gets a verdict at all, and how tight its bounds get.
 - Which measurement is named, and its percentage. src/advice.tests compares them with the true
-  narrowing, on drawn formulas whose ranges can be worked out directly.
+  narrowing, on drawn formulas whose ranges can be worked out directly. test/bench_readings.py does
+  so for up to eight narrow readings, such as `9.998 +/- 0.003`.
