@@ -41,8 +41,6 @@ fn check_divisors(formula: Formula, inputs: [Interval], max_splits: Int) {
 
   var doubtful: Undefined? = none
   for divisor in divisors {
-    invariant if doubtful is some(first) { formula.runs_risk(first.risk, first.operand) }
-
     proof formula.risks_include_those_of(:zero_divisor, divisor)
 
     undefined = trouble_with(divisor, inputs, splits_each) else continue

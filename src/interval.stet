@@ -81,6 +81,7 @@ pub fn Interval.negate(self) -> Interval {
     if @holds(x) { result.holds(x.negate()) }
   }
 
+  // Neither end is rounded.
   proof exact.negating_is_exact(@low)
   proof exact.negating_is_exact(@high)
 
@@ -228,6 +229,7 @@ fn spanning(a: Pair, b: Pair, c: Pair, d: Pair) -> Interval {
   claim every x: Fraction {
     if a.holds(x) or b.holds(x) or c.holds(x) or d.holds(x) { result.holds(x) }
   } by {
+    // The result reaches at least as far as each corner.
     pair_is_held(x, a, result)
     pair_is_held(x, b, result)
     pair_is_held(x, c, result)

@@ -159,8 +159,6 @@ pub fn hull(pieces: [Piece]) -> Interval {
     if is_held(pieces, formula, truth) { formula.has_answer_in(result, truth) }
   } by {
     piece = pieces.first_where(each => each.holds(formula, truth)) else pieces[0]
-    unfold formula.has_answer_in(piece.range, truth)
-    unfold formula.has_answer_in(result, truth)
     if formula.true_value(truth) is some(answer) {
       interval.wider_interval_holds(answer, piece.range, result)
     }

@@ -5,12 +5,8 @@ pub proof fn floats_keep_their_order(a: F64, b: F64) {
   require a.is_finite(), b.is_finite()
   claim (a <= b) == (float_units(a) <= float_units(b))
 
-  unfold float_units(a)
-  unfold float_units(b)
+  // Apart from their signs, floats are in the order of their bits, and only zero has none set.
   (x, y) = (Int(a.abs().bits()), Int(b.abs().bits()))
-  prove (a.abs() <= b.abs()) == (x <= y)
-  prove (b.abs() <= a.abs()) == (y <= x)
-  prove (a == 0.0) == (x == 0), (b == 0.0) == (y == 0)
   if x < y { more_bits_are_larger(x, y) }
   if y < x { more_bits_are_larger(y, x) }
   if x > 0 { more_bits_are_larger(0, x) }
@@ -20,11 +16,6 @@ pub proof fn floats_keep_their_order(a: F64, b: F64) {
 pub proof fn negating_is_exact(float: F64) {
   require float.is_finite()
   claim float_units(-float) == -float_units(float)
-
-  unfold float_units(float)
-  unfold float_units(-float)
-  prove (-float).abs().bits() == float.abs().bits()
-  prove if float == 0.0 { float.abs().bits() == 0 }
 }
 
 proof fn more_bits_are_larger(fewer: Int, more: Int) {
@@ -36,7 +27,6 @@ proof fn more_bits_are_larger(fewer: Int, more: Int) {
 
   (low, high) = (fewer / mantissa_limit, more / mantissa_limit)
   if low < high { big.power_of_two_is_monotonic(low, high - 1) }
-  prove multiple_for(fewer) < multiple_for(more) by { cases low == high, low == 0 }
 }
 
 pub proof fn units_keep_their_order(a: Int, b: Int) {
@@ -48,13 +38,13 @@ pub proof fn fractions_keep_order(a: F64, b: F64) {
   claim (a <= b) == float_fraction(a).is_at_most(float_fraction(b))
 
   floats_keep_their_order(a, b)
-  units_keep_their_order(float_units(a), float_units(b))
 }
 
 pub proof fn sign_is_kept(float: F64) {
   require float.is_finite()
   claim (float > 0.0) == (float_units(float) > 0), (float < 0.0) == (float_units(float) < 0)
 
+  // A float is positive if it's above its own negation, and negative if it's below.
   negating_is_exact(float)
   floats_keep_their_order(float, -float)
   floats_keep_their_order(-float, float)

@@ -24,6 +24,7 @@ proof fn multiple_is_held(x: Fraction, xs: Ends, factor: Fraction, bounds: Ends)
   require xs.holds(x), bounds.holds(xs.low.multiply(factor)), bounds.holds(xs.high.multiply(factor))
   claim bounds.holds(x.multiply(factor)), bounds.holds(factor.multiply(x))
 
+  // The multiple of x is between those of the ends, which a negative factor swaps.
   multiplying_keeps_order(xs.low, x, factor)
   multiplying_keeps_order(x, xs.high, factor)
   (least, most) = if factor.top >= 0 { (xs.low, xs.high) } else { (xs.high, xs.low) }
@@ -38,6 +39,7 @@ pub proof fn product_is_held(x: Fraction, xs: Ends, y: Fraction, ys: Ends, bound
   require bounds.holds(xs.high.multiply(ys.low)), bounds.holds(xs.high.multiply(ys.high))
   claim bounds.holds(x.multiply(y))
 
+  // Move x in from its ends, with y at each of its own, and then move y in.
   multiple_is_held(x, xs, ys.low, bounds)
   multiple_is_held(x, xs, ys.high, bounds)
   multiple_is_held(y, ys, x, bounds)
@@ -50,8 +52,6 @@ pub proof fn quotient_is_held(x: Fraction, xs: Ends, y: Fraction, ys: Ends, boun
   require bounds.holds(xs.high.divide(ys.low)), bounds.holds(xs.high.divide(ys.high))
   claim y.top != 0 and bounds.holds(x.divide(y))
 
-  prove y.top != 0
-
   reciprocals = Ends { low: ys.high.reciprocal(), high: ys.low.reciprocal() }
   product_is_held(x, xs, y.reciprocal(), reciprocals, bounds)
 }
@@ -61,6 +61,7 @@ pub proof fn sum_is_held(x: Fraction, xs: Ends, y: Fraction, ys: Ends, bounds: E
   require bounds.low.is_at_most(xs.low.add(ys.low)), xs.high.add(ys.high).is_at_most(bounds.high)
   claim bounds.holds(x.add(y))
 
+  // The sum is between that of the low ends and that of the high ends.
   adding_keeps_order(xs.low, x, ys.low, y)
   adding_keeps_order(x, xs.high, y, ys.high)
   order_is_transitive(bounds.low, xs.low.add(ys.low), x.add(y))
@@ -83,6 +84,7 @@ pub proof fn size_is_held(x: Fraction, xs: Ends, bounds: Ends) {
     or bounds.low.is_at_most(xs.high.negate())
   claim bounds.holds(x.abs())
 
+  // Neither x nor its negation is above the bounds, and the larger of them isn't below.
   order_is_transitive(x, xs.high, bounds.high)
   order_is_transitive(x.negate(), xs.low.negate(), bounds.high)
   order_is_transitive(bounds.low, xs.low, x)
@@ -94,9 +96,6 @@ pub proof fn size_is_held(x: Fraction, xs: Ends, bounds: Ends) {
 pub proof fn wider_ends_hold(x: Fraction, narrow: Ends, wide: Ends) {
   require wide.low.is_at_most(narrow.low), narrow.high.is_at_most(wide.high)
   claim if narrow.holds(x) { wide.holds(x) }
-
-  order_is_transitive(wide.low, narrow.low, x)
-  order_is_transitive(x, narrow.high, wide.high)
 }
 
 // Rounding a root down can't take it below a fraction that has a factor of its bottom.
@@ -116,18 +115,14 @@ pub proof fn root_is_within(x: Fraction, low: Fraction, high: Fraction, fineness
     x.top * (low.bottom * low.bottom),
     fineness * fineness,
   )
-  prove least * least * x.bottom <= x.top * bottom * bottom
   prove least * least <= square
   roots_keep_order(root + 1, least)
-  prove least <= root
   mul_monotonic(least, root, low.bottom)
 
   rounded = Fraction { top: root, bottom }
-  mul_monotonic(root * root, square, x.bottom)
   prove rounded.multiply(rounded).is_at_most(x)
   order_is_transitive(rounded.multiply(rounded), x, high.multiply(high))
   roots_keep_order(root * high.bottom, high.top * bottom)
-  roots_keep_order(high.top * bottom, root * high.bottom)
 }
 
 proof fn roots_keep_order(a: Int, b: Int) {

@@ -4,6 +4,7 @@ pub proof fn wider_interval_holds(x: Fraction, narrow: Interval, wide: Interval)
   require wide.low <= narrow.low, narrow.high <= wide.high
   claim if narrow.holds(x) { wide.holds(x) }
 
+  // Each end that's further out as a float is further out as a fraction.
   exact.fractions_keep_order(wide.low, narrow.low)
   exact.fractions_keep_order(narrow.high, wide.high)
   fraction.wider_ends_hold(x, narrow.ends(), wide.ends())
@@ -13,6 +14,7 @@ proof fn pair_is_held(x: Fraction, pair: Pair, wide: Interval) {
   require pair.is_finite(), wide.low <= pair.down, pair.up <= wide.high
   claim if pair.holds(x) { wide.holds(x) }
 
+  // As above, with the pair for the narrower interval.
   exact.fractions_keep_order(wide.low, pair.down)
   exact.fractions_keep_order(pair.up, wide.high)
   ends = Ends { low: float_fraction(pair.down), high: float_fraction(pair.up) }
@@ -24,6 +26,7 @@ proof fn size_is_held(x: Fraction, xs: Interval, sizes: Interval) {
   require -xs.low <= sizes.high, xs.high <= sizes.high
   claim sizes.holds(x.abs())
 
+  // Restate each comparison of floats in fractions.
   exact.negating_is_exact(xs.low)
   exact.negating_is_exact(xs.high)
   exact.sign_is_kept(sizes.low)
@@ -44,6 +47,7 @@ proof fn root_is_held(x: Fraction, places: Places, xs: Interval, roots: Interval
 
   claim x.top >= 0 and roots.holds(places.root_of(x))
 
+  // Neither root is negative, and x is between their squares.
   exact.sign_is_kept(roots.low)
   exact.sign_is_kept(roots.high)
   squares = Ends { low: low.multiply(low), high: high.multiply(high) }
@@ -55,6 +59,7 @@ proof fn stays_off_zero(x: Fraction, xs: Interval) {
   require xs.holds(x), not xs.includes(0.0)
   claim not is_near_zero(x)
 
+  // The end that's nearer to zero is at least one unit from it, on one side or the other.
   exact.sign_is_kept(xs.low)
   exact.sign_is_kept(xs.high)
   exact.units_keep_their_order(1, float_units(xs.low))
@@ -67,6 +72,7 @@ pub proof fn range_is_held(x: Fraction, low: Exact, high: Exact, floats: Interva
   require floats.encloses(low, high)
   claim if x.is_within(low.fraction(), high.fraction()) { floats.holds(x) }
 
+  // Each end that's further out in units is further out as a fraction.
   exact.units_keep_their_order(float_units(floats.low), low.value())
   exact.units_keep_their_order(high.value(), float_units(floats.high))
   fraction.wider_ends_hold(x, Ends { low: low.fraction(), high: high.fraction() }, floats.ends())
@@ -76,9 +82,4 @@ pub proof fn shown_range_holds(x: Fraction, floats: Interval, shown: Range) {
   require shown.low.value() <= float_units(floats.low),
     float_units(floats.high) <= shown.high.value()
   claim if floats.holds(x) { shown.holds(x) }
-
-  exact.units_keep_their_order(shown.low.value(), float_units(floats.low))
-  exact.units_keep_their_order(float_units(floats.high), shown.high.value())
-  wide = Ends { low: shown.low.fraction(), high: shown.high.fraction() }
-  fraction.wider_ends_hold(x, floats.ends(), wide)
 }

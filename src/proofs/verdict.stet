@@ -5,6 +5,7 @@ proof fn verdict_covers_fractions(x: Fraction, range: Range, tolerance: Range) {
   claim if range.is_all_within(tolerance) { tolerance.holds(x) }
   claim if range.is_all_outside(tolerance) { not tolerance.holds(x) }
 
+  // x is between the range's ends, so it's on the same side of a limit as they both are.
   exact.units_keep_their_order(tolerance.low.value(), range.low.value())
   exact.units_keep_their_order(range.high.value(), tolerance.high.value())
   exact.units_keep_their_order(tolerance.low.value(), range.high.value())
