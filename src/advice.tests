@@ -43,6 +43,11 @@ test "rounding doesn't pass for a gain" {
   expect advice("abs(x - y)", "0.1 +/- 1e-20", "0.1 +/- 2e-20") == "none"
 }
 
+test "a measurement is named even if its whole range is between two floats" {
+  // These are optical frequencies in hertz, where floats are 0.0625 apart.
+  expect advice("x - y", "429228004229873.15 +/- 0.02", "429228004229873 +/- 0.001") == "x 0.95"
+}
+
 test "rounding doesn't break a tie" {
   formula = each("x - y", "abs(x - y)", "sqrt(abs(x - y))")
   (x, y) =
