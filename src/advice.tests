@@ -48,6 +48,29 @@ test "a measurement is named even if its whole range is between two floats" {
   expect advice("x - y", "429228004229873.15 +/- 0.02", "429228004229873 +/- 0.001") == "x 0.95"
 }
 
+type Digit = Int where 1 <= it <= 9
+type Fineness = Int where 10 <= it <= 30
+data Reading { tenths: Digit, margin: Digit }
+
+test "each term's gain is its share of the margins, however fine they are" (
+  x: Reading,
+  y: Reading,
+  places: Fineness,
+) {
+  name = if x.margin >= y.margin { "x" } else { "y" }
+  share = F64(max(x.margin, y.margin)) / F64(x.margin + y.margin)
+  file = """
+    formula: x - y
+    tolerance: 1e9
+    x = 0.{x.tenths} +/- {x.margin}e-{places}
+    y = 0.{y.tenths} +/- {y.margin}e-{places}
+    """
+
+  expect advice_for(file) is some(chosen)
+    and chosen.name == name
+    and chosen.gain.is_near(share, 1e-9)
+}
+
 test "rounding doesn't break a tie" {
   formula = each("x - y", "abs(x - y)", "sqrt(abs(x - y))")
   (x, y) =
