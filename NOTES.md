@@ -37,8 +37,7 @@
 - Two narrowings are a tie if they differ by less than a billionth of the width, and a smaller
   narrowing counts as none. That margin grows where rounding could hide more, up to a tenth of a
   percentage point.
-- A measurement whose range falls between two neighboring floats, such as `0.1 +/- 1e-20`, isn't
-  named, since knowing it exactly wouldn't change the range that's shown.
+- Nothing is named if the true range is narrower than the smallest float, about 5e-324.
 - A measurement that the formula doesn't use is allowed, and is listed in the report.
 - The same file always gets the same report.
 - A number has to be below 1e308 and have at most 1,074 decimal places. One that doesn't is refused,

@@ -40,12 +40,13 @@ test "nothing is named if nothing would help" {
 
 test "rounding doesn't pass for a gain" {
   expect advice("x / 3 * 3 - x", "1 to 3", "0") == "none"
-  expect advice("abs(x - y)", "0.1 +/- 1e-20", "0.1 +/- 2e-20") == "none"
+  expect advice("x / 3 * 3 - x", "0.1 +/- 1e-20", "0") == "none"
 }
 
 test "a measurement is named even if its whole range is between two floats" {
   // These are optical frequencies in hertz, where floats are 0.0625 apart.
   expect advice("x - y", "429228004229873.15 +/- 0.02", "429228004229873 +/- 0.001") == "x 0.95"
+  expect advice("abs(x - y)", "0.1 +/- 1e-20", "0.1 +/- 2e-20") == "y 0.67"
 }
 
 type Digit = Int where 1 <= it <= 9

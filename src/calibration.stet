@@ -22,8 +22,7 @@ pub fn Given.pinned(self) -> Given {
   Given { exact, floats: Interval.around(exact) else panic("both ends are within the floats") }
 }
 
-// Whether knowing it exactly would make any difference to the floats that stand for it.
-pub fn Given.can_narrow(self) -> Bool { @pinned().floats != @floats }
+pub fn Given.can_narrow(self) -> Bool { @exact.low != @exact.high }
 
 pub data Measurement { name: Text, range: Given }
 
