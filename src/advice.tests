@@ -24,6 +24,12 @@ test "a measurement that cancels out, or isn't used, isn't named" {
   expect advice("y", "0 to 100", "0 to 1") == "y 1.00"
 }
 
+test "measurements that aren't used don't take the work from those that are" {
+  var file = "formula: 100 * x * (x - 1) * (x + 1) + y\ntolerance: 1e9\nx = -1 to 1\ny = 0 to 1\n"
+  for number in 0..1000 { file.add("spare{number} = 1\n") }
+  expect advice_for(file, work: 10_000)?.name == "x"
+}
+
 test "an effect that peaks inside a range is seen" {
   expect advice("100 * x * (x - 1) * (x + 1) + y", "-1 to 1", "0 to 1") == "x 0.99"
 }
