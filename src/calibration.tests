@@ -10,6 +10,22 @@ test "a file may have comments, blank lines and any order" {
   expect "{calibration.tolerance.exact}" == "3 to 3"
 }
 
+test "later stages get the same calibration with or without the unused lines" (used: [Bool; 8]) {
+  var formula = "0", all_lines = "", used_lines = ""
+  for index, is_used in used {
+    line = "m{index} = {index} to 9\n"
+    all_lines.add(line)
+    if is_used {
+      formula = "m{index} - {formula}"
+      used_lines.add(line)
+    }
+  }
+
+  padded = parse("formula: {formula}\ntolerance: 0\n{all_lines}")
+  bare = parse("formula: {formula}\ntolerance: 0\n{used_lines}")
+  expect padded.formula == bare.formula and padded.measurements == bare.measurements
+}
+
 fn tolerance(text: Str) -> Text {
   calibration = parse("formula: 1\ntolerance: {text}") catch mistake { return mistake.message }
   "{calibration.tolerance.exact}"
