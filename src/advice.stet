@@ -37,8 +37,8 @@ pub fn worth_retaking(
   if whole_size == 0.0 { return none }
 
   measurements = calibration.measurements
-  used = calibration.formula.census().uses.keys().sorted()
-  candidates = used.filter(index => measurements[index].range.can_narrow())
+  positions = List.filled_by(measurements.size, index => index)
+  candidates = positions.filter(index => measurements[index].range.can_narrow())
 
   var gains = List<F64>(), blur = whole.blur, retaken = copy calibration
   for index in candidates {

@@ -96,7 +96,7 @@ pub fn assess(calibration: Calibration) -> Assessment {
     verdict: judge(range, tolerance),
     bounds,
     advice,
-    unused_names: calibration.unused_names(),
+    unused_names: calibration.unused_names,
   }
 }
 

@@ -26,7 +26,12 @@ pub fn Given.can_narrow(self) -> Bool { @exact.low != @exact.high }
 
 pub data Measurement { name: Text, range: Given }
 
-pub data Calibration { formula: Formula, tolerance: Given, measurements: List<Measurement> }
+pub data Calibration {
+  formula: Formula,
+  tolerance: Given,
+  measurements: List<Measurement>,  // those that the formula uses, in the order of the file
+  unused_names: List<Text>,         // the others, which may be a sign of a slip in the formula
+}
 
 // Whether each measurement is in its range, exactly as that was typed.
 pub spec fn Calibration.allows(self, truth: Truth) -> Bool {
@@ -47,17 +52,6 @@ pub fn Calibration.inputs(self) -> List<Interval> {
   }
 
   @measurements.map(measurement => measurement.range.floats)
-}
-
-// The measurements that the formula never mentions, which may be a sign of a slip in it.
-pub fn Calibration.unused_names(self) -> List<Text> {
-  uses = @formula.census().uses
-  var names = List<Text>()
-  for index, measurement in @measurements {
-    if not uses.has(index) { names.push(measurement.name) }
-  }
-
-  names
 }
 
 // A mistake in the file, with its place if it has one.
@@ -81,11 +75,36 @@ pub fn parse(text: Str) -> Calibration {
     draft.read_line(index, line) catch e { fail Mistake.on_line(index, e) }
   }
 
-  (index, unread) = draft.formula else fail Mistake { message: "there's no formula: line" }
-  var input = copy unread
-  formula = read_formula(edit input, draft.names) catch e { fail Mistake.on_line(index, e) }
+  unused_names = draft.remove_unused()
+  formula = draft.parsed_formula()
   tolerance = draft.tolerance else fail Mistake { message: "there's no tolerance: line" }
-  Calibration { formula, tolerance, measurements: draft.measurements }
+  Calibration { formula, tolerance, measurements: draft.measurements, unused_names }
+}
+
+fn Draft.parsed_formula(self) -> Formula {
+  (index, unread) = @formula else fail Mistake { message: "there's no formula: line" }
+  var input = copy unread
+  read_formula(edit input, @names) catch e { fail Mistake.on_line(index, e) }
+}
+
+// Removes the measurements that the formula never mentions, or every split would copy them, and
+// returns their names. The rest get new positions.
+fn Draft.remove_unused(edit self) -> List<Text> {
+  uses = @parsed_formula().census().uses
+  listed = replace(edit @measurements, [])
+  @names.clear()
+
+  var unused_names = List<Text>()
+  for index, measurement in listed {
+    if uses.has(index) { @add(measurement) } else { unused_names.push(measurement.name) }
+  }
+
+  unused_names
+}
+
+fn Draft.add(edit self, take measurement: Measurement) {
+  @names[measurement.name] = @measurements.size
+  @measurements.push(measurement)
 }
 
 fn Draft.read_line(edit self, index: Size, line: Str) {
@@ -104,8 +123,7 @@ fn Draft.read_line(edit self, index: Size, line: Str) {
     @tolerance = read_given(edit input)
   } else if name != "" and input.eat_token("=") {
     if @names.has(name) { fail input.error_at(start, "{name} is already given") }
-    @names[name] = @measurements.size
-    @measurements.push(Measurement { name, range: read_given(edit input) })
+    @add(Measurement { name, range: read_given(edit input) })
   } else {
     fail input.error_at(start, "expected formula:, tolerance: or a name and =")
   }
