@@ -17,3 +17,18 @@ grep -qF 'stopped early' out
 # The square root's trouble comes first, so then each of 190 nested divisors is looked at by itself.
 if run "sqrt(-x) + $(repeat '1/(1+' 190)1/(x-x+1e-9)$(repeat ')' 190)" 2> error; then exit 1; fi
 grep -qF 'the divisor (x-x+1e-9) might be zero' error
+
+# These repeat 1,600 measurements. Each takes seconds, and its limit allows for a busy machine.
+letters='a b c d e f g h i j k l m n o p q r s t u v w x y z A B C D E F G H I J K L M N'
+for first in $letters; do for second in $letters; do echo "$first$second"; done; done > names
+sum_of() { sed "s/.*/$1/" names | paste -sd +; }
+run_on_names() {
+  { printf 'formula: %s\ntolerance: -1e4 to 1e4\n' "$2"; sed 's/$/ = 1 to 2/' names; } |
+    timeout "$1" "$PROGRAM" > out
+}
+
+if run_on_names 20 "1/($(sum_of '&-&')+1e-9)" 2> error; then exit 1; fi
+grep -qF 'might be zero' error
+
+run_on_names 90 "$(sum_of '&*&')"
+grep -qF 'Result:     1600 to 6400' out
