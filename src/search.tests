@@ -1,4 +1,6 @@
+import ./calibration
 import ./helpers { parse, span }
+import ./rounding { Operation, Pair, Rounding }
 
 const far_away = Interval { low: 1e9, high: 2e9 }
 
@@ -38,4 +40,35 @@ test "when the work runs out, the bounds are loose but still hold" {
 test "the widest ranges don't overflow the search" {
   bounds = tighten(parse("x - x / 4 / 1e300"), [span(-1e308, 1e308)], far_away, work: 1000)
   expect bounds.range.low <= -1e308 and bounds.range.high >= 1e308
+}
+
+// The real C code, with a count of its calls.
+type Counted { calls_made: Int = 0 }
+
+Counted is Rounding {
+  forward square_root
+
+  fn calculate(edit self, operation: Operation, left: F64, right: F64) -> Pair {
+    @calls_made += 1
+    Rounding.calculate(operation, left, right)
+  }
+}
+
+test "every stage keeps to the limit on work, however many measurements there are" {
+  names = List.filled_by(each(1, 10, 100), index => "m{index}")
+  term = each("X", "X + X", "X - X")
+  sum = names.map(name => term.replace("X", name)).join(" + ")
+  formula = each(sum, "1 / ({sum} + 1e-9)", "sqrt(-m0) + 1 / ({sum} + 1e-9)")
+  lines = names.map(name => "{name} = 1 to 2").join("\n")
+  read = calibration.parse("formula: {formula}\ntolerance: 0\n{lines}")
+
+  work = 1000
+  var counted = Counted {}
+  with Rounding = edit counted {
+    _ = tighten(read.formula, read.inputs(), far_away, work) catch Undefined(_) {}
+  }
+
+  // A step of a sum averages one call. Each of five stages has its work, and one pass to start
+  // with.
+  expect counted.calls_made <= 5 * (work + read.formula.census().steps)
 }
