@@ -20,13 +20,18 @@ pub fn Side.reach(self, range: Interval) -> F64 {
 pub type Extremes { lowest: Piece, highest: Piece }
 
 // Starts from the middle, and tries each repeated measurement at its ends in turn. That finds the
-// true extremes of a formula that only rises or only falls with each measurement.
-pub fn Extremes.find(formula: Formula, inputs: [Interval]) -> Extremes {
+// true extremes of a formula that only rises or only falls with each measurement, unless it would
+// take more than `work` steps.
+pub fn Extremes.find(formula: Formula, inputs: [Interval], work: Size) -> Extremes {
   claim if fails Undefined { risk, operand, .. } { formula.runs_risk(risk, operand) }
 
   middle = probe_middle(formula, inputs)
   var extremes = Extremes { lowest: middle, highest: middle }
-  for index in formula.census().repeated() {
+
+  // Each measurement takes four probes.
+  census = formula.census()
+  repeated = census.repeated()
+  for index in repeated.first_items(work / (4 * census.steps)) {
     for side in Side.all {
       for end in [inputs[index].low, inputs[index].high] {
         moved = with_input(extremes.on(side).inputs, index, Interval.at(end))

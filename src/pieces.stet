@@ -49,11 +49,16 @@ pub fn with_input(inputs: [Interval], index: Size, input: Interval) -> Inputs {
   changed
 }
 
+// The inputs whose halves might give the formula a narrower range.
+fn splittable(formula: Formula, inputs: [Interval]) -> List<Size> {
+  formula.census().repeated().filter(index => inputs[index].halves() is not none)
+}
+
 // Finds the input that widens the range most, which is the one that leaves least when it's pinned.
 fn widest_input(formula: Formula, inputs: [Interval]) -> Size? {
   claim if fails Undefined { risk, operand, .. } { formula.runs_risk(risk, operand) }
 
-  candidates = formula.census().repeated().filter(index => inputs[index].halves() is not none)
+  candidates = splittable(formula, inputs)
   remaining = candidates.map(index => {
     formula.range_over(with_input(inputs, index, inputs[index].pinned())).radius()
   })
@@ -132,8 +137,11 @@ pub fn defined_pieces(formula: Formula, inputs: [Interval], max_splits: Int) -> 
       :bounded(piece) => pieces.push(piece)
       :undefined(undefined) => {
         proof formula.risks_include_those_of(undefined.risk, undefined.operand)
+        if splits >= max_splits and not splittable(undefined.operand.formula, next).is_empty() {
+          fail Undefined { ..undefined, ran_out_of_work: true }
+        }
+
         (lower, upper) = split(undefined.operand.formula, next) else fail undefined
-        if splits >= max_splits { fail Undefined { ..undefined, ran_out_of_work: true } }
         waiting.push(lower)
         waiting.push(upper)
         splits += 1

@@ -41,7 +41,7 @@ pub fn tighten(
   max_splits = work / (census.steps * (census.repeated().size + 3))
 
   var pieces = safe_pieces(formula, inputs, max_splits)
-  var seen = Extremes.find(formula, inputs)
+  var seen = Extremes.find(formula, inputs, work)
   for side in Side.all {
     invariant every point: List<F64> {
       if is_inside(point, inputs) { is_covered(pieces, formula, point) }
