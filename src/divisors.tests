@@ -57,3 +57,42 @@ test "a divisor that's safe is never blamed" {
   expect trouble("{safe.text} + {other.text}") == other.trouble
   expect trouble("{other.text} + {safe.text}") == other.trouble
 }
+
+// Each of these wraps a formula, which goes in place of the @.
+table Layer | text: Str {
+  root      | "sqrt(@)"
+  huge      | "(@)^2000"
+  lowered   | "@ - 0.5"
+  mirrored  | "x - (@)"
+  scaled    | "(@) * y"
+  shared    | "abs(@) / x"
+}
+
+// The depth is bounded to keep the test quick.
+type Layers = List<Layer> where it.size <= 4
+type Tenths = Int where 0 <= it <= 10
+
+fn layered(layers: [Layer]) -> Text {
+  var text = "y - 1"
+  for layer in layers { text = layer.text.replace("@", text) }
+  text
+}
+
+test "a divisor that's zero somewhere is named, whatever is inside it" (
+  layers: Layers,
+  x: Tenths,
+  y: Tenths,
+) {
+  inner = layered(layers)
+  at_one_point = inner.replace("x", "{10 + x}e-1").replace("y", "{2 * y}e-1")
+
+  // With no value at that point, the difference needn't be zero anywhere.
+  if trouble(at_one_point) != "none" { return }
+  divisor = "({inner} - ({at_one_point}))"
+  expect trouble("1 / {divisor}") == "zero_divisor {divisor}"
+}
+
+test "a divisor that's safe isn't blamed for what's inside it" (layers: Layers) {
+  inner = layered(layers)
+  expect trouble("1 / (1 + abs({inner}))") == trouble(inner)
+}
