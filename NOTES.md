@@ -24,8 +24,8 @@
   the work runs out. One that's within rounding of zero counts as unsafe, so `sqrt(x - 0.1)` gets no
   verdict when x starts at 0.1.
 - If several things are wrong with a formula, only one is named. A divisor that reaches zero comes
-  first, then one that wasn't cleared in time, and then a square root or an overflow. But a divisor
-  that has one of those two inside it may have no range to test, and then that's what is named.
+  first, then one that wasn't cleared in time, and then a square root or an overflow. That goes even
+  for one that's inside the divisor, as in `1 / sqrt(a - b)`.
 - The range is shown with enough digits to give its width to five, up to 17 in all, and with more
   only if the verdict needs them.
 - A result that's exactly on a limit is within tolerance. But the verdict goes by the range shown,

@@ -108,7 +108,7 @@ nothing of a run that crashes or never ends.
   whole program against Python's fractions.
 - Reading the file, including each divisor's text, and writing out a number's digits.
 - Which trouble is named: that it's a divisor that might be zero and not a safe one, and that a
-  square root or an overflow beside it doesn't hide it.
+  square root or an overflow beside it or inside it doesn't hide it.
 - That a pair that's out of order ends the run, whichever stage asked for it.
 - Where the samples fall, and their arithmetic.
 - That a sound calibration gets a verdict at all, and how tight its bounds get.

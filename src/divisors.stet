@@ -4,6 +4,7 @@ import ./formula { Formula, Number, Operand, Undefined }
 import ./interval { Interval }
 import ./pieces { Piece, defined_pieces }
 import ./rounding { BadPair, Overflow }
+import ./zeros { look_for_zero }
 
 // Like `defined_pieces`, which stops at the first trouble that it meets. That can hide a divisor,
 // so before this passes on anything else, it looks at each divisor by itself.
@@ -51,16 +52,22 @@ fn check_divisors(formula: Formula, inputs: [Interval], max_splits: Int) {
   if doubtful is some(undefined) { fail undefined }
 }
 
-// Returns none if the divisor is safe, or has no range of its own.
+// Returns none if the divisor is never zero.
 fn trouble_with(divisor: Operand, inputs: [Interval], max_splits: Int) -> Undefined? {
   // Dividing zero by it can't overflow.
   zero = Number.new(Exact.zero()) else panic("zero is a float")
   _ = defined_pieces(:divide(:number(zero), divisor), inputs, max_splits) catch e {
     match e {
-      Undefined(undefined) => return if undefined.risk == :zero_divisor { undefined } else { none }
-      Overflow(_) => return none
+      Undefined(undefined) => if undefined.risk == :zero_divisor { return undefined }
+      Overflow(_) => {}
       BadPair(bad) => fail bad
     }
+
+    // There's other trouble inside the divisor, which may be zero all the same.
+    finding = look_for_zero(divisor.formula, inputs, max_splits)
+    if finding == :cleared { return none }
+    ran_out_of_work = finding == :ran_out_of_work
+    return Undefined { risk: :zero_divisor, operand: divisor, ran_out_of_work }
   }
 
   none

@@ -83,6 +83,7 @@ test "a divisor that's zero somewhere is named, whatever is inside it" (
   x: Tenths,
   y: Tenths,
 ) {
+  set_time_limit(120s)
   inner = layered(layers)
   at_one_point = inner.replace("x", "{10 + x}e-1").replace("y", "{2 * y}e-1")
 

@@ -50,7 +50,7 @@ pub fn with_input(inputs: [Interval], index: Size, input: Interval) -> Inputs {
 }
 
 // The inputs whose halves might give the formula a narrower range.
-fn splittable(formula: Formula, inputs: [Interval]) -> List<Size> {
+pub fn splittable(formula: Formula, inputs: [Interval]) -> List<Size> {
   formula.census().repeated().filter(index => inputs[index].halves() is not none)
 }
 

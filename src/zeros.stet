@@ -1,0 +1,65 @@
+// Looks for a zero of a formula that the interval rules give up on, because of a root that might be
+// negative or a value that might be too large. This only decides which trouble is named.
+import ./formula { Formula }
+import ./interval { Exponent, Interval }
+import ./pieces { Inputs, splittable, with_input }
+import ./span { Span }
+
+pub type Finding = cleared | reaches_zero | ran_out_of_work
+
+pub fn look_for_zero(formula: Formula, inputs: [Interval], max_splits: Int) -> Finding {
+  var waiting: List<Inputs> = [inputs], splits = 0
+  while waiting.pop() is some(next) {
+    range = range_where_defined(formula, next) else continue
+    if not (range.low <= 0.0 <= range.high) { continue }
+
+    // The range may be infinite, so no input widens it most, and they take turns.
+    index = splittable(formula, next).max_by(i => next[i].radius() / inputs[i].radius())
+      else return :reaches_zero
+
+    if splits >= max_splits { return :ran_out_of_work }
+    (lower, upper) = next[index].halves() else panic("this input was chosen to be split")
+    waiting.push(with_input(next, index, lower))
+    waiting.push(with_input(next, index, upper))
+    splits += 1
+  }
+
+  :cleared
+}
+
+// Holds every value that the formula has. Returns none if it can tell that there aren't any.
+fn range_where_defined(formula: Formula, inputs: [Interval]) -> Span? {
+  range = match formula {
+    :number(number) => Span.over(number.floats)
+    :measurement(index) => Span.over(inputs[index])
+    :negate(inner) => (try range_where_defined(inner, inputs)).negate()
+    :abs(inner) => (try range_where_defined(inner, inputs)).abs()
+    :square_root(operand) => {
+      square = try range_where_defined(operand.formula, inputs)
+      if square.high < 0.0 { return none }
+      square.square_root()
+    }
+    :power(base, exponent) => power(try range_where_defined(base, inputs), exponent)
+    :add(a, b) => (try range_where_defined(a, inputs)).add(try range_where_defined(b, inputs))
+    :subtract(a, b) =>
+      (try range_where_defined(a, inputs)).add((try range_where_defined(b, inputs)).negate())
+    :multiply(a, b) =>
+      (try range_where_defined(a, inputs)).multiply(try range_where_defined(b, inputs))
+    :divide(a, b) =>
+      (try range_where_defined(a, inputs)).divide(try range_where_defined(b.formula, inputs))
+  }
+
+  widened(range)
+}
+
+// Span's own power may be off by many floats.
+fn power(base: Span, exponent: Exponent) -> Span {
+  if exponent == 1 { return base }
+  square = widened(power(base, exponent / 2).power(2))
+  if exponent % 2 == 0 { square } else { widened(square.multiply(base)) }
+}
+
+// Makes up for one rounding to the nearest float, which could hide a zero at the end of a range.
+fn widened(span: Span) -> Span {
+  Span { low: span.low.nextafter(-F64.infinity()), high: span.high.nextafter(F64.infinity()) }
+}

@@ -1,0 +1,19 @@
+import ./helpers { parse, span }
+
+// With x from -1 to 3.
+fn finding(formula: Str) -> Finding { look_for_zero(parse(formula), [span(-1.0, 3.0)], 300) }
+
+test finding {
+  "sqrt(x) - 0.5"              => :reaches_zero
+  "sqrt(x) + x * x - x + 1"    => :cleared
+  "1 + x^2000"                 => :cleared
+  "0 * sqrt(x) + x - x + 1e-9" => :ran_out_of_work
+}
+
+test "there's no zero where the formula has no value" {
+  expect finding(each("sqrt(x) + x + 0.5", "sqrt(x - 4)")) == :cleared
+}
+
+test "rounding doesn't hide a zero at the end of a range" {
+  expect finding("sqrt(x)^2 - 3") == :reaches_zero
+}
