@@ -95,6 +95,8 @@ nothing of a run that crashes or never ends.
   of the formula's own divisors, says that it might be zero, and exits with 4.
 - There's no verdict unless 128 samples of this calibration were checked against the bounds that
   are then shortened and shown, and no sample was outside them.
+- There's no verdict if the check on a pair from the C code finds it out of order, whichever stage
+  asked for it.
 
 **Checked on every run:**
 - The floats that stand for a typed number or range are at or outside its ends.
@@ -109,7 +111,7 @@ nothing of a run that crashes or never ends.
 - Reading the file, including each divisor's text, and writing out a number's digits.
 - Which trouble is named: that it's a divisor that might be zero and not a safe one, and that a
   square root or an overflow beside it or inside it doesn't hide it.
-- That a pair that's out of order ends the run, whichever stage asked for it.
+- The message when a check fails, and that its exit code is 5.
 - Where the samples fall, and their arithmetic.
 - That a sound calibration gets a verdict at all, and how tight its bounds get.
 - Which measurement is named, and its percentage. src/advice.tests compares them with the true

@@ -6,6 +6,7 @@ import ./exact { Exact }
 import ./formula { Formula }
 import ./interval { Interval }
 import ./peak { Point, blur_at, highest_point }
+import ./rounding { BadPair, has_refused_a_pair }
 import ./samples { checked_sample }
 import ./search { Bounds }
 
@@ -28,6 +29,7 @@ pub fn worth_retaking(
   work: Size = default_work,
 ) -> Advice? {
   claim if succeeds { checked_sample never failed }
+  claim if has_refused_a_pair() { fails BadPair }
 
   // Every gain depends on the whole width, so that gets a quarter of the work.
   whole = width(calibration, bounds, work / 4)

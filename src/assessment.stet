@@ -83,6 +83,9 @@ pub fn assess(calibration: Calibration) -> Assessment {
   // Nor is there one if any sample strayed, even among those that the advice takes.
   claim if succeeds { samples.checked_sample never failed }
 
+  // A pair that's refused ends the run as an error, whichever stage asked for it.
+  claim if rounding.has_refused_a_pair() { fails BadPair }
+
   bounds = tighten(calibration.formula, calibration.inputs(), calibration.tolerance.floats)
   exact_bounds = bounds.range.to_range()
   check_samples(calibration, exact_bounds)

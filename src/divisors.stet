@@ -3,13 +3,14 @@ import ./exact { Exact }
 import ./formula { Formula, Number, Operand, Undefined }
 import ./interval { Interval }
 import ./pieces { Piece, defined_pieces }
-import ./rounding { BadPair, Overflow }
+import ./rounding { BadPair, Overflow, has_refused_a_pair }
 import ./zeros { look_for_zero }
 
 // Like `defined_pieces`, which stops at the first trouble that it meets. That can hide a divisor,
 // so before this passes on anything else, it looks at each divisor by itself.
 pub fn safe_pieces(formula: Formula, inputs: [Interval], max_splits: Int) -> List<Piece> {
   claim if fails Undefined { risk, operand, .. } { formula.runs_risk(risk, operand) }
+  claim if has_refused_a_pair() { fails BadPair }
 
   defined_pieces(formula, inputs, max_splits) catch e {
     match e {
@@ -33,6 +34,7 @@ fn reaches_zero(undefined: Undefined) -> Bool {
 // Fails with a divisor that reaches zero, or else with the first that isn't cleared in time.
 fn check_divisors(formula: Formula, inputs: [Interval], max_splits: Int) {
   claim if fails Undefined { risk, operand, .. } { formula.runs_risk(risk, operand) }
+  claim if has_refused_a_pair() { fails BadPair }
 
   divisors = divisors_in(formula)
 

@@ -6,6 +6,7 @@
 import ./formula { Formula, Undefined }
 import ./interval { Interval }
 import ./pieces { Piece, with_input }
+import ./rounding { BadPair, has_refused_a_pair }
 
 pub type Side = lower | upper
 
@@ -24,6 +25,7 @@ pub type Extremes { lowest: Piece, highest: Piece }
 // take more than `work` steps.
 pub fn Extremes.find(formula: Formula, inputs: [Interval], work: Size) -> Extremes {
   claim if fails Undefined { risk, operand, .. } { formula.runs_risk(risk, operand) }
+  claim if has_refused_a_pair() { fails BadPair }
 
   middle = probe_middle(formula, inputs)
   var extremes = Extremes { lowest: middle, highest: middle }

@@ -2,7 +2,7 @@
 import ./exact { Exact, is_near_zero }
 import ./fraction { Fraction }
 import ./interval { Exponent, Interval, Places, float_power }
-import ./rounding { has_rounded_outward }
+import ./rounding { BadPair, has_refused_a_pair, has_rounded_outward }
 import ./verdict { Range }
 
 pub type Formula =
@@ -140,6 +140,7 @@ pub fn Formula.range_over(self, inputs: [Interval]) -> Interval {
   }
 
   claim if fails Undefined { risk, operand, .. } { @runs_risk(risk, operand) }
+  claim if has_refused_a_pair() { fails BadPair }
 
   match self {
     :number(number) => {

@@ -6,7 +6,7 @@ part proofs/interval
 import big
 import ./exact { Exact, float_fraction, float_units, is_near_zero, of_units }
 import ./fraction { Ends, Fraction }
-import ./rounding { Pair, has_rounded_outward }
+import ./rounding { BadPair, Pair, has_refused_a_pair, has_rounded_outward }
 import ./verdict { Range }
 
 pub data Interval { low: F64, high: F64 } where low.is_finite() and high.is_finite() and low <= high
@@ -290,6 +290,8 @@ pub fn Interval.power(self, exponent: Exponent) -> Interval {
   } by {
     fraction.square_has_no_sign(x.power(exponent / 2))
   }
+
+  claim if has_refused_a_pair() { fails BadPair }
 
   if exponent == 1 { return self }
 

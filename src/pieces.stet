@@ -1,7 +1,7 @@
 // Splits the measurements' ranges into pieces that together hold every combination of values.
 import ./formula { Formula, Truth, Undefined, is_inside }
 import ./interval { Interval }
-import ./rounding { BadPair, Overflow, has_rounded_outward }
+import ./rounding { BadPair, Overflow, has_refused_a_pair, has_rounded_outward }
 
 // An interval for each measurement.
 pub type Inputs = List<Interval>
@@ -57,6 +57,7 @@ pub fn splittable(formula: Formula, inputs: [Interval]) -> List<Size> {
 // Finds the input that widens the range most, which is the one that leaves least when it's pinned.
 fn widest_input(formula: Formula, inputs: [Interval]) -> Size? {
   claim if fails Undefined { risk, operand, .. } { formula.runs_risk(risk, operand) }
+  claim if has_refused_a_pair() { fails BadPair }
 
   candidates = splittable(formula, inputs)
   remaining = candidates.map(index => {
@@ -67,7 +68,7 @@ fn widest_input(formula: Formula, inputs: [Interval]) -> Size? {
 }
 
 // Halves the input that widens the formula's range most. Returns none if no split can narrow it.
-pub fn split(formula: Formula, inputs: [Interval]) -> (Inputs, Inputs)? {
+fn split(formula: Formula, inputs: [Interval]) -> (Inputs, Inputs)? {
   claim if succeeds and result is some((first, second)) {
     every point: List<F64> {
       if is_inside(point, inputs) { is_inside(point, first) or is_inside(point, second) }
@@ -84,6 +85,29 @@ pub fn split(formula: Formula, inputs: [Interval]) -> (Inputs, Inputs)? {
   index = try widest_input(formula, inputs)
   (lower, upper) = try inputs[index].halves()
   (with_input(inputs, index, lower), with_input(inputs, index, upper))
+}
+
+// Returns none if no split can narrow the piece's range.
+pub fn Piece.halves(self, formula: Formula) -> (Piece, Piece)? {
+  claim if succeeds and result is some((first, second)) {
+    every point: List<F64> {
+      if @covers(formula, point) {
+        first.covers(formula, point) or second.covers(formula, point)
+      }
+    }
+  }
+
+  claim if succeeds and has_rounded_outward() and result is some((first, second)) {
+    every truth: Truth {
+      if @holds(formula, truth) { first.holds(formula, truth) or second.holds(formula, truth) }
+    }
+  }
+
+  claim if fails Undefined { risk, operand, .. } { formula.runs_risk(risk, operand) }
+  claim if has_refused_a_pair() { fails BadPair }
+
+  (lower, upper) = try split(formula, @inputs)
+  (Piece.new(formula, lower), Piece.new(formula, upper))
 }
 
 type Outcome = bounded(Piece) | undefined(Undefined) | overflowed
@@ -116,6 +140,7 @@ pub fn defined_pieces(formula: Formula, inputs: [Interval], max_splits: Int) -> 
   }
 
   claim if fails Undefined { risk, operand, .. } { formula.runs_risk(risk, operand) }
+  claim if has_refused_a_pair() { fails BadPair }
 
   var waiting: List<Inputs> = [inputs], pieces = List<Piece>(), splits = 0, has_overflowed = false
   while waiting.pop() is some(next) {

@@ -57,11 +57,15 @@ pub spec fn Pair.holds_root(self, operand: F64) -> Bool {
 fn checked(pair: Pair, nearest: F64) -> Pair {
   claim succeeds == pair.surrounds(nearest)
   claim if succeeds { identical(result, pair) }
+  claim if not (pair.down <= pair.up) { fails BadPair }
 
   if not (pair.down <= nearest <= pair.up) { fail BadPair { pair, nearest } }
   if not (pair.down.is_finite() and pair.up.is_finite()) { fail Overflow {} }
   pair
 }
+
+// Whether any pair so far has failed that check. No stage may carry on after one.
+pub spec fn has_refused_a_pair() -> Bool { checked failed BadPair { .. } }
 
 pub fn add(left: F64, right: F64) -> Pair {
   checked(Rounding.calculate(:add, left, right), left + right)

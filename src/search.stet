@@ -3,8 +3,8 @@ import ./divisors { safe_pieces }
 import ./extremes { Extremes, Side, probe_middle }
 import ./formula { Formula, Truth, Undefined, is_inside }
 import ./interval { Interval }
-import ./pieces { Piece, hull, is_covered, is_held, split }
-import ./rounding { has_rounded_outward }
+import ./pieces { Piece, hull, is_covered, is_held }
+import ./rounding { BadPair, has_refused_a_pair, has_rounded_outward }
 
 // A bound is tight when it's beyond the results that were seen by at most this share of their
 // width.
@@ -35,6 +35,7 @@ pub fn tighten(
   }
 
   claim if fails Undefined { risk, operand, .. } { formula.runs_risk(risk, operand) }
+  claim if has_refused_a_pair() { fails BadPair }
 
   // A split tries each repeated measurement, and then bounds a probe and the two halves.
   census = formula.census()
@@ -83,6 +84,7 @@ fn refined(
   }
 
   claim if fails Undefined { risk, operand, .. } { formula.runs_risk(risk, operand) }
+  claim if has_refused_a_pair() { fails BadPair }
 
   var queue = Heap.of(pieces, (a, b) => reaches_further(side, a, b))
   for _ in 0..max_splits {
@@ -100,28 +102,37 @@ fn refined(
     seen.keep_if_further(probe_middle(formula, furthest.inputs))
     if is_settled(side, furthest.range, seen.range(), tolerance) { break }
 
-    (lower, upper) = split(formula, furthest.inputs) else break
-    (first, second) = (Piece.new(formula, lower), Piece.new(formula, upper))
-    prove every point: List<F64> {
-      if furthest.covers(formula, point) {
-        first.covers(formula, point) or second.covers(formula, point)
-      }
-    }
-
-    prove if has_rounded_outward() {
-      every truth: Truth {
-        if furthest.holds(formula, truth) {
-          first.holds(formula, truth) or second.holds(formula, truth)
-        }
-      }
-    }
-
-    queue.pop((a, b) => reaches_further(side, a, b))
-    queue.push(first, (a, b) => reaches_further(side, a, b))
-    queue.push(second, (a, b) => reaches_further(side, a, b))
+    (first, second) = furthest.halves(formula) else break
+    replace_furthest(edit queue, side, first, second)
   }
 
   queue.into_list()
+}
+
+fn replace_furthest(edit queue: Heap<Piece>, side: Side, first: Piece, second: Piece) {
+  claim every formula: Formula, point: List<F64> {
+    if is_covered((old queue).items(), formula, point)
+        and (old queue).peek() is some(furthest)
+        and (if furthest.covers(formula, point) {
+          first.covers(formula, point) or second.covers(formula, point)
+        }) {
+      is_covered(queue.items(), formula, point)
+    }
+  }
+
+  claim every formula: Formula, truth: Truth {
+    if is_held((old queue).items(), formula, truth)
+        and (old queue).peek() is some(furthest)
+        and (if furthest.holds(formula, truth) {
+          first.holds(formula, truth) or second.holds(formula, truth)
+        }) {
+      is_held(queue.items(), formula, truth)
+    }
+  }
+
+  queue.pop((a, b) => reaches_further(side, a, b))
+  queue.push(first, (a, b) => reaches_further(side, a, b))
+  queue.push(second, (a, b) => reaches_further(side, a, b))
 }
 
 fn reaches_further(side: Side, a: Piece, b: Piece) -> Bool {
