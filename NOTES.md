@@ -3,7 +3,15 @@
 ## Open questions about the spec
 - **Is the narrowing a share of the true range, or of the range that's shown?** Taken as the true
   range. They differ noticeably only when the report says that it stopped early, or when rounding
-  makes up much of the width.
+  makes up much of the width. So `0.1 +/- 1e-20` can be named, though floats can't show the gain.
+- **Should it say so when a divisor or a root just wasn't cleared in time?** Today that gets the same
+  words as one that's really unsafe. `sqrt(a*a + … + h*h)`, with eight readings around zero, "might
+  be the root of a negative number", while the same with `a^2` gets a verdict. It could say that the
+  work ran out, or read `a*a` as a square.
+- **Is a local search enough for the advice, where floats are too coarse?** Taken as yes, as a case
+  of the work running out. With x and y from 0 to 1,
+  `(1 + 1e-20 * (x + 2 / (1 + 1e6 * (x - 0.1)^2) + 1.5 * y)) - 1` names y at 60%, and the truth is x
+  at 58%. Finding such a peak needs interval rules without floats, which would be far slower.
 
 ## Rules that must always hold
 1. The true answer is never outside the range I'm given, even when I type a decimal that the machine

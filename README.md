@@ -52,7 +52,8 @@ The rules overestimate when a measurement appears twice, so the program takes th
 ranges that reaches furthest, halves the measurement that widens it most, and repeats. It stops when
 each bound is beyond the results that it has seen by at most 0.1% of their spread, and no limit of
 the tolerance is in that gap. It also stops after a fixed amount of work, a second or two. The
-bounds still hold then, and the report says if they may be loose.
+bounds still hold then, and the report says if they may be loose. Checking the samples comes on top
+of that, and can take a minute or more for a formula with hundreds of enormous powers.
 
 ## Which measurement to retake
 It names the measurement that narrows the result's whole range most when it's known exactly, at the
@@ -70,7 +71,8 @@ two, and those without floats get about as long. That can run out when the resul
 of the ranges at once, or when many repeated names nearly cancel. The search without floats can also
 settle on a lesser peak, which matters if the ends of a measurement, or of any value in the formula,
 agree to about 14 digits. In either case the line gives the best estimate so far, in the same words,
-and its name or percentage may be off by more than a point.
+and its name or percentage may be off by more than a point. On top of that work, each measurement
+takes a few passes over the formula, which comes to about half a minute for 1,600 products.
 
 ## What's proved, checked and tested
 The proofs start from the calibration as it was read, and end at the text that's printed. They say
@@ -89,7 +91,7 @@ nothing of a run that crashes or never ends.
 - The report's title is PASS exactly when all of the range that it shows is within the tolerance,
   and FAIL exactly when all of it is outside. These are exact comparisons of decimals. Once the
   report is printed, the exit code is the one for that title.
-- The formula's result *in ordinary floats* is within the bounds.
+- The formula's result *in ordinary floats*, with its own numbers rounded down, is within the bounds.
 - Shortening the bounds for the report never narrows them, and never changes the verdict.
 - It never divides by a range that includes zero. When it stops because of a divisor, it names one
   of the formula's own divisors, says that it might be zero, and exits with 4.
