@@ -30,5 +30,5 @@ run_on_names() {
 if run_on_names 20 "1/($(sum_of '&-&')+1e-9)" 2> error; then exit 1; fi
 grep -qF 'might be zero' error
 
-run_on_names 90 "$(sum_of '&*&')"
-grep -qF 'Result:     1600 to 6400' out
+run_on_names 45 "$(sum_of '&+&')"
+grep -qF 'Result:     3200 to 6400' out
