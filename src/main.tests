@@ -253,3 +253,47 @@ test "there's nothing to retake when only rounding widens the result" with scena
 
   expect_report(input, 0, stdout)
 }
+
+const ran_out =
+  ", but the work ran out before that was settled: try using each name once, as in a^2 for a*a"
+
+const squares = "a*a + b*b + c*c + d*d + e*e + f*f + g*g + h*h + i*i + j*j"
+
+fn on_ten_readings(formula: Str, tolerance: Str = "0 to 0.005") -> Text {
+  var file = "formula: {formula}\ntolerance: {tolerance}\n"
+  for name in "abcdefghij".chars { file.add("{name} = 0.001 +/- 0.003\n") }
+  file
+}
+
+// The squares leave it few splits. test/gave_up.sh has cases that are too slow to simulate.
+test "it says so if the work ran out on a square root or a divisor" with scenarios {
+  with_tool(() => {
+    expect run_command("", input: on_ten_readings("sqrt(a - a + 1e-9) + {squares}")) == stopped(
+      4,
+      "no verdict: sqrt(a - a + 1e-9) might be the root of a negative number{ran_out}",
+    )
+    expect run_command("", input: on_ten_readings("1 / (a - a + 1e-9) + {squares}"))
+      == stopped(4, "no verdict: the divisor (a - a + 1e-9) might be zero{ran_out}")
+  })
+}
+
+test "a divisor that reaches zero isn't put down to the work" with scenarios {
+  with_tool(() => {
+    expect run_command("", input: on_ten_readings("sqrt(({squares}) / 10) / (a - b)"))
+      == stopped(4, "no verdict: the divisor (a - b) might be zero")
+  })
+}
+
+test "a root mean square passes if it uses each name once" with scenarios {
+  formula = "sqrt((a^2 + b^2 + c^2 + d^2 + e^2 + f^2 + g^2 + h^2 + i^2 + j^2) / 10)"
+  stdout = """
+    PASS
+    Result:     0 to 0.0040001
+    Tolerance:  0 to 0.005
+    Retake:     a (knowing it exactly would narrow the result by about 13%)
+    Splits:     0
+
+    """
+
+  expect_report(on_ten_readings(formula), 0, stdout)
+}
