@@ -97,3 +97,30 @@ test "a divisor that's safe isn't blamed for what's inside it" (layers: Layers) 
   inner = layered(layers)
   expect trouble("1 / (1 + abs({inner}))") == trouble(inner)
 }
+
+type Splits = Int where 0 <= it <= 40
+
+// Whether the trouble is put down to the work. Returns none if there's no trouble.
+fn blames_the_work(formula: Str, max_splits: Splits) -> Bool? {
+  _ = safe_pieces(
+    parse(formula),
+    [span(1.0, 2.0), span(0.0, 2.0)],
+    max_splits,
+  ) catch Undefined(undefined) {
+    return undefined.ran_out_of_work
+  }
+
+  none
+}
+
+test "a safe formula is only ever refused because the work ran out" (max_splits: Splits) {
+  positive = each("x - x + 0.1", "y * y - y + 1", "(x - y) * (x - y) + 1e-9")
+  shape = each("sqrt(@)", "1 / (@)", "1 / sqrt(@)", "sqrt(1 / (@))", "sqrt(@) / (1 + sqrt(@))")
+  expect blames_the_work(shape.replace("@", positive), max_splits) != false
+}
+
+test "trouble that needs no splitting to see is never put down to the work" (max_splits: Splits) {
+  unsafe = each("1 / (x - y)", "1 / sqrt(y - 1)", "sqrt(x - y)", "sqrt(x * x + y * y - 9)")
+  beside = each("0", "sqrt(x - x + 1e-9)")
+  expect blames_the_work("{unsafe} + {beside}", max_splits) == false
+}

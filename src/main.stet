@@ -43,6 +43,9 @@ fn read_calibration(file: cli.File?) -> Calibration {
   }
 }
 
+const unsettled =
+  ", but the work ran out before that was settled: try using each name once, as in a^2 for a*a"
+
 fn explain(undefined: Undefined) -> Text {
   match undefined.risk {
     :zero_divisor => "the divisor {undefined.operand.text} might be zero"
@@ -100,12 +103,17 @@ fn main() -> u8 {
     cli.report called or result is 2 | 4 | 5
   }
 
-  // The user is told of a divisor that might be zero, by its own text.
+  // The user is told of a divisor or a root by its own text, and whether the work ran out on it.
   claim if assess failed Undefined { .. } { result == 4 and io.report.calls.size == 1 }
   claim before io.report(_, line) {
     every assess failed problem {
-      if problem is Undefined { risk: :zero_divisor, operand, .. } {
-        told = "no verdict: the divisor {operand.text} might be zero"
+      if problem is Undefined { risk, operand, ran_out_of_work } {
+        trouble = match risk {
+          :zero_divisor => "the divisor {operand.text} might be zero"
+          :negative_root => "sqrt({operand.text}) might be the root of a negative number"
+        }
+
+        told = "no verdict: {trouble}{if ran_out_of_work { unsettled } else { "" }}"
         line == "bounds: {system.unquoted_line(told)}"
       }
     }
