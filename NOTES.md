@@ -4,10 +4,6 @@
 - **Is the narrowing a share of the true range, or of the range that's shown?** Taken as the true
   range. They differ noticeably only when the report says that it stopped early, or when rounding
   makes up much of the width. So `0.1 +/- 1e-20` can be named, though floats can't show the gain.
-- **Should it say so when a divisor or a root just wasn't cleared in time?** Today that gets the same
-  words as one that's really unsafe. `sqrt(a*a + … + h*h)`, with eight readings around zero, "might
-  be the root of a negative number", while the same with `a^2` gets a verdict. It could say that the
-  work ran out, or read `a*a` as a square.
 - **Is a local search enough for the advice, where floats are too coarse?** Taken as yes, as a case
   of the work running out. With x and y from 0 to 1,
   `(1 + 1e-20 * (x + 2 / (1 + 1e6 * (x - 0.1)^2) + 1.5 * y)) - 1` names y at 60%, and the truth is x
@@ -26,11 +22,14 @@
    point more than the one that's named.
 8. Unless the work runs out, the percentage is within one point of the narrowing that I'd really
    get. README.md says when it runs out.
+9. A message says that the work ran out exactly when it did, for the divisor or root that it names.
 
 ## Other rules
 - A divisor or a square root's operand that only looks unsafe is split until it's cleared, or until
   the work runs out. One that's within rounding of zero counts as unsafe, so `sqrt(x - 0.1)` gets no
   verdict when x starts at 0.1.
+- An operand that's unsafe all over the piece where the work ran out counts as found unsafe, so its
+  message doesn't mention the work.
 - If several things are wrong with a formula, only one is named. A divisor that reaches zero comes
   first, then one that wasn't cleared in time, and then a square root or an overflow. That goes even
   for one that's inside the divisor, as in `1 / sqrt(a - b)`.

@@ -55,6 +55,15 @@ the tolerance is in that gap. It also stops after a fixed amount of work, a seco
 bounds still hold then, and the report says if they may be loose. Checking the samples comes on top
 of that, and can take a minute or more for a formula with hundreds of enormous powers.
 
+A divisor or a square root can look unsafe just because a name is repeated, so it's split too. If
+the one that's named was neither cleared nor found unsafe before the work ran out, the exit code is
+still 4, and the message goes on:
+
+    , but the work ran out before that was settled: try using each name once, as in a^2 for a*a
+
+Your readings may be fine then, so rewrite the formula first. Without those words, it was found
+unsafe, or within rounding of it.
+
 ## Which measurement to retake
 It names the measurement that narrows the result's whole range most when it's known exactly, at the
 middle of its range, while all the others keep their full ranges. The percentage is the share of the
@@ -95,6 +104,8 @@ nothing of a run that crashes or never ends.
 - Shortening the bounds for the report never narrows them, and never changes the verdict.
 - It never divides by a range that includes zero. When it stops because of a divisor, it names one
   of the formula's own divisors, says that it might be zero, and exits with 4.
+- The message about a divisor or a root says that the work ran out exactly when the search reports
+  that it did.
 - There's no verdict unless 128 samples of this calibration were checked against the bounds that
   are then shortened and shown, and no sample was outside them.
 - There's no verdict if the check on a pair from the C code finds it out of order, whichever stage
@@ -113,6 +124,7 @@ nothing of a run that crashes or never ends.
 - Reading the file, including each divisor's text, and writing out a number's digits.
 - Which trouble is named: that it's a divisor that might be zero and not a safe one, and that a
   square root or an overflow beside it or inside it doesn't hide it.
+- That the search is right about whether its work ran out on that divisor or root.
 - The message when a check fails, and that its exit code is 5.
 - Where the samples fall, and their arithmetic.
 - That a sound calibration gets a verdict at all, and how tight its bounds get.

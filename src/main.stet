@@ -47,10 +47,12 @@ const unsettled =
   ", but the work ran out before that was settled: try using each name once, as in a^2 for a*a"
 
 fn explain(undefined: Undefined) -> Text {
-  match undefined.risk {
+  trouble = match undefined.risk {
     :zero_divisor => "the divisor {undefined.operand.text} might be zero"
     :negative_root => "sqrt({undefined.operand.text}) might be the root of a negative number"
   }
+
+  if undefined.ran_out_of_work { trouble + unsettled } else { trouble }
 }
 
 fn no_verdict(exit_code: u8, reason: Str) -> Stop {

@@ -1,5 +1,5 @@
 // Splits the measurements' ranges into pieces that together hold every combination of values.
-import ./formula { Formula, Truth, Undefined, is_inside }
+import ./formula { Formula, Risk, Truth, Undefined, is_inside }
 import ./interval { Interval }
 import ./rounding { BadPair, Overflow, has_refused_a_pair, has_rounded_outward }
 
@@ -124,6 +124,14 @@ fn outcome(formula: Formula, inputs: [Interval]) -> Outcome {
   :bounded(piece)
 }
 
+// Whether an operand with this range is unsafe throughout, so that no more work could clear it.
+fn is_all_unsafe(risk: Risk, range: Interval) -> Bool {
+  match risk {
+    :zero_divisor => range.low == 0.0 and range.high == 0.0
+    :negative_root => range.high < 0.0
+  }
+}
+
 // Splits until no divisor might be zero and no square root's operand might be negative, since the
 // interval rules can make one look so when it isn't. Fails if that takes more than `max_splits`.
 pub fn defined_pieces(formula: Formula, inputs: [Interval], max_splits: Int) -> List<Piece> {
@@ -163,7 +171,8 @@ pub fn defined_pieces(formula: Formula, inputs: [Interval], max_splits: Int) -> 
       :undefined(undefined) => {
         proof formula.risks_include_those_of(undefined.risk, undefined.operand)
         if splits >= max_splits and not splittable(undefined.operand.formula, next).is_empty() {
-          fail Undefined { ..undefined, ran_out_of_work: true }
+          range = undefined.operand.formula.range_over(next)
+          fail Undefined { ..undefined, ran_out_of_work: not is_all_unsafe(undefined.risk, range) }
         }
 
         (lower, upper) = split(undefined.operand.formula, next) else fail undefined
