@@ -297,3 +297,24 @@ test "a root mean square passes if it uses each name once" with scenarios {
 
   expect_report(on_ten_readings(formula), 0, stdout)
 }
+
+test "advice that may rest on a lesser peak gets a caution" with scenarios {
+  input = """
+    formula: (1 + 1e-20 * (x + 2 / (1 + 1e6 * (x - 0.1)^2) + 1.5 * y)) - 1
+    tolerance: 0 to 1
+    x = 0 to 1
+    y = 0 to 1
+    """
+
+  stdout = """
+    PASS
+    Result:     0 to 2.2205e-16
+    Tolerance:  0 to 1
+    Retake:     y (knowing it exactly would narrow the result by about 60%)
+    Caution:    that advice is a best guess, since its search wasn't complete
+    Splits:     0
+
+    """
+
+  expect_report(input, 0, stdout)
+}

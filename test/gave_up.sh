@@ -19,3 +19,36 @@ expect_no_verdict "sqrt(($squares) / 10)" '0 to 0.005' \
   "sqrt(($squares) / 10) might be the root of a negative number$ran_out"
 expect_no_verdict "1 / ($squares + 1e-9)" '0 to 2e9' \
   "the divisor ($squares + 1e-9) might be zero$ran_out"
+
+# Prints a calibration for the standard deviation of these readings, which are 0.01 apart.
+deviation() {
+  mean="($(echo "$@" | tr ' ' +))/$#"
+  terms=$(for name in "$@"; do echo "($name - $mean)^2"; done | paste -sd +)
+  printf 'formula: sqrt((%s)/%s)\ntolerance: 0 to 0.06\n' "$terms" $(($# - 1))
+  hundredths=0
+  for name in "$@"; do
+    echo "$name = 10.0$hundredths +/- 0.02"
+    hundredths=$((hundredths + 1))
+  done
+}
+
+{ deviation a b c d e f g h i j; echo 'room = 23 +/- 1'; } | "$PROGRAM" > out
+diff - out <<END
+PASS
+Result:     0.008628 to 0.059796
+Tolerance:  0 to 0.06
+Retake:     a (knowing it exactly would narrow the result by about 20%)
+Caution:    that advice is a best guess, since its search wasn't complete
+Splits:     168, and stopped early: the true range may be narrower
+Not used:   room
+END
+
+# Bounds that stopped early don't call for the caution by themselves.
+deviation a b c d e | "$PROGRAM" > out
+diff - out <<END
+PASS
+Result:     0 to 0.03755
+Tolerance:  0 to 0.06
+Retake:     a (knowing it exactly would narrow the result by about 31%)
+Splits:     862, and stopped early: the true range may be narrower
+END
