@@ -1,17 +1,18 @@
 // Estimates a formula's range, and how steeply it rises or falls with each measurement.
 import ./formula { Formula }
 import ./interval { Exponent, Interval }
+import ./rules { Rules }
 import ./span { Span }
 
 pub fn rough_range(formula: Formula, inputs: [Interval]) -> Span {
-  var operands = Operands {}
+  var operands = Operands { rules: :rough }
   operands.evaluate(formula, inputs)
 }
 
 // For each measurement, how far the result could move as that one rises by half of its range. This
 // is the formula's slope, anywhere in the inputs, times the measurement's radius.
 pub fn swings(formula: Formula, inputs: [Interval]) -> List<Span> {
-  var operands = Operands {}, slopes = List.filled(inputs.size, Span.at(0.0))
+  var operands = Operands { rules: :rough }, slopes = List.filled(inputs.size, Span.at(0.0))
   magnitude = operands.evaluate(formula, inputs).magnitude()
 
   // Slopes are kept relative to the result, or that of 1 / x at 1e200 would be too small to hold.
@@ -20,27 +21,42 @@ pub fn swings(formula: Formula, inputs: [Interval]) -> List<Span> {
   List.filled_by(inputs.size, i => slopes[i].multiply(Span.at(inputs[i].radius())).multiply(unit))
 }
 
+// Holds every true result, whatever the rounding.
+pub fn safe_range(formula: Formula, inputs: [Interval]) -> Span {
+  var operands = Operands { rules: :safe }
+  operands.evaluate(formula, inputs)
+}
+
+// Holds the formula's true slope against each measurement, anywhere in the inputs.
+pub fn safe_slopes(formula: Formula, inputs: [Interval]) -> List<Span> {
+  var operands = Operands { rules: :safe }, slopes = List.filled(inputs.size, Span.at(0.0))
+  _ = operands.evaluate(formula, inputs)
+  operands.pass_down(formula, Span.at(1.0), edit slopes)
+  slopes
+}
+
 // The ranges of the operands that a slope depends on. `evaluate` stacks them from left to right,
 // and `pass_down` takes them back from right to left.
-type Operands { stack: List<Span> = [] }
+type Operands { rules: Rules, stack: List<Span> = [] }
 
 fn Operands.evaluate(edit self, formula: Formula, inputs: [Interval]) -> Span {
+  rules = @rules
   match formula {
     :number(number) => Span.over(number.floats)
     :measurement(index) => Span.over(inputs[index])
     :negate(inner) => @evaluate(inner, inputs).negate()
     :abs(inner) => @keep(@evaluate(inner, inputs)).abs()
-    :square_root(operand) => @keep(@evaluate(operand.formula, inputs)).square_root()
-    :power(base, exponent) => @keep(@evaluate(base, inputs)).power(exponent)
-    :add(left, right) => @evaluate(left, inputs).add(@evaluate(right, inputs))
-    :subtract(left, right) => @evaluate(left, inputs).add(@evaluate(right, inputs).negate())
+    :square_root(operand) => rules.square_root(@keep(@evaluate(operand.formula, inputs)))
+    :power(base, exponent) => rules.power(@keep(@evaluate(base, inputs)), exponent)
+    :add(left, right) => rules.add(@evaluate(left, inputs), @evaluate(right, inputs))
+    :subtract(left, right) => rules.subtract(@evaluate(left, inputs), @evaluate(right, inputs))
     :multiply(left, right) => {
       (x, y) = (@evaluate(left, inputs), @evaluate(right, inputs))
-      @keep(x).multiply(@keep(y))
+      rules.multiply(@keep(x), @keep(y))
     }
     :divide(left, divisor) => {
       (x, y) = (@evaluate(left, inputs), @evaluate(divisor.formula, inputs))
-      @keep(x).divide(@keep(y))
+      rules.divide(@keep(x), @keep(y))
     }
   }
 }
@@ -48,15 +64,16 @@ fn Operands.evaluate(edit self, formula: Formula, inputs: [Interval]) -> Span {
 // The chain rule. Given the result's slope against this part of the formula, adds to its slope
 // against each measurement in the part.
 fn Operands.pass_down(edit self, part: Formula, slope: Span, edit slopes: [Span]) {
+  rules = @rules
   match part {
     :number(_) => {}
-    :measurement(index) => slopes[index] = slopes[index].add(slope)
+    :measurement(index) => slopes[index] = rules.add(slopes[index], slope)
     :negate(inner) => @pass_down(inner, slope.negate(), edit slopes)
-    :abs(inner) => @pass_down(inner, slope.multiply(slope_of_abs(@pop())), edit slopes)
+    :abs(inner) => @pass_down(inner, rules.multiply(slope, slope_of_abs(@pop())), edit slopes)
     :square_root(operand) =>
-      @pass_down(operand.formula, slope.multiply(slope_of_root(@pop())), edit slopes)
+      @pass_down(operand.formula, rules.multiply(slope, slope_of_root(rules, @pop())), edit slopes)
     :power(base, exponent) =>
-      @pass_down(base, slope.multiply(slope_of_power(@pop(), exponent)), edit slopes)
+      @pass_down(base, rules.multiply(slope, slope_of_power(rules, @pop(), exponent)), edit slopes)
     :add(left, right) => {
       @pass_down(right, slope, edit slopes)
       @pass_down(left, slope, edit slopes)
@@ -67,13 +84,14 @@ fn Operands.pass_down(edit self, part: Formula, slope: Span, edit slopes: [Span]
     }
     :multiply(left, right) => {
       (y, x) = (@pop(), @pop())
-      @pass_down(right, slope.multiply(x), edit slopes)
-      @pass_down(left, slope.multiply(y), edit slopes)
+      @pass_down(right, rules.multiply(slope, x), edit slopes)
+      @pass_down(left, rules.multiply(slope, y), edit slopes)
     }
     :divide(left, divisor) => {
       (y, x) = (@pop(), @pop())
-      @pass_down(divisor.formula, slope.multiply(x.divide(y)).divide(y).negate(), edit slopes)
-      @pass_down(left, slope.divide(y), edit slopes)
+      fall = rules.divide(rules.multiply(slope, rules.divide(x, y)), y)
+      @pass_down(divisor.formula, fall.negate(), edit slopes)
+      @pass_down(left, rules.divide(slope, y), edit slopes)
     }
   }
 }
@@ -90,11 +108,12 @@ fn slope_of_abs(x: Span) -> Span {
   Span { low: -1.0, high: if x.high <= 0.0 { -1.0 } else { 1.0 } }
 }
 
-fn slope_of_root(x: Span) -> Span {
-  root = x.square_root()
-  Span { low: 0.5 / root.high, high: 0.5 / root.low }
+fn slope_of_root(rules: Rules, x: Span) -> Span {
+  root = rules.square_root(x)
+  rules.rounded(Span { low: 0.5 / root.high, high: 0.5 / root.low })
 }
 
-fn slope_of_power(x: Span, exponent: Exponent) -> Span {
-  if exponent == 1 { Span.at(1.0) } else { x.power(exponent - 1).multiply(Span.at(F64(exponent))) }
+fn slope_of_power(rules: Rules, x: Span, exponent: Exponent) -> Span {
+  if exponent == 1 { return Span.at(1.0) }
+  rules.multiply(rules.power(x, exponent - 1), rules.rounded(Span.at(F64(exponent))))
 }

@@ -47,3 +47,16 @@ test "the range and the swings hold the change between any two points" (moves: [
     expect change.low - 1e-9 <= after - before <= change.high + 1e-9
   }
 }
+
+test "a safe range or slope isn't lost to rounding" {
+  formula = parse("abs((1 + 1e-20 * x) - 1) * y")
+  inputs = [Interval { low: -1.0, high: 2.0 }, Interval.at(1.0)]
+  expect safe_range(formula, inputs).high >= 2e-20
+
+  slopes = safe_slopes(formula, inputs)
+  expect slopes[0].low <= -1e-20 and slopes[0].high >= 1e-20 and slopes[1].high >= 2e-20
+}
+
+test "a safe slope allows for the rounding in the sum of its parts" {
+  expect safe_slopes(parse("x - x + 1e-20 * x - x + x"), [Interval.at(1.0)])[0].high >= 1e-20
+}

@@ -14,6 +14,11 @@ pub fn Span.over(interval: Interval) -> Span { Span { low: interval.low, high: i
 // How far it goes from zero.
 pub fn Span.magnitude(self) -> F64 { max(-@low, @high) }
 
+// Makes up for one rounding to the nearest float.
+pub fn Span.widened(self) -> Span {
+  Span { low: @low.nextafter(-F64.infinity()), high: @high.nextafter(F64.infinity()) }
+}
+
 pub fn Span.negate(self) -> Span { Span { low: -@high, high: -@low } }
 
 pub fn Span.abs(self) -> Span {

@@ -49,17 +49,13 @@ fn range_where_defined(formula: Formula, inputs: [Interval]) -> Span? {
       (try range_where_defined(a, inputs)).divide(try range_where_defined(b.formula, inputs))
   }
 
-  widened(range)
+  // Rounding could hide a zero at the end of the range.
+  range.widened()
 }
 
 // Span's own power may be off by many floats.
 fn power(base: Span, exponent: Exponent) -> Span {
   if exponent == 1 { return base }
-  square = widened(power(base, exponent / 2).power(2))
-  if exponent % 2 == 0 { square } else { widened(square.multiply(base)) }
-}
-
-// Makes up for one rounding to the nearest float, which could hide a zero at the end of a range.
-fn widened(span: Span) -> Span {
-  Span { low: span.low.nextafter(-F64.infinity()), high: span.high.nextafter(F64.infinity()) }
+  square = power(base, exponent / 2).power(2).widened()
+  if exponent % 2 == 0 { square } else { square.multiply(base).widened() }
 }
