@@ -79,7 +79,7 @@ fn width(calibration: Calibration, bounds: Bounds, work: Size, is_coarse: Bool? 
   }
 
   limits = bounds.range.to_range()
-  (top, bottom) = (as_typed(highest, calibration), as_typed(lowest, calibration))
+  (top, bottom) = (calibration.as_typed(highest), calibration.as_typed(lowest))
   size = checked_sample(calibration, top, limits)
     .subtract(checked_sample(calibration, bottom, limits))
     .abs()
@@ -99,10 +99,3 @@ fn rounding_at(formula: Formula, point: Point) -> F64 {
 }
 
 fn rough_size(size: Exact) -> F64 { size.float_below() else F64.max_value() }
-
-// The point without floats, and with a typed end or middle in place of a float beside it.
-fn as_typed(point: Point, calibration: Calibration) -> List<Exact> {
-  List.filled_by(point.size, i => {
-    calibration.measurements[i].range.exact.nearest(Exact.of_float(point[i]))
-  })
-}

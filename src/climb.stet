@@ -3,11 +3,8 @@
 import ./calibration { Calibration }
 import ./exact { Exact }
 import ./extremes { Side }
-import ./samples { checked_sample }
+import ./samples { checked_sample, exact_step_cost }
 import ./verdict { Range }
-
-// A step of the formula without floats counts as this many steps of work.
-const exact_step_cost = 50
 
 // Enough to come within 0.1% of the foot of a square root, which is the steepest that there is.
 const halvings = 24

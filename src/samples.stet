@@ -11,6 +11,9 @@ import ./verdict { Range }
 
 const sample_count = 128
 
+// A step of the formula without floats counts as this many steps of work.
+pub const exact_step_cost = 50
+
 // The formula has no result within the bounds for these values of the measurements.
 pub data StraySample { values: Text }
 

@@ -35,9 +35,16 @@ pub fn safe_slopes(formula: Formula, inputs: [Interval]) -> List<Span> {
   slopes
 }
 
+// Whether a square root's operand might be above zero by less than any float.
+pub fn has_root_near_zero(formula: Formula, inputs: [Interval]) -> Bool {
+  var operands = Operands { rules: :safe }
+  _ = operands.evaluate(formula, inputs)
+  operands.has_root_near_zero
+}
+
 // The ranges of the operands that a slope depends on. `evaluate` stacks them from left to right,
 // and `pass_down` takes them back from right to left.
-type Operands { rules: Rules, stack: List<Span> = [] }
+type Operands { rules: Rules, stack: List<Span> = [], has_root_near_zero: Bool = false }
 
 fn Operands.evaluate(edit self, formula: Formula, inputs: [Interval]) -> Span {
   rules = @rules
@@ -46,7 +53,11 @@ fn Operands.evaluate(edit self, formula: Formula, inputs: [Interval]) -> Span {
     :measurement(index) => Span.over(inputs[index])
     :negate(inner) => @evaluate(inner, inputs).negate()
     :abs(inner) => @keep(@evaluate(inner, inputs)).abs()
-    :square_root(operand) => rules.square_root(@keep(@evaluate(operand.formula, inputs)))
+    :square_root(operand) => {
+      square = @evaluate(operand.formula, inputs)
+      if square.low <= 0.0 < square.high { @has_root_near_zero = true }
+      rules.square_root(@keep(square))
+    }
     :power(base, exponent) => rules.power(@keep(@evaluate(base, inputs)), exponent)
     :add(left, right) => rules.add(@evaluate(left, inputs), @evaluate(right, inputs))
     :subtract(left, right) => rules.subtract(@evaluate(left, inputs), @evaluate(right, inputs))

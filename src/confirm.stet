@@ -1,0 +1,118 @@
+// Confirms that a formula never goes past a limit. The searches for the advice can miss a peak, but
+// this allows for rounding and looks at every part of the ranges, so it only errs by giving up.
+import ./calibration { Calibration, Given }
+import ./exact { Exact }
+import ./extremes { Side }
+import ./formula { Formula }
+import ./interval { Interval }
+import ./peak { Point }
+import ./pieces { Inputs, with_input }
+import ./rules { Rules }
+import ./samples { checked_sample, exact_step_cost }
+import ./slopes { has_root_near_zero, safe_range, safe_slopes }
+import ./span { Span }
+import ./verdict { Range }
+
+// Returns true only if no result is beyond the limit on this side. It always takes one look at the
+// whole of the ranges, and takes no more once it has spent `work` steps of the formula.
+pub fn never_passes(
+  calibration: Calibration,
+  bounds: Range,
+  side: Side,
+  limit: Exact,
+  work: Size,
+) -> Bool {
+  claim if succeeds { checked_sample never failed }
+
+  // The lower side is turned over, so that the limit is a ceiling on either.
+  formula: Formula = if side == :upper { calibration.formula } else { :negate(calibration.formula) }
+  ceiling = outward(side, limit)
+
+  // A limit that's too large for a float is beyond the bounds.
+  float_ceiling = ceiling.float_below() else return true
+  ranges = calibration.measurements.map(measurement => Ends.of(measurement.range))
+  steps = formula.census().steps + ranges.size
+
+  var waiting: List<Inputs> = [calibration.inputs()], spent = 0
+  while waiting.pop() is some(next) {
+    if spent > work { return false }
+    spent += steps
+
+    summit = Summit.of(formula, next, ranges)
+    if safe_range(formula, summit.inputs).high <= float_ceiling { continue }
+    around_point = summit.inputs.map(input => input.pinned())
+    top = Rules.safe.add(safe_range(formula, around_point), Span.at(summit.rise))
+    if top.high <= float_ceiling { continue }
+
+    // If only rounding is in the way, a sample can settle it, unless a root near zero could magnify
+    // even the sample's rounding.
+    if summit.rise.is_finite()
+        and top.low <= float_ceiling
+        and not has_root_near_zero(formula, around_point) {
+      spent += steps * exact_step_cost
+      sample = checked_sample(calibration, calibration.as_typed(summit.point), bounds)
+      if outward(side, sample).add(Exact.of_float(summit.rise)).is_at_most(ceiling) { continue }
+    }
+
+    // Narrower inputs have narrower slopes, which may save a split.
+    if summit.inputs != next {
+      waiting.push(summit.inputs)
+      continue
+    }
+
+    index = summit.next_split else return false
+    (lower, upper) = next[index].halves() else panic("this input was chosen to be split")
+    waiting.push(with_input(next, index, lower))
+    waiting.push(with_input(next, index, upper))
+  }
+
+  true
+}
+
+fn outward(side: Side, take number: Exact) -> Exact {
+  if side == :upper { number } else { number.negate() }
+}
+
+// The floats around each end of a typed range.
+type Ends { low: Interval, high: Interval, can_narrow: Bool }
+
+fn Ends.of(given: Given) -> Ends {
+  (low, high) = (given.exact.low, given.exact.high)
+  Ends {
+    low: Interval.around(Range { low, high: low }) else panic("it's within the floats"),
+    high: Interval.around(Range { low: high, high }) else panic("it's within the floats"),
+    can_narrow: given.can_narrow(),
+  }
+}
+
+// The part of some inputs where the formula is highest. No result there is more than `rise` above
+// the one at `point`, even once that's moved inside the typed ranges.
+type Summit { inputs: Inputs, point: Point, rise: F64, next_split: Size? }
+
+fn Summit.of(formula: Formula, take inputs: Inputs, ranges: [Ends]) -> Summit {
+  var point = inputs.map(input => input.pinned().low), rises = Map<Size, Span>()
+  for index, slope in safe_slopes(formula, inputs) {
+    Interval { low, high } = inputs[index]
+    if slope.low >= 0.0 {
+      point[index] = high
+      inputs[index] = Interval { low: min(high, ranges[index].high.low), high }
+    } else if slope.high <= 0.0 {
+      point[index] = low
+      inputs[index] = Interval { low, high: max(low, ranges[index].low.high) }
+    } else if ranges[index].can_narrow {
+      move = Rules.safe.subtract(Span { low, high }, Span.at(point[index]))
+      rises[index] = Rules.safe.multiply(slope, move)
+    }
+  }
+
+  var rise = Span.at(0.0)
+  for _, part in rises { rise = Rules.safe.add(rise, part) }
+
+  // An infinite rise may stay so however often it's split, so then the measurements take turns.
+  next_split = rises.keys().filter(index => inputs[index].halves() is not none).max_by(index => {
+    whole = Interval { low: ranges[index].low.low, high: ranges[index].high.high }
+    if rise.high.is_finite() { rises[index].high } else { inputs[index].radius() / whole.radius() }
+  })
+
+  Summit { inputs, point, rise: rise.high, next_split }
+}
