@@ -1,13 +1,7 @@
 # Notes
 
 ## Open questions about the spec
-- **Is the narrowing a share of the true range, or of the range that's shown?** Taken as the true
-  range. They differ noticeably only when the report says that it stopped early, or when rounding
-  makes up much of the width. So `0.1 +/- 1e-20` can be named, though floats can't show the gain.
-- **Is a local search enough for the advice, where floats are too coarse?** Taken as yes, as a case
-  of the work running out. With x and y from 0 to 1,
-  `(1 + 1e-20 * (x + 2 / (1 + 1e6 * (x - 0.1)^2) + 1.5 * y)) - 1` names y at 60%, and the truth is x
-  at 58%. Finding such a peak needs interval rules without floats, which would be far slower.
+None.
 
 ## Rules that must always hold
 1. The true answer is never outside the range I'm given, even when I type a decimal that the machine
@@ -18,10 +12,12 @@
 5. If a pair from the C code is out of order, or a sampled result lands outside the bounds, I get an
    error and no verdict.
 6. The C code leaves the rounding mode as it found it.
-7. Unless the work runs out, no other measurement would narrow the result by over one percentage
-   point more than the one that's named.
-8. Unless the work runs out, the percentage is within one point of the narrowing that I'd really
-   get. README.md says when it runs out.
+7. Unless the report has the caution, no other measurement would narrow the result by over one
+   percentage point more than the one that's named, or by over one point if nothing is named. The
+   one exception is a true range that's narrower than about 5e-324, the smallest float: nothing is
+   named then, with or without a caution.
+8. Unless the report has the caution, the percentage is within one point of the narrowing that I'd
+   really get, as a share of the true range.
 9. A message says that the work ran out exactly when it did, for the divisor or root that it names.
 
 ## Other rules
@@ -44,7 +40,8 @@
 - Two narrowings are a tie if they differ by less than a billionth of the width, and a smaller
   narrowing counts as none. That margin grows where rounding could hide more, up to a tenth of a
   percentage point.
-- Nothing is named if the true range is narrower than the smallest float, about 5e-324.
+- The caution goes by whether the advice was confirmed to one point. A search whose work ran out, or
+  that went without floats, gets no caution if its answer is confirmed all the same.
 - A measurement that the formula doesn't use is allowed, and is listed in the report.
 - The same file always gets the same report.
 - A number has to be below 1e308 and have at most 1,074 decimal places. One that doesn't is refused,

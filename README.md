@@ -79,9 +79,20 @@ measurement at a time from the best point.
 two, and those without floats get about as long. That can run out when the result peaks inside many
 of the ranges at once, or when many repeated names nearly cancel. The search without floats can also
 settle on a lesser peak, which matters if the ends of a measurement, or of any value in the formula,
-agree to about 14 digits. In either case the line gives the best estimate so far, in the same words,
-and its name or percentage may be off by more than a point. On top of that work, each measurement
-takes a few passes over the formula, which comes to about half a minute for 1,600 products.
+agree to about 14 digits. On top of that work, each measurement takes a few passes over the formula,
+which comes to about half a minute for 1,600 products.
+
+**So the advice is confirmed,** with the work that the searches left over. This allows for rounding,
+and rules out any peak that would put the name or the percentage off by more than a point. If it
+can't, the Retake line gives the best estimate so far, even if that's "nothing", and the next line is:
+
+    Caution:    that advice is a best guess, since its search wasn't complete
+
+The advice may still be right then, and the bounds and the verdict hold as ever. Without that line,
+no other measurement would narrow the result by over one percentage point more than the one named,
+and the percentage is within one point of what you'd get. The one exception is a true range narrower
+than about 5e-324, for which nothing is named, with or without the caution. Bounds that "stopped
+early" don't call for the caution by themselves, and a file of exact measurements never gets it.
 
 ## What's proved, checked and tested
 The proofs start from the calibration as it was read, and end at the text that's printed. They say
@@ -106,6 +117,8 @@ nothing of a run that crashes or never ends.
   of the formula's own divisors, says that it might be zero, and exits with 4.
 - The message about a divisor or a root says that the work ran out exactly when the search reports
   that it did.
+- The caution comes directly after the Retake line, exactly when the advice is marked as not
+  confirmed.
 - There's no verdict unless 128 samples of this calibration were checked against the bounds that
   are then shortened and shown, and no sample was outside them.
 - There's no verdict if the check on a pair from the C code finds it out of order, whichever stage
@@ -131,3 +144,7 @@ nothing of a run that crashes or never ends.
 - Which measurement is named, and its percentage. src/advice.tests compares them with the true
   narrowing, on drawn formulas whose ranges can be worked out directly. test/bench_readings.py does
   so for up to eight narrow readings, such as `9.998 +/- 0.003`.
+- That advice with no caution is right to one point, and that ordinary files don't get the caution.
+  src/advice.tests cuts the work short on drawn formulas, src/confirm.tests draws results that
+  mustn't be ruled out, and test/hidden_peaks.py draws peaks that floats hide. Confirming takes a
+  result that was worked out to 1,074 decimal places as true.

@@ -1,13 +1,15 @@
 import ./calibration
 import ./search { tighten }
 
-fn advice_for(file: Str, work: Size = default_work) -> Advice? {
+fn retake_for(file: Str, work: Size = default_work) -> Retake {
   read = calibration.parse(file)
 
   // The advice has to be right however loose the bounds are.
   bounds = tighten(read.formula, read.inputs(), read.tolerance.floats, work: 0)
   worth_retaking(read, bounds, work)
 }
+
+fn advice_for(file: Str, work: Size = default_work) -> Advice? { retake_for(file, work).advice }
 
 fn advice(formula: Str, x: Str, y: Str) -> Text {
   chosen = advice_for("formula: {formula}\ntolerance: 1e9\nx = {x}\ny = {y}") else return "none"
@@ -97,6 +99,50 @@ test "nothing is named if the others can still reach both extremes, but a small 
 test "when the work runs out, there's still an estimate" {
   file = "formula: abs(x - y) / y\ntolerance: 1\nx = 9.998 +/- 0.003\ny = 10 +/- 0.005"
   expect advice_for(file, work: 0) is some(chosen) and 0.0 < chosen.gain <= 1.0
+}
+
+fn is_sure(formula: Str, x: Str = "0 to 1", y: Str = "0 to 1", work: Size = 400_000) -> Bool {
+  retake_for("formula: {formula}\ntolerance: 1e9\nx = {x}\ny = {y}", work).is_sure
+}
+
+test "advice is sure once its search is complete, and not before" {
+  formula = "x + 2 / (1 + 1e6 * (x - 0.1)^2) + 1.5 * y"
+  expect is_sure(formula) and not is_sure(formula, work: 0)
+}
+
+test "advice isn't sure if the search for what would remain was cut short" {
+  // The whole range has its ends at corners. The peak in y only counts once x is at its middle.
+  formula = "x * (20 + y) + (1 - x^2) / (1 + 1e6 * (y - 0.1)^2)"
+  expect is_sure(formula, x: "-1 to 1") and not is_sure(formula, x: "-1 to 1", work: 0)
+}
+
+test "a peak that was missed leaves doubt only if it moves the gain by over a point" {
+  // The search misses the peak, and gives x 67%. The truth is 67.2%, and then 68.3%.
+  formula = "(1 + 1e-20 * (2 * x + y + HEIGHT / (1 + 1e6 * (x - 0.1)^2))) - 1"
+  expect is_sure(formula.replace("HEIGHT", "1.85"), work: default_work)
+  expect not is_sure(formula.replace("HEIGHT", "1.95"), work: default_work)
+}
+
+test "it isn't sure that nothing would help, if it may have missed a peak" {
+  spike = "(1 - 1000 * abs(x - 0.1) + abs(1 - 1000 * abs(x - 0.1)))"
+  beside = each("0", "abs(abs(x - 0.5) - abs(y - 0.5))")
+  file = "formula: (1 + 1e-20 * ({spike} + {beside})) - 1\ntolerance: 1\nx = 0 to 1\ny = 0 to 1"
+  expect retake_for(file, work: 400_000) == Retake { advice: none, is_sure: false }
+}
+
+test "it can be sure that nothing would help" {
+  expect is_sure("abs(abs(x) - abs(y))", "0 +/- 0.3", "0 +/- 0.3")
+  expect is_sure("0 * x")
+}
+
+test "exact measurements leave no doubt, whatever the formula and the work" {
+  formula = each("sqrt(abs(x - y))", "(1 + 1e-20 * x * y) - 1", "x / 3 * 3 - y")
+  expect is_sure(formula, "0.1", "0.1", work: 0)
+}
+
+test "floats that are too coarse don't leave doubt by themselves" {
+  expect is_sure("x - y", "429228004229873.15 +/- 0.02", "429228004229873 +/- 0.001")
+  expect is_sure("(1 + 1e-20 * (x * (1 - x) + y)) - 1")
 }
 
 // Two gauges' expansions, whose ratio is 1 to more digits than a float has.
@@ -194,7 +240,9 @@ test "the advice is the first measurement that really narrows the result most" (
   set_time_limit(120s)
   gains = drawn.true_gains()
   most = gains.max() else panic("there are three")
-  advised = advice_for(drawn.file())
+  retake = retake_for(drawn.file())
+  advised = retake.advice
+  expect retake.is_sure or drawn.shape is :square | :arch or most < 1e-9
   expect (advised is none) == (most < 1e-9)
   if advised is some(chosen) {
     expect names.find(chosen.name) == gains.find_where(gain => gain > most - 1e-9)
@@ -202,4 +250,23 @@ test "the advice is the first measurement that really narrows the result most" (
     // Rounding to a whole percentage can add half a point more.
     expect chosen.gain.is_near(most, 0.005)
   }
+}
+
+type LittleWork = Int where 0 <= it <= 20_000
+
+test "advice that's sure is right to one point, however little work there is" (
+  drawn: Drawn,
+  work: LittleWork,
+) {
+  retake = retake_for(drawn.file(), work)
+  if not retake.is_sure { return }
+
+  gains = drawn.true_gains()
+  var gain = 0.0
+  if retake.advice is some(chosen) {
+    gain = gains[names.find(chosen.name) else panic("it's one of the three")]
+    expect chosen.percent().is_near(100.0 * gain, 1.0)
+  }
+
+  expect gains.all(other => other <= gain + 0.01)
 }

@@ -1,5 +1,5 @@
 // Takes a calibration to its verdict.
-import ./advice { Advice, worth_retaking }
+import ./advice { Advice, Retake, worth_retaking }
 import ./calibration { Calibration }
 import ./exact { Exact, float_units }
 import ./formula { Truth, Undefined, is_inside }
@@ -14,7 +14,7 @@ pub type Assessment {
   pub readonly tolerance: Range,
   pub readonly verdict: Verdict,
   bounds: Bounds,
-  advice: Advice?,
+  retake: Retake,
   unused_names: List<Text>,
 }
   // The verdict is about the very range that's shown.
@@ -92,16 +92,18 @@ pub fn assess(calibration: Calibration) -> Assessment {
 
   tolerance = calibration.tolerance.exact
   range = shortened(exact_bounds, tolerance)
-  advice = worth_retaking(calibration, bounds)
+  retake = worth_retaking(calibration, bounds)
   Assessment {
     range,
     tolerance,
     verdict: judge(range, tolerance),
     bounds,
-    advice,
+    retake,
     unused_names: calibration.unused_names,
   }
 }
+
+const best_guess = "that advice is a best guess, since its search wasn't complete"
 
 pub fn Assessment.report(self) -> Text {
   claim result.starts_with(
@@ -110,13 +112,21 @@ pub fn Assessment.report(self) -> Text {
       + "Tolerance:  {@tolerance.low} to {@tolerance.high}\n"
   )
 
+  // The caution comes directly after the advice, exactly when that isn't sure.
+  claim result.starts_with(
+    "{@verdict.title}\nResult:     {@range}\nTolerance:  {@tolerance}\n"
+      + "Retake:     {describe(@retake.advice)}\n"
+      + if @retake.is_sure { "Splits:" } else { "Caution:    {best_guess}\nSplits:" }
+  )
+
+  caution = if @retake.is_sure { "" } else { "\nCaution:    {best_guess}" }
   caveat = if @bounds.is_tight { "" } else { ", and stopped early: the true range may be narrower" }
   unused = if @unused_names.is_empty() { "" } else { "Not used:   {@unused_names.join(", ")}\n" }
   """
     {@verdict.title}
     Result:     {@range}
     Tolerance:  {@tolerance}
-    Retake:     {describe(@advice)}
+    Retake:     {describe(@retake.advice)}{caution}
     Splits:     {@bounds.splits}{caveat}
     {unused}
     """
@@ -129,6 +139,6 @@ spec fn title_for(range: Range, tolerance: Range) -> Str {
 
 fn describe(advice: Advice?) -> Text {
   chosen = advice else return "nothing, since no one measurement would narrow the result"
-  percent = (100.0 * chosen.gain).to_fixed(0)
+  percent = chosen.percent().to_fixed(0)
   "{chosen.name} (knowing it exactly would narrow the result by about {percent}%)"
 }

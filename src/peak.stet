@@ -18,10 +18,14 @@ const coarse_share = 0.001
 const line_splits = 50
 const line_turns = 4
 
+// `spare_work` is what the search had left when it stopped.
+pub data Peak { point: Point, spare_work: Size }
+
 // Returns the highest point that it finds in `work` steps of the formula. `radius` is roughly half
 // the width of the result's range.
-pub fn highest_point(formula: Formula, inputs: [Interval], radius: F64, work: Size) -> Point {
-  max_splits = work / (formula.census().steps + inputs.size)
+pub fn highest_point(formula: Formula, inputs: [Interval], radius: F64, work: Size) -> Peak {
+  steps = formula.census().steps + inputs.size
+  max_splits = work / steps
   var search = Search { formula, inputs, radius, best: inputs.map(input => input.low) }
   search.explore(inputs, max_splits / 2)
 
@@ -31,7 +35,7 @@ pub fn highest_point(formula: Formula, inputs: [Interval], radius: F64, work: Si
     search.explore(with_input(search.best.map(Interval.at), index, inputs[index]), line_splits)
   }
 
-  search.best
+  Peak { point: search.best, spare_work: work - search.splits * steps }
 }
 
 // How much the result changes within a few floats of a point. No search can get closer than that.
@@ -61,6 +65,7 @@ type Search {
   radius: F64,
   best: Point,
   height: F64 = -F64.infinity(),
+  splits: Int = 0,
 }
 
 // Splits these inputs until no part of them could be much higher than the best point.
@@ -78,6 +83,7 @@ fn Search.explore(edit self, inputs: [Interval], max_splits: Int) {
     region = @examine(with_input(region.inputs, index, upper))
     if other.middle > region.middle { swap(edit region, edit other) }
     if other.bound > enough { queue.push(other, is_more_promising) }
+    @splits += 1
   }
 }
 

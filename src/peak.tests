@@ -1,7 +1,7 @@
 import ./helpers { parse, span }
 
 fn peak(formula: Str, inputs: [Interval], work: Size = 100_000) -> Text {
-  highest_point(parse(formula), inputs, 1.0, work).map(value => value.to_fixed(3)).join(" ")
+  highest_point(parse(formula), inputs, 1.0, work).point.map(value => value.to_fixed(3)).join(" ")
 }
 
 test "a formula that only rises or falls with each measurement needs no splitting" {

@@ -28,6 +28,16 @@ pub spec fn Range.is_all_outside(self, tolerance: Range) -> Bool {
   @high.value() < tolerance.low.value() or tolerance.high.value() < @low.value()
 }
 
+pub fn Range.between(take one: Exact, take other: Exact) -> Range {
+  if other.is_at_most(one) {
+    Range { low: other, high: one }
+  } else {
+    Range { low: one, high: other }
+  }
+}
+
+pub fn Range.size(self) -> Exact { @high.subtract(@low) }
+
 // The number in the range that's nearest to this one.
 pub fn Range.nearest(self, take number: Exact) -> Exact {
   if number.is_at_most(@low) { @low } else if @high.is_at_most(number) { @high } else { number }

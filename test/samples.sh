@@ -6,8 +6,8 @@ samples=$(dirname "$0")/../samples
 expect() {
   code=0
   "$PROGRAM" "$samples/$1.txt" > out 2>&1 || code=$?
-  if [ "$code" != "$2" ] || ! grep -qF -- "$3" out; then
-    echo "$1: expected exit code $2 and '$3', but got $code:"
+  if [ "$code" != "$2" ] || ! grep -qF -- "$3" out || grep -q Caution out; then
+    echo "$1: expected exit code $2, '$3' and no caution, but got $code:"
     cat out
     exit 1
   fi
