@@ -132,7 +132,7 @@ test "it isn't sure that nothing would help, if it may have missed a peak" {
 
 test "it can be sure that nothing would help" {
   expect is_sure("abs(abs(x) - abs(y))", "0 +/- 0.3", "0 +/- 0.3")
-  expect is_sure("0 * x")
+  expect is_sure(each("0 * x", "x - x", "(x + 2) - x"))
 }
 
 test "exact measurements leave no doubt, whatever the formula and the work" {

@@ -10,7 +10,15 @@ pub fn Rules.rounded(self, span: Span) -> Span {
   if self == :rough { span } else { widened_within_signs(span, span.low < 0.0, span.high > 0.0) }
 }
 
-pub fn Rules.add(self, x: Span, y: Span) -> Span { @rounded(x.add(y)) }
+// An exact sum isn't widened, so the slopes of terms that cancel come to zero.
+pub fn Rules.add(self, x: Span, y: Span) -> Span {
+  sum = x.add(y)
+  if self == :rough { return sum }
+  if is_exact_sum(x.low, y.low) and is_exact_sum(x.high, y.high) { sum } else { @rounded(sum) }
+}
+
+// Taking the larger term from the sum never rounds, so it shows whether the sum did.
+fn is_exact_sum(x: F64, y: F64) -> Bool { x + y - x == y and x + y - y == x }
 
 pub fn Rules.subtract(self, x: Span, y: Span) -> Span { @add(x, y.negate()) }
 
