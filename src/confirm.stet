@@ -36,7 +36,9 @@ pub fn never_passes(
   var waiting: List<Inputs> = [calibration.inputs()], spent = 0
   while waiting.pop() is some(next) {
     if spent > work { return false }
-    spent += steps
+
+    // The searches count the steps once for each split, which looks at two parts.
+    spent += steps.ceil_div(2)
 
     summit = Summit.of(formula, next, ranges)
     if safe_range(formula, summit.inputs).high <= float_ceiling { continue }
