@@ -68,7 +68,7 @@ unsafe, or within rounding of it.
 It names the measurement that narrows the result's whole range most when it's known exactly, at the
 middle of its range, while all the others keep their full ranges. The percentage is the share of the
 true range's width that goes. A tie goes to the one listed first, and nothing is named only if no
-one measurement would help.
+one measurement is found to help.
 
 To find that, it searches for the lowest and highest results, and then again with each measurement
 pinned. It follows the formula's slopes, and splits a range only where they could change sign. If
@@ -84,7 +84,7 @@ which comes to about half a minute for 1,600 products.
 
 **So the advice is confirmed,** with the work that the searches left over. This allows for rounding,
 and rules out any peak that would put the name or the percentage off by more than a point. If it
-can't, the Retake line gives the best estimate so far, even if that's "nothing", and the next line is:
+can't, the Retake line gives its best estimate, even if that's "nothing", and this follows it:
 
     Caution:    that advice is a best guess, since its search wasn't complete
 
