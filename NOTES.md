@@ -7,7 +7,8 @@ None.
 1. The true answer is never outside the range I'm given, even when I type a decimal that the machine
    can't hold exactly.
 2. It only says pass when the whole range is within tolerance, and fail when all of it is outside.
-3. If a divisor might be zero, I'm told so, and get no verdict.
+3. If a divisor might be zero, I'm told so, and get no verdict. In a file with points, that goes for
+   the point where it might be.
 4. Splitting a measurement's range never loses a value that it might have.
 5. If a pair from the C code is out of order, or a sampled result lands outside the bounds, I get an
    error and no verdict.
@@ -19,6 +20,10 @@ None.
 8. Unless the report has the caution, the percentage is within one point of the narrowing that I'd
    really get, as a share of the true range.
 9. A message says that the work ran out exactly when it did, for the divisor or root that it names.
+10. The instrument passes only if every point passes, and fails exactly when some point fails.
+11. A point's verdict, range and advice are what it would get in a file of its own, whatever the other
+    points are.
+12. No margin or accuracy is ever rounded or dropped.
 
 ## Other rules
 - A divisor or a square root's operand that only looks unsafe is split until it's cleared, or until
@@ -42,8 +47,16 @@ None.
   percentage point.
 - The caution goes by whether the advice was confirmed to one point. A search whose work ran out, or
   that went without floats, gets no caution if its answer is confirmed all the same.
-- A measurement that the formula doesn't use is allowed, and is listed in the report.
+- A measurement that neither the formula nor the tolerance uses is allowed, and is listed in the
+  report, even if it has an accuracy.
+- An accuracy's shares are of the range as it was typed, with its own margin.
+- A shared line has to be sound by itself, even if every point replaces it. But the names after a
+  tolerance's `of` are only needed at the points that have that tolerance.
+- Labels are compared as they're typed, so `1 V` and `1 v` are different points. A byte in one that
+  isn't UTF-8 is read as U+FFFD.
+- Only the first mistake is named, and all of the file is checked before any point is worked out.
 - The same file always gets the same report.
 - A number has to be below 1e308 and have at most 1,074 decimal places. One that doesn't is refused,
-  and never rounded.
+  and never rounded. So is a margin that needs more places, or takes an end past the largest float.
+  Each share with `of` has to fit those places by itself.
 - A formula may have 10,000 characters and about 200 levels of nesting, so that it fits the stack.
