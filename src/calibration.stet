@@ -8,6 +8,7 @@ import scan { ParseError, Scanner }
 import ./exact { Exact, NumberError }
 import ./formula { Formula, Truth }
 import ./interval { Interval }
+import ./margin { eat_plus_or_minus, read_margin }
 import ./notation { Names, read_formula, read_name, read_number, token_start }
 import ./verdict { Range }
 
@@ -154,14 +155,11 @@ fn read_given(edit input: Scanner) -> Given {
 fn read_ends(edit input: Scanner) -> (Exact, Exact) {
   first = read_signed_number(edit input)
   if input.eat_token("to") { return (first, read_signed_number(edit input)) }
-  if not (input.eat_token("+/-") or input.eat_token("±")) { return (first, first) }
+  if not eat_plus_or_minus(edit input) { return (first, first) }
 
-  var margin = read_number(edit input)
-  if input.eat_token("%") {
-    margin = margin.percent_of(first.abs()) else fail input.error(NumberError.too_fine.message)
-  }
-
-  (first.subtract(margin), first.add(margin))
+  margin = read_margin(edit input)
+  amount = margin.amount(first.abs()) else fail input.error(NumberError.too_fine.message)
+  (first.subtract(amount), first.add(amount))
 }
 
 fn read_signed_number(edit input: Scanner) -> Exact {

@@ -46,6 +46,26 @@ test tolerance {
   "1e-1074 +/- 1%"                => "line 2, column 26: a number can't have more than 1074 decimal places"
 }
 
+test "a margin is the exact sum of its terms" {
+  expect tolerance("-200 +/- 50 ppm") == "-200.01 to -199.99"
+  expect tolerance("0.5 ± 2% + 400ppm + 1e-3 + 1% + 1e+0") == "-0.5162 to 1.5162"
+  expect tolerance("1 +/- 1e-30ppm+1e-40")
+    == "0.9999999999999999999999999999999999989999 to 1.0000000000000000000000000000000000010001"
+  expect tolerance("1e-1074 +/- 50% + 500000 ppm") == "0 to 2e-1074"
+}
+
+test "a margin that's malformed, or can't be held, is refused" {
+  no_number = "expected a number, such as 12.5 or 3e-6"
+  expect tolerance("1 +/- 1 +") == "line 2, column 21: {no_number}"
+  expect tolerance("1 +/- 1 + -1") == "line 2, column 22: {no_number}"
+  expect tolerance("1 +/- 1 " + each("- 1", "ppms", "PPM", "2"))
+    .starts_with("line 2, column 20: expected a range")
+  expect tolerance("1e-1070 +/- 1 + 1 ppm")
+    == "line 2, column 33: a number can't have more than 1074 decimal places"
+  expect tolerance("0 +/- 9e307 + 9e307")
+    == "line 2, column 12: a number has to be smaller than 1e308"
+}
+
 fn complaint(text: Str) -> Text {
   _ = parse(text) catch mistake { return mistake.message }
   "accepted"
@@ -80,6 +100,8 @@ table Fragment | text: Str {
   to           | " to "
   margin       | "±"
   percent      | "%"
+  ppm          | "ppm"
+  plus         | "+"
   comment      | "#"
 }
 

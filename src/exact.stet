@@ -60,6 +60,8 @@ pub fn Exact.add(self, other: Exact) -> Exact { Exact { units: @units.add(other.
 
 pub fn Exact.subtract(self, other: Exact) -> Exact { Exact { units: @units.sub(other.units) } }
 
+pub fn Exact.times(self, factor: Int) -> Exact { Exact { units: @units.mul_int(factor) } }
+
 // This and the next two are rounded down to a whole unit.
 pub fn Exact.multiply(self, other: Exact) -> Exact {
   division =
@@ -82,10 +84,12 @@ pub fn Exact.square_root(self) -> Exact? {
 // The nearest float to the quotient. Returns none if that's too large, or if `whole` is zero.
 pub fn Exact.share_of(self, whole: Exact) -> F64? { @units.divide_to_float(whole.units) }
 
-// Returns this percentage of a number, or none if that has too many decimal places.
-pub fn Exact.percent_of(self, whole: Exact) -> Exact? {
-  division = @units.mul(whole.units).div_rem_floor(units_in_one.mul_int(100))
-    else panic("the divisor is a power of ten")
+// Cuts `whole` into equal parts and returns this many, or none if that has too many decimal places.
+pub fn Exact.parts_of(self, whole: Exact, parts_in_whole: Int) -> Exact? {
+  require parts_in_whole > 0
+
+  division = @units.mul(whole.units).div_rem_floor(units_in_one.mul_int(parts_in_whole))
+    else panic("the divisor is above zero")
 
   if division.remainder.is_zero() { Exact { units: division.quotient } } else { none }
 }

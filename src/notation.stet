@@ -42,6 +42,9 @@ pub fn read_name(edit input: Scanner) -> Text? {
   if name.is_empty() { none } else { name }
 }
 
+// Takes the word if it's next, and isn't just the start of a longer one.
+pub fn eat_word(edit input: Scanner, word: Str) -> Bool { input.eat_keyword(word, name_bytes) }
+
 // Reads a number that has no sign.
 pub fn read_number(edit input: Scanner) -> Exact {
   start = token_start(edit input)
