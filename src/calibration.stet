@@ -8,7 +8,7 @@ import scan { ParseError, Scanner }
 import ./exact { Exact, NumberError }
 import ./formula { Formula, Truth }
 import ./interval { Interval }
-import ./margin { eat_plus_or_minus, read_margin }
+import ./margin { NamedShare, eat_plus_or_minus, read_margin }
 import ./notation { Names, read_formula, read_name, read_number, token_start }
 import ./verdict { Range }
 
@@ -25,13 +25,20 @@ pub fn Given.pinned(self) -> Given {
 
 pub fn Given.can_narrow(self) -> Bool { @exact.low != @exact.high }
 
+// Moves both ends outward. The amount is none if it had too many decimal places.
+fn Given.widened(self, amount: Exact?) -> Given {
+  margin = amount else fail NumberError.too_fine
+  exact = Range { low: @exact.low.subtract(margin), high: @exact.high.add(margin) }
+  Given { exact, floats: Interval.around(exact) else fail NumberError.too_large }
+}
+
 pub data Measurement { name: Text, range: Given }
 
 pub data Calibration {
   formula: Formula,
   tolerance: Given,
   measurements: List<Measurement>,  // those that the formula uses, in the order of the file
-  unused_names: List<Text>,         // the others, which may be a sign of a slip in the formula
+  unused_names: List<Text>,         // those that nothing uses, which may be a sign of a slip
 }
 
 // Whether each measurement is in its range, exactly as that was typed.
@@ -67,12 +74,38 @@ fn Mistake.on_line(index: Size, error: ParseError) -> Mistake {
   Mistake { message: "line {index + 1}, column {error.column}: {error.message}" }
 }
 
+// A mistake that only shows once the line is put together with others.
+fn Mistake.about_line(index: Size, message: Str) -> Mistake {
+  Mistake { message: "line {index + 1}: {message}" }
+}
+
+// Each measurement's range by its name, in the order of the file.
+type Ranges = Map<Text, Given>
+
+// A tolerance's line. Its shares of measurements are still to be added to its range.
+data Tolerance { line: Size, range: Given, shares: List<NamedShare> }
+
+fn Tolerance.limits(self, ranges: Ranges) -> Given {
+  var limits = @range
+  for share in @shares {
+    named = ranges.get(share.name) else fail missing(@line, share.name)
+    limits = limits.widened(share.amount(named.exact)) catch problem {
+      fail Mistake.about_line(@line, problem.message)
+    }
+  }
+
+  limits
+}
+
+fn missing(line: Size, name: Str) -> Mistake {
+  Mistake.about_line(line, "no measurement is named {name}")
+}
+
 // What the lines have given so far. The formula is left unread until every name is known.
 type Draft {
   formula: (Size, Scanner)? = none,
-  tolerance: Given? = none,
-  measurements: List<Measurement> = [],
-  names: Names = Map(),
+  tolerance: Tolerance? = none,
+  ranges: Ranges = Map(),
 }
 
 pub fn parse(text: Str) -> Calibration {
@@ -81,36 +114,34 @@ pub fn parse(text: Str) -> Calibration {
     draft.read_line(index, line) catch e { fail Mistake.on_line(index, e) }
   }
 
-  unused_names = draft.remove_unused()
-  formula = draft.parsed_formula()
-  tolerance = draft.tolerance else fail Mistake { message: "there's no tolerance: line" }
-  Calibration { formula, tolerance, measurements: draft.measurements, unused_names }
+  draft.calibration()
 }
 
-fn Draft.parsed_formula(self) -> Formula {
-  (index, unread) = @formula else fail Mistake { message: "there's no formula: line" }
-  var input = copy unread
-  read_formula(edit input, @names) catch e { fail Mistake.on_line(index, e) }
-}
+fn Draft.calibration(self) -> Calibration {
+  uses = @parsed_formula(@ranges.keys()).census().uses
+  tolerance = @tolerance else fail Mistake { message: "there's no tolerance: line" }
+  tolerance_names = Set.of(tolerance.shares.map(share => share.name))
 
-// Removes the measurements that the formula never mentions, or every split would copy them, and
-// returns their names. The rest get new positions.
-fn Draft.remove_unused(edit self) -> List<Text> {
-  uses = @parsed_formula().census().uses
-  listed = replace(edit @measurements, [])
-  @names.clear()
-
-  var unused_names = List<Text>()
-  for index, measurement in listed {
-    if uses.has(index) { @add(measurement) } else { unused_names.push(measurement.name) }
+  // Those that the formula never mentions are left out, or every split would copy them.
+  var measurements = List<Measurement>(), unused_names = List<Text>()
+  for index, entry in @ranges.entry_list() {
+    if uses.has(index) {
+      measurements.push(Measurement { name: entry.key, range: entry.value })
+    } else if not tolerance_names.has(entry.key) {
+      unused_names.push(entry.key)
+    }
   }
 
-  unused_names
+  formula = @parsed_formula(measurements.map(measurement => measurement.name))
+  Calibration { formula, tolerance: tolerance.limits(@ranges), measurements, unused_names }
 }
 
-fn Draft.add(edit self, take measurement: Measurement) {
-  @names[measurement.name] = @measurements.size
-  @measurements.push(measurement)
+// The formula refers to each measurement by its position in `listed`.
+fn Draft.parsed_formula(self, listed: [Text]) -> Formula {
+  (index, unread) = @formula else fail Mistake { message: "there's no formula: line" }
+  var input = copy unread, names: Names = Map()
+  for position, name in listed { names[name] = position }
+  read_formula(edit input, names) catch e { fail Mistake.on_line(index, e) }
 }
 
 fn Draft.read_line(edit self, index: Size, line: Str) {
@@ -126,19 +157,20 @@ fn Draft.read_line(edit self, index: Size, line: Str) {
     @formula = (index, input)
   } else if name == "tolerance" and input.eat_token(":") {
     if @tolerance is not none { fail input.error_at(start, "there's already a tolerance") }
-    @tolerance = read_given(edit input)
+    (range, shares) = read_given(edit input, is_tolerance: true)
+    @tolerance = Tolerance { line: index, range, shares }
   } else if name != "" and input.eat_token("=") {
-    if @names.has(name) { fail input.error_at(start, "{name} is already given") }
-    @add(Measurement { name, range: read_given(edit input) })
+    if @ranges.has(name) { fail input.error_at(start, "{name} is already given") }
+    @ranges[name] = read_given(edit input, is_tolerance: false).0
   } else {
     fail input.error_at(start, "expected formula:, tolerance: or a name and =")
   }
 }
 
-// Reads a range that takes up the rest of the line.
-fn read_given(edit input: Scanner) -> Given {
+// Reads a range that takes up the rest of the line. Only a tolerance has shares left over.
+fn read_given(edit input: Scanner, is_tolerance: Bool) -> (Given, List<NamedShare>) {
   start = token_start(edit input)
-  (low, high) = read_ends(edit input)
+  (low, high, shares) = read_ends(edit input, is_tolerance)
   if input.skip_to_token() is not none {
     fail input.error("expected a range such as 9.9 to 10.1, 10 +/- 0.1 or 10 +/- 1%")
   }
@@ -149,17 +181,17 @@ fn read_given(edit input: Scanner) -> Given {
 
   exact = Range { low, high }
   floats = Interval.around(exact) else fail input.error_at(start, NumberError.too_large.message)
-  Given { exact, floats }
+  (Given { exact, floats }, shares)
 }
 
-fn read_ends(edit input: Scanner) -> (Exact, Exact) {
+fn read_ends(edit input: Scanner, is_tolerance: Bool) -> (Exact, Exact, List<NamedShare>) {
   first = read_signed_number(edit input)
-  if input.eat_token("to") { return (first, read_signed_number(edit input)) }
-  if not eat_plus_or_minus(edit input) { return (first, first) }
+  if input.eat_token("to") { return (first, read_signed_number(edit input), []) }
+  if not eat_plus_or_minus(edit input) { return (first, first, []) }
 
-  margin = read_margin(edit input)
+  (margin, shares) = read_margin(edit input, is_tolerance)
   amount = margin.amount(first.abs()) else fail input.error(NumberError.too_fine.message)
-  (first.subtract(amount), first.add(amount))
+  (first.subtract(amount), first.add(amount), shares)
 }
 
 fn read_signed_number(edit input: Scanner) -> Exact {

@@ -66,6 +66,30 @@ test "a margin that's malformed, or can't be held, is refused" {
     == "line 2, column 12: a number has to be smaller than 1e308"
 }
 
+test "a tolerance may have shares of the size of a measurement's middle" {
+  expect tolerance("0 +/- 0.1% of ref + 0.002\nref = -11 to -9") == "-0.012 to 0.012"
+  expect tolerance("-10 +/- 1% of a + 1% + 200ppm of b + 2% of a\na = -1 to 3\nb = 500 +/- 7")
+    == "-10.23 to -9.77"
+  expect tolerance("0 +/- 1 ppm of ppm + 1% of of\nppm = 1\nof = 1") == "-0.010001 to 0.010001"
+  expect tolerance("0 +/- 200% of x\nx = 0 to 1e-1074") == "-1e-1074 to 1e-1074"
+}
+
+test "a share of a measurement is refused if it can't be worked out exactly" {
+  expect tolerance("0 +/- 1% of reff\nref = 1") == "line 2: no measurement is named reff"
+  expect tolerance("0 +/- 1% of 2") == "line 2, column 24: expected a measurement's name"
+  expect tolerance("0 +/- 1% ofx\nx = 1").starts_with("line 2, column 21: expected a range")
+  expect tolerance("0 +/- 1 of x\nx = 1").starts_with("line 2, column 20: expected a range")
+  expect tolerance("0 +/- 100% of x\nx = 0 to 1e-1074")
+    == "line 2: a number can't have more than 1074 decimal places"
+  expect tolerance("0 +/- 200% of x\nx = 9e307") == "line 2: a number has to be smaller than 1e308"
+}
+
+test "a measurement that only the tolerance uses is neither split nor listed" {
+  calibration = parse("formula: x\ntolerance: 0 +/- 1% of span\nspan = 1\nroom = 2\nx = 3")
+  expect calibration.measurements.map(measurement => measurement.name) == ["x"]
+  expect calibration.unused_names == ["room"]
+}
+
 fn complaint(text: Str) -> Text {
   _ = parse(text) catch mistake { return mistake.message }
   "accepted"
@@ -77,6 +101,7 @@ test complaint {
   "formula: 1\nformula: 2"     => "line 2, column 1: there's already a formula"
   "tolerance: 1\ntolerance: 2" => "line 2, column 1: there's already a tolerance"
   "x = 1\nx = 1"               => "line 2, column 1: x is already given"
+  "x = 1 +/- 1% of x"          => "line 1, column 14: only a tolerance can have a share of a measurement"
   "x: 1"                       => "line 1, column 1: expected formula:, tolerance: or a name and ="
   "= 1"                        => "line 1, column 1: expected formula:, tolerance: or a name and ="
   "x = 1\n\nformula: x + y"    => "line 3, column 14: no measurement is named y"
@@ -101,6 +126,7 @@ table Fragment | text: Str {
   margin       | "±"
   percent      | "%"
   ppm          | "ppm"
+  of           | " of "
   plus         | "+"
   comment      | "#"
 }

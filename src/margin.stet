@@ -1,10 +1,14 @@
 // What comes after +/-: a sum of terms, such as 50 ppm + 0.1% + 0.002.
 import scan { Scanner }
 import ./exact { Exact }
-import ./notation { eat_word, read_number }
+import ./notation { eat_word, read_name, read_number, token_start }
+import ./verdict { Range }
 
 // The sum of the plain numbers, and the sum of the shares in parts per million.
 pub data Margin { fixed: Exact = Exact.zero(), ppm: Exact = Exact.zero() }
+
+// A term such as 0.1% of ref. It's kept apart, since it has to wait for that measurement.
+pub data NamedShare { ppm: Exact, name: Text }
 
 const ppm_in_percent = 10_000
 const ppm_in_whole = 1_000_000
@@ -14,25 +18,46 @@ pub fn Margin.amount(self, size: Exact) -> Exact? {
   @fixed.add(try @ppm.parts_of(size, ppm_in_whole))
 }
 
+// The share of the range's middle, or none if that has too many decimal places.
+pub fn NamedShare.amount(self, range: Range) -> Exact? {
+  // The halving comes last, since the middle itself may need one more place than there is.
+  @ppm.parts_of(range.low.add(range.high).abs(), 2 * ppm_in_whole)
+}
+
 pub fn eat_plus_or_minus(edit input: Scanner) -> Bool {
   input.eat_token("+/-") or input.eat_token("±")
 }
 
-pub fn read_margin(edit input: Scanner) -> Margin {
-  var margin = Margin {}
+pub fn read_margin(edit input: Scanner, is_tolerance: Bool) -> (Margin, List<NamedShare>) {
+  var margin = Margin {}, shares = List<NamedShare>()
   loop {
     number = read_number(edit input)
     if read_unit(edit input) is some(ppm_each) {
-      margin.ppm = margin.ppm.add(number.times(ppm_each))
+      ppm = number.times(ppm_each)
+      match read_of(edit input, is_tolerance) {
+        some(name) => shares.push(NamedShare { ppm, name })
+        none => margin.ppm = margin.ppm.add(ppm)
+      }
     } else {
       margin.fixed = margin.fixed.add(number)
     }
 
-    if not input.eat_token("+") { return margin }
+    if not input.eat_token("+") { return (margin, shares) }
   }
 }
 
 // Reads % or ppm, and returns how many parts per million that is.
 fn read_unit(edit input: Scanner) -> Int? {
   if input.eat_token("%") { ppm_in_percent } else if eat_word(edit input, "ppm") { 1 } else { none }
+}
+
+// Reads "of NAME" if that's next, and returns the name.
+fn read_of(edit input: Scanner, is_tolerance: Bool) -> Text? {
+  start = token_start(edit input)
+  if not eat_word(edit input, "of") { return none }
+  if not is_tolerance {
+    fail input.error_at(start, "only a tolerance can have a share of a measurement")
+  }
+
+  read_name(edit input) else fail input.error("expected a measurement's name")
 }
