@@ -4,11 +4,12 @@
 //     tolerance: 100 +/- 0.5%
 //     volts = 9.998 to 10.002
 //     amps = 0.1 +/- 0.00005  # a comment
+//     accuracy: volts +/- 50 ppm + 0.0001
 import scan { ParseError, Scanner }
 import ./exact { Exact, NumberError }
 import ./formula { Formula, Truth }
 import ./interval { Interval }
-import ./margin { NamedShare, eat_plus_or_minus, read_margin }
+import ./margin { Margin, NamedShare, eat_plus_or_minus, read_margin }
 import ./notation { Names, read_formula, read_name, read_number, token_start }
 import ./verdict { Range }
 
@@ -97,6 +98,23 @@ fn Tolerance.limits(self, ranges: Ranges) -> Given {
   limits
 }
 
+data Accuracy { line: Size, margin: Margin }
+
+fn Accuracy.applied_to(self, typed: Given) -> Given {
+  typed.widened(@margin.amount(typed.exact.magnitude())) catch problem {
+    fail Mistake.about_line(@line, problem.message)
+  }
+}
+
+fn with_accuracies(typed: Ranges, accuracies: Map<Text, Accuracy>) -> Ranges {
+  var ranges = copy typed
+  for name, accuracy in accuracies {
+    ranges[name] = accuracy.applied_to(typed.get(name) else fail missing(accuracy.line, name))
+  }
+
+  ranges
+}
+
 fn missing(line: Size, name: Str) -> Mistake {
   Mistake.about_line(line, "no measurement is named {name}")
 }
@@ -106,6 +124,7 @@ type Draft {
   formula: (Size, Scanner)? = none,
   tolerance: Tolerance? = none,
   ranges: Ranges = Map(),
+  accuracies: Map<Text, Accuracy> = Map(),
 }
 
 pub fn parse(text: Str) -> Calibration {
@@ -120,11 +139,12 @@ pub fn parse(text: Str) -> Calibration {
 fn Draft.calibration(self) -> Calibration {
   uses = @parsed_formula(@ranges.keys()).census().uses
   tolerance = @tolerance else fail Mistake { message: "there's no tolerance: line" }
+  ranges = with_accuracies(@ranges, @accuracies)
   tolerance_names = Set.of(tolerance.shares.map(share => share.name))
 
   // Those that the formula never mentions are left out, or every split would copy them.
   var measurements = List<Measurement>(), unused_names = List<Text>()
-  for index, entry in @ranges.entry_list() {
+  for index, entry in ranges.entry_list() {
     if uses.has(index) {
       measurements.push(Measurement { name: entry.key, range: entry.value })
     } else if not tolerance_names.has(entry.key) {
@@ -133,7 +153,7 @@ fn Draft.calibration(self) -> Calibration {
   }
 
   formula = @parsed_formula(measurements.map(measurement => measurement.name))
-  Calibration { formula, tolerance: tolerance.limits(@ranges), measurements, unused_names }
+  Calibration { formula, tolerance: tolerance.limits(ranges), measurements, unused_names }
 }
 
 // The formula refers to each measurement by its position in `listed`.
@@ -159,12 +179,30 @@ fn Draft.read_line(edit self, index: Size, line: Str) {
     if @tolerance is not none { fail input.error_at(start, "there's already a tolerance") }
     (range, shares) = read_given(edit input, is_tolerance: true)
     @tolerance = Tolerance { line: index, range, shares }
+  } else if name == "accuracy" and input.eat_token(":") {
+    (measured, margin) = read_accuracy(edit input)
+    if @accuracies.has(measured) {
+      fail input.error_at(start, "there's already an accuracy for {measured}")
+    }
+
+    @accuracies[measured] = Accuracy { line: index, margin }
   } else if name != "" and input.eat_token("=") {
     if @ranges.has(name) { fail input.error_at(start, "{name} is already given") }
     @ranges[name] = read_given(edit input, is_tolerance: false).0
   } else {
-    fail input.error_at(start, "expected formula:, tolerance: or a name and =")
+    fail input.error_at(start, "expected accuracy:, formula:, tolerance: or a name and =")
   }
+}
+
+const accuracy_expected = "expected an accuracy such as ref +/- 50 ppm + 0.0001"
+
+// Reads a measurement's name and a margin, which take up the rest of the line.
+fn read_accuracy(edit input: Scanner) -> (Text, Margin) {
+  name = read_name(edit input) else fail input.error(accuracy_expected)
+  if not eat_plus_or_minus(edit input) { fail input.error(accuracy_expected) }
+  (margin, _) = read_margin(edit input, is_tolerance: false)
+  if input.skip_to_token() is not none { fail input.error(accuracy_expected) }
+  (name, margin)
 }
 
 // Reads a range that takes up the rest of the line. Only a tolerance has shares left over.

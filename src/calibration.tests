@@ -90,21 +90,45 @@ test "a measurement that only the tolerance uses is neither split nor listed" {
   expect calibration.unused_names == ["room"]
 }
 
+fn with_accuracy(typed: Str, accuracy: Str) -> Text {
+  calibration = parse("accuracy: {accuracy}\nx = {typed}\nformula: x\ntolerance: 0") catch mistake {
+    return mistake.message
+  }
+
+  "{calibration.measurements[0].range.exact}"
+}
+
+test with_accuracy {
+  "-11 to -9", "x +/- 1%"               => "-11.11 to -8.89"
+  "9 to 11", "x±1%"                     => "8.89 to 11.11"
+  "-3 to 2", "x +/- 10% + 1"            => "-4.3 to 3.3"
+  "10 +/- 10%", "x +/- 50 ppm + 0.0001" => "8.99935 to 11.00065"
+  "0", "x +/- 1%"                       => "0 to 0"
+  "1", "xx +/- 0"                       => "line 1: no measurement is named xx"
+  "1e-1074", "x +/- 1%"                 => "line 1: a number can't have more than 1074 decimal places"
+  "9e307", "x +/- 100%"                 => "line 1: a number has to be smaller than 1e308"
+  "1", "x +/- 1% of x"                  => "line 1, column 20: only a tolerance can have a share of a measurement"
+  "1", "+/- 1"                          => "line 1, column 11: {accuracy_expected}"
+  "1", "x 1"                            => "line 1, column 13: {accuracy_expected}"
+  "1", "x +/- 1 V"                      => "line 1, column 19: {accuracy_expected}"
+}
+
 fn complaint(text: Str) -> Text {
   _ = parse(text) catch mistake { return mistake.message }
   "accepted"
 }
 
 test complaint {
-  ""                           => "there's no formula: line"
-  "formula: 1"                 => "there's no tolerance: line"
-  "formula: 1\nformula: 2"     => "line 2, column 1: there's already a formula"
-  "tolerance: 1\ntolerance: 2" => "line 2, column 1: there's already a tolerance"
-  "x = 1\nx = 1"               => "line 2, column 1: x is already given"
-  "x = 1 +/- 1% of x"          => "line 1, column 14: only a tolerance can have a share of a measurement"
-  "x: 1"                       => "line 1, column 1: expected formula:, tolerance: or a name and ="
-  "= 1"                        => "line 1, column 1: expected formula:, tolerance: or a name and ="
-  "x = 1\n\nformula: x + y"    => "line 3, column 14: no measurement is named y"
+  ""                                 => "there's no formula: line"
+  "formula: 1"                       => "there's no tolerance: line"
+  "formula: 1\nformula: 2"           => "line 2, column 1: there's already a formula"
+  "tolerance: 1\ntolerance: 2"       => "line 2, column 1: there's already a tolerance"
+  "x = 1\nx = 1"                     => "line 2, column 1: x is already given"
+  "x = 1 +/- 1% of x"                => "line 1, column 14: only a tolerance can have a share of a measurement"
+  "accuracy: x ± 1\naccuracy: x ± 1" => "line 2, column 1: there's already an accuracy for x"
+  "x: 1"                             => "line 1, column 1: expected accuracy:, formula:, tolerance: or a name and ="
+  "= 1"                              => "line 1, column 1: expected accuracy:, formula:, tolerance: or a name and ="
+  "x = 1\n\nformula: x + y"          => "line 3, column 14: no measurement is named y"
 }
 
 // Random text rarely gets far into the parser, so it's built from these.
@@ -112,6 +136,7 @@ table Fragment | text: Str {
   formula      | "\nformula:"
   tolerance    | "\ntolerance:"
   measurement  | "\nx ="
+  accuracy     | "\naccuracy: x ±"
   variable     | "x"
   digit        | "9"
   point        | "."

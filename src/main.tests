@@ -318,3 +318,43 @@ test "advice that may rest on a lesser peak gets a caution" with scenarios {
 
   expect_report(input, 0, stdout)
 }
+
+test "margins and accuracies work in a file without points" with scenarios {
+  input = """
+    tolerance: -10 +/- 1% + 0.5% of span + 200ppm of point + 1e-3
+    accuracy: point +/- 1%
+    formula: point + ppm
+    point = -11 to -9
+    ppm = 0.5 +/- 2% + 400 ppm + 1e-3
+    span = 300 to 500
+    room = 23 +/- 1
+    """
+
+  stdout = """
+    PASS
+    Result:     -10.6213 to -8.3787
+    Tolerance:  -12.103 to -7.897
+    Retake:     point (knowing it exactly would narrow the result by about 99%)
+    Splits:     0
+    Not used:   room
+
+    """
+
+  expect_report(input, 0, stdout)
+}
+
+fn expect_mistake(input: Str, message: Str) {
+  with_tool(() => { expect run_command("", input: input) == stopped(2, message) })
+}
+
+test "a misspelt accuracy isn't ignored" with scenarios {
+  input = """
+    formula: shown - ref
+    tolerance: 0 +/- 0.01
+    accuracy: reff +/- 1%
+    ref = 10
+    shown = 10.006
+    """
+
+  expect_mistake(input, "line 3: no measurement is named reff")
+}

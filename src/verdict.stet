@@ -38,6 +38,11 @@ pub fn Range.between(take one: Exact, take other: Exact) -> Range {
 
 pub fn Range.size(self) -> Exact { @high.subtract(@low) }
 
+// The size of the end that's further from zero.
+pub fn Range.magnitude(self) -> Exact {
+  if @low.abs().is_at_most(@high.abs()) { @high.abs() } else { @low.abs() }
+}
+
 // The number in the range that's nearest to this one.
 pub fn Range.nearest(self, take number: Exact) -> Exact {
   if number.is_at_most(@low) { @low } else if @high.is_at_most(number) { @high } else { number }
