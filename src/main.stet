@@ -7,8 +7,7 @@ import system
 import ./assessment { assess }
 import ./calibration { Calibration }
 import ./formula { Undefined }
-import ./rounding { BadPair, Overflow }
-import ./samples { StraySample }
+import ./outcome { outcome_of, unsettled }
 import ./verdict { Range, Verdict }
 
 // Bounds a calibration's result. Exits with 0 for a pass, 1 for a fail and 3 if it's too close to
@@ -43,35 +42,16 @@ fn read_calibration(file: cli.File?) -> Calibration {
   }
 }
 
-const unsettled =
-  ", but the work ran out before that was settled: try using each name once, as in a^2 for a*a"
-
-fn explain(undefined: Undefined) -> Text {
-  trouble = match undefined.risk {
-    :zero_divisor => "the divisor {undefined.operand.text} might be zero"
-    :negative_root => "sqrt({undefined.operand.text}) might be the root of a negative number"
-  }
-
-  if undefined.ran_out_of_work { trouble + unsettled } else { trouble }
-}
-
 fn no_verdict(exit_code: u8, reason: Str) -> Stop {
   Stop { exit_code, message: "no verdict: {reason}" }
 }
 
 fn run(options: Options) -> Verdict {
   calibration = read_calibration(options.file)
-  assessment = assess(calibration) catch e {
-    fail match e {
-      Undefined(undefined) => no_verdict(no_bounds, explain(undefined))
-      Overflow(_) => no_verdict(no_bounds, "a value in the formula might be too large to hold")
-      StraySample(sample) =>
-        no_verdict(failed_check, "the bounds miss a sampled result, at [{sample.values}]")
-      BadPair(bad) => no_verdict(
-        failed_check,
-        "the C code rounded {bad.nearest} down to {bad.pair.down} and up to {bad.pair.up}",
-      )
-    }
+  outcome = outcome_of(calibration) catch check { fail no_verdict(failed_check, check.reason) }
+  assessment = match take outcome {
+    :assessed(made) => made
+    :no_verdict(reason) => fail no_verdict(no_bounds, reason)
   }
 
   io.write_stdout(assessment.report()) catch e {

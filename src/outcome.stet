@@ -1,0 +1,40 @@
+// What comes of one calibration, whether or not it gets a verdict.
+import ./assessment { Assessment, assess }
+import ./calibration { Calibration }
+import ./formula { Undefined }
+import ./rounding { BadPair, Overflow }
+import ./samples { StraySample }
+
+pub type Outcome = assessed(Assessment) | no_verdict(reason: Text)
+
+// One of the program's checks on itself failed, so none of its results can be trusted.
+pub data FailedCheck { reason: Text }
+
+pub fn outcome_of(calibration: Calibration) -> Outcome {
+  assessment = assess(calibration) catch e {
+    return match e {
+      Undefined(undefined) => :no_verdict(explain(undefined))
+      Overflow(_) => :no_verdict("a value in the formula might be too large to hold")
+      StraySample(sample) => fail FailedCheck {
+        reason: "the bounds miss a sampled result, at [{sample.values}]",
+      }
+      BadPair(bad) => fail FailedCheck {
+        reason: "the C code rounded {bad.nearest} down to {bad.pair.down} and up to {bad.pair.up}",
+      }
+    }
+  }
+
+  :assessed(assessment)
+}
+
+pub const unsettled =
+  ", but the work ran out before that was settled: try using each name once, as in a^2 for a*a"
+
+fn explain(undefined: Undefined) -> Text {
+  trouble = match undefined.risk {
+    :zero_divisor => "the divisor {undefined.operand.text} might be zero"
+    :negative_root => "sqrt({undefined.operand.text}) might be the root of a negative number"
+  }
+
+  if undefined.ran_out_of_work { trouble + unsettled } else { trouble }
+}
