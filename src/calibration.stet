@@ -42,6 +42,8 @@ pub data Calibration {
   unused_names: List<Text>,         // those that nothing uses, which may be a sign of a slip
 }
 
+pub data TestPoint { label: Text, calibration: Calibration }
+
 // Whether each measurement is in its range, exactly as that was typed.
 pub spec fn Calibration.allows(self, truth: Truth) -> Bool {
   truth.values.size == @measurements.size

@@ -4,8 +4,13 @@ import ./calibration { Calibration }
 import ./formula { Undefined }
 import ./rounding { BadPair, Overflow }
 import ./samples { StraySample }
+import ./verdict { Verdict }
 
 pub type Outcome = assessed(Assessment) | no_verdict(reason: Text)
+
+pub fn Outcome.verdict(self) -> Verdict? {
+  if self is :assessed(assessment) { assessment.verdict } else { none }
+}
 
 // One of the program's checks on itself failed, so none of its results can be trusted.
 pub data FailedCheck { reason: Text }
