@@ -1,8 +1,8 @@
-import ./calibration
+import ./helpers { calibration_in }
 import ./search { tighten }
 
 fn retake_for(file: Str, work: Size = default_work) -> Retake {
-  read = calibration.parse(file)
+  read = calibration_in(file)
 
   // The advice has to be right however loose the bounds are.
   bounds = tighten(read.formula, read.inputs(), read.tolerance.floats, work: 0)

@@ -1,4 +1,4 @@
-import ./calibration
+import ./helpers { calibration_in }
 import ./rounding { BadPair, Operation, Pair, Rounding }
 
 // The real C code, except that one call's pair comes back out of order.
@@ -19,7 +19,7 @@ OneBadPair is Rounding {
 
 // Spoils each of the calls that assessing this formula makes, in turn.
 fn expect_every_bad_pair_is_caught(formula: Str) {
-  read = calibration.parse("formula: {formula}\ntolerance: 0 to 1e9\nx = 0 to 1\ny = 0 to 1e5")
+  read = calibration_in("formula: {formula}\ntolerance: 0 to 1e9\nx = 0 to 1\ny = 0 to 1e5")
   var sound = OneBadPair {}
   with Rounding = edit sound {
     _ = assess(read) catch _ {}

@@ -5,12 +5,15 @@
 //     volts = 9.998 to 10.002
 //     amps = 0.1 +/- 0.00005  # a comment
 //     accuracy: volts +/- 50 ppm + 0.0001
+//
+// A line such as "point: 10 V" begins a test point, whose own lines replace those above the first.
 import scan { ParseError, Scanner }
+import unicode
 import ./exact { Exact, NumberError }
 import ./formula { Formula, Truth }
 import ./interval { Interval }
 import ./margin { Margin, NamedShare, eat_plus_or_minus, read_margin }
-import ./notation { Names, read_formula, read_name, read_number, token_start }
+import ./notation { Names, check_formula, read_formula, read_name, read_number, token_start }
 import ./verdict { Range }
 
 // A range as it was typed, and the floats around it.
@@ -43,6 +46,9 @@ pub data Calibration {
 }
 
 pub data TestPoint { label: Text, calibration: Calibration }
+
+// What a file asks for. Each point is a whole calibration, with nothing left of how it was shared.
+pub type Plan = single(Calibration) | points(List<TestPoint>)
 
 // Whether each measurement is in its range, exactly as that was typed.
 pub spec fn Calibration.allows(self, truth: Truth) -> Bool {
@@ -121,27 +127,59 @@ fn missing(line: Size, name: Str) -> Mistake {
   Mistake.about_line(line, "no measurement is named {name}")
 }
 
-// What the lines have given so far. The formula is left unread until every name is known.
-type Draft {
-  formula: (Size, Scanner)? = none,
+// The shared lines, or a point's own.
+type Section {
   tolerance: Tolerance? = none,
   ranges: Ranges = Map(),
   accuracies: Map<Text, Accuracy> = Map(),
 }
 
-pub fn parse(text: Str) -> Calibration {
+// A measurement that's replaced keeps its place in the order.
+fn Section.replaced_by(self, own: Section) -> Section {
+  var merged = Section { ..self, tolerance: own.tolerance else @tolerance }
+  for name, range in own.ranges { merged.ranges[name] = range }
+  for name, accuracy in own.accuracies { merged.accuracies[name] = accuracy }
+  merged
+}
+
+type DraftPoint { label: Text, line: Size, own: Section = Section {} }
+
+// What the lines have given so far. The formula is left unread until every name is known.
+type Draft {
+  formula: (Size, Scanner)? = none,
+  common: Section = Section {},
+  points: List<DraftPoint> = [],
+  labels: Set<Text> = Set(),
+}
+
+pub fn parse(text: Str) -> Plan {
   var draft = Draft {}
   for index, line in text.trim_prefix("\u{feff}").lines() {
     draft.read_line(index, line) catch e { fail Mistake.on_line(index, e) }
   }
 
-  draft.calibration()
+  if draft.points.is_empty() { return :single(draft.calibration(draft.common)) }
+
+  // A formula that's malformed isn't the fault of any one point.
+  (index, input) = draft.formula_line()
+  check_formula(input) catch e { fail Mistake.on_line(index, e) }
+  :points(draft.points.map(point => draft.test_point(point)))
 }
 
-fn Draft.calibration(self) -> Calibration {
-  uses = @parsed_formula(@ranges.keys()).census().uses
-  tolerance = @tolerance else fail Mistake { message: "there's no tolerance: line" }
-  ranges = with_accuracies(@ranges, @accuracies)
+fn Draft.test_point(self, point: DraftPoint) -> TestPoint {
+  calibration = @calibration(@common.replaced_by(point.own)) catch mistake {
+    fail Mistake {
+      message: "{mistake.message} (for the point \"{point.label}\" on line {point.line + 1})",
+    }
+  }
+
+  TestPoint { label: point.label, calibration }
+}
+
+fn Draft.calibration(self, section: Section) -> Calibration {
+  uses = @parsed_formula(section.ranges.keys()).census().uses
+  tolerance = section.tolerance else fail Mistake { message: "there's no tolerance: line" }
+  ranges = with_accuracies(section.ranges, section.accuracies)
   tolerance_names = Set.of(tolerance.shares.map(share => share.name))
 
   // Those that the formula never mentions are left out, or every split would copy them.
@@ -158,9 +196,13 @@ fn Draft.calibration(self) -> Calibration {
   Calibration { formula, tolerance: tolerance.limits(ranges), measurements, unused_names }
 }
 
+fn Draft.formula_line(self) -> (Size, Scanner) {
+  @formula else fail Mistake { message: "there's no formula: line" }
+}
+
 // The formula refers to each measurement by its position in `listed`.
 fn Draft.parsed_formula(self, listed: [Text]) -> Formula {
-  (index, unread) = @formula else fail Mistake { message: "there's no formula: line" }
+  (index, unread) = @formula_line()
   var input = copy unread, names: Names = Map()
   for position, name in listed { names[name] = position }
   read_formula(edit input, names) catch e { fail Mistake.on_line(index, e) }
@@ -175,9 +217,30 @@ fn Draft.read_line(edit self, index: Size, line: Str) {
 
   name = read_name(edit input) else ""
   if name == "formula" and input.eat_token(":") {
+    if not @points.is_empty() {
+      fail input.error_at(start, "a formula can't be inside a point")
+    }
+
     if @formula is not none { fail input.error_at(start, "there's already a formula") }
     @formula = (index, input)
-  } else if name == "tolerance" and input.eat_token(":") {
+  } else if name == "point" and input.eat_token(":") {
+    label = unicode.trim(input.rest)
+    if label.is_empty() { fail input.error("expected the point's label") }
+    if @labels.has(label) {
+      fail input.error_at(start, "there's already a point \"{label}\"")
+    }
+
+    @labels.add(label)
+    @points.push(DraftPoint { label, line: index })
+  } else {
+    edit section = if @points.is_empty() { @common } else { @points[@points.size - 1].own }
+    section.read_line(index, start, name, edit input)
+  }
+}
+
+// Reads the rest of a line that has `name` at `start`.
+fn Section.read_line(edit self, index: Size, start: Size, name: Str, edit input: Scanner) {
+  if name == "tolerance" and input.eat_token(":") {
     if @tolerance is not none { fail input.error_at(start, "there's already a tolerance") }
     (range, shares) = read_given(edit input, is_tolerance: true)
     @tolerance = Tolerance { line: index, range, shares }
@@ -192,7 +255,7 @@ fn Draft.read_line(edit self, index: Size, line: Str) {
     if @ranges.has(name) { fail input.error_at(start, "{name} is already given") }
     @ranges[name] = read_given(edit input, is_tolerance: false).0
   } else {
-    fail input.error_at(start, "expected accuracy:, formula:, tolerance: or a name and =")
+    fail input.error_at(start, "expected point:, accuracy:, formula:, tolerance: or a name and =")
   }
 }
 

@@ -1,7 +1,7 @@
-import ./helpers { span }
+import ./helpers { calibration_in, span }
 
 test "a file may have comments, blank lines and any order" {
-  calibration = parse(
+  calibration = calibration_in(
     "\u{feff}# Shunt\r\nformula: volts / amps # ohms\r\n\r\n amps = 2\r\nvolts=4 to 8\r\ntolerance: 3"
   )
 
@@ -21,13 +21,16 @@ test "later stages get the same calibration with or without the unused lines" (u
     }
   }
 
-  padded = parse("formula: {formula}\ntolerance: 0\n{all_lines}")
-  bare = parse("formula: {formula}\ntolerance: 0\n{used_lines}")
+  padded = calibration_in("formula: {formula}\ntolerance: 0\n{all_lines}")
+  bare = calibration_in("formula: {formula}\ntolerance: 0\n{used_lines}")
   expect padded.formula == bare.formula and padded.measurements == bare.measurements
 }
 
 fn tolerance(text: Str) -> Text {
-  calibration = parse("formula: 1\ntolerance: {text}") catch mistake { return mistake.message }
+  calibration = calibration_in("formula: 1\ntolerance: {text}") catch mistake {
+    return mistake.message
+  }
+
   "{calibration.tolerance.exact}"
 }
 
@@ -85,13 +88,15 @@ test "a share of a measurement is refused if it can't be worked out exactly" {
 }
 
 test "a measurement that only the tolerance uses is neither split nor listed" {
-  calibration = parse("formula: x\ntolerance: 0 +/- 1% of span\nspan = 1\nroom = 2\nx = 3")
+  calibration = calibration_in("formula: x\ntolerance: 0 +/- 1% of span\nspan = 1\nroom = 2\nx = 3")
   expect calibration.measurements.map(measurement => measurement.name) == ["x"]
   expect calibration.unused_names == ["room"]
 }
 
 fn with_accuracy(typed: Str, accuracy: Str) -> Text {
-  calibration = parse("accuracy: {accuracy}\nx = {typed}\nformula: x\ntolerance: 0") catch mistake {
+  calibration = calibration_in(
+    "accuracy: {accuracy}\nx = {typed}\nformula: x\ntolerance: 0"
+  ) catch mistake {
     return mistake.message
   }
 
@@ -126,9 +131,65 @@ test complaint {
   "x = 1\nx = 1"                     => "line 2, column 1: x is already given"
   "x = 1 +/- 1% of x"                => "line 1, column 14: only a tolerance can have a share of a measurement"
   "accuracy: x ± 1\naccuracy: x ± 1" => "line 2, column 1: there's already an accuracy for x"
-  "x: 1"                             => "line 1, column 1: expected accuracy:, formula:, tolerance: or a name and ="
-  "= 1"                              => "line 1, column 1: expected accuracy:, formula:, tolerance: or a name and ="
+  "x: 1"                             => "line 1, column 1: expected point:, accuracy:, formula:, tolerance: or a name and ="
+  "= 1"                              => "line 1, column 1: expected point:, accuracy:, formula:, tolerance: or a name and ="
   "x = 1\n\nformula: x + y"          => "line 3, column 14: no measurement is named y"
+}
+
+test "a mistake in a file with points has its line, and the point that lacks something" {
+  top = "formula: x\ntolerance: 1\nx = 1\n"
+  expect complaint(top + "point:  # none") == "line 4, column 7: expected the point's label"
+  expect complaint(top + "point: a\npoint: b\npoint:a ")
+    == `line 6, column 1: there's already a point "a"`
+  expect complaint("point: a\nformula: 1") == "line 2, column 1: a formula can't be inside a point"
+  expect complaint("point: a") == "there's no formula: line"
+  expect complaint("formula: x y\npoint: a") == "line 1, column 12: expected an operator"
+  expect complaint(top + "point: a\nx = 1\nx = 1") == "line 6, column 1: x is already given"
+  expect complaint(top + "point: a\ntolerance: 1\ntolerance: 1")
+    == "line 6, column 1: there's already a tolerance"
+  expect complaint(top + "point: a\naccuracy: x ± 1\naccuracy: x ± 1")
+    == "line 6, column 1: there's already an accuracy for x"
+  expect complaint("formula: 1\ntolerance: 2 to 1\npoint: a\ntolerance: 1")
+    == "line 2, column 12: the low value is above the high one"
+
+  expect complaint("formula: 1\npoint: a\ntolerance: 1\npoint: b")
+    == `there's no tolerance: line (for the point "b" on line 4)`
+  expect complaint(top + "accuracy: y ± 1\npoint: a\ny = 1\npoint: b")
+    == `line 4: no measurement is named y (for the point "b" on line 7)`
+  expect complaint(top + "point: a\ny = 1\npoint: b\naccuracy: y ± 1")
+    == `line 7: no measurement is named y (for the point "b" on line 6)`
+  expect complaint(top + "point: a\ny = 1\npoint: b\ntolerance: 0 ± 1% of y")
+    == `line 7: no measurement is named y (for the point "b" on line 6)`
+}
+
+fn alone(label: Str, lines: Str) -> TestPoint {
+  TestPoint { label, calibration: calibration_in("formula: point + accuracy\n{lines}") }
+}
+
+test "a point's own lines replace the shared ones, for that point alone" {
+  plan = parse("""
+    formula: point + accuracy
+    tolerance: 0 +/- 1% of span
+    accuracy: point +/- 1
+    point = 10
+    span = 100
+    point :\u{a0}µ: x = 1\t# a comment
+    accuracy = 1
+    point = 20
+    tolerance: 5
+    point: second
+    accuracy: point +/- 2
+    accuracy = 2
+    span = 200
+    point: third
+    accuracy = 3
+    """)
+
+  expect plan == :points([
+    alone("µ: x = 1", "tolerance: 5\npoint = 19 to 21\nspan = 100\naccuracy = 1"),
+    alone("second", "tolerance: -2 to 2\npoint = 8 to 12\naccuracy = 2"),
+    alone("third", "tolerance: -1 to 1\npoint = 9 to 11\naccuracy = 3"),
+  ])
 }
 
 // Random text rarely gets far into the parser, so it's built from these.
@@ -137,6 +198,7 @@ table Fragment | text: Str {
   tolerance    | "\ntolerance:"
   measurement  | "\nx ="
   accuracy     | "\naccuracy: x ±"
+  test_point   | "\npoint:"
   variable     | "x"
   digit        | "9"
   point        | "."

@@ -1,8 +1,8 @@
-import ./calibration
+import ./helpers { calibration_in }
 
 // The lowest and highest results that it finds, starting with x and y at 0.
 fn found(formula: Str, work: Size = 1_000_000) -> Text {
-  read = calibration.parse("formula: {formula}\ntolerance: 0\nx = -1 to 2\ny = -3 to 1")
+  read = calibration_in("formula: {formula}\ntolerance: 0\nx = -1 to 2\ny = -3 to 1")
   bounds = Range { low: Exact.parse("99").negate(), high: Exact.parse("99") }
   results = Side.all.map(side => {
     furthest = furthest_result(read, bounds, side, [Exact.zero(), Exact.zero()], work)

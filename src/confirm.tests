@@ -1,11 +1,11 @@
-import ./calibration
+import ./helpers { calibration_in }
 
 fn number(text: Str) -> Exact {
   if text.strip_prefix("-") is some(size) { Exact.parse(size).negate() } else { Exact.parse(text) }
 }
 
 fn read(formula: Str, x: Str, y: Str) -> Calibration {
-  calibration.parse("formula: {formula}\ntolerance: 0\nx = {x}\ny = {y}")
+  calibration_in("formula: {formula}\ntolerance: 0\nx = {x}\ny = {y}")
 }
 
 fn wide_bounds() -> Range { Range { low: number("-1e300"), high: number("1e300") } }

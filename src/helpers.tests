@@ -1,4 +1,5 @@
 import scan
+import ./calibration { Calibration }
 import ./formula { Formula }
 import ./interval { Interval }
 import ./notation
@@ -9,4 +10,10 @@ pub fn span(low: F64, high: F64) -> Interval { Interval { low, high } }
 pub fn parse(text: Str) -> Formula {
   var input = scan.new(text)
   notation.read_formula(edit input, Map.of_pairs([("x", 0), ("y", 1), ("z", 2)]))
+}
+
+// Reads a file that has no points.
+pub fn calibration_in(text: Str) -> Calibration {
+  :single(read) = calibration.parse(text) else panic("the file has points")
+  read
 }

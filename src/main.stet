@@ -5,9 +5,10 @@ import cli
 import io
 import system
 import ./assessment { assess }
-import ./calibration { Calibration }
+import ./calibration { Calibration, Plan, TestPoint }
 import ./formula { Undefined }
 import ./outcome { outcome_of, unsettled }
+import ./points { Summary, assess_points }
 import ./verdict { Range, Verdict }
 
 // Bounds a calibration's result. Exits with 0 for a pass, 1 for a fail and 3 if it's too close to
@@ -31,12 +32,12 @@ const failed_check: u8 = 5
 // Why a run ended with no verdict.
 type Stop { exit_code: u8, message: Text }
 
-fn read_calibration(file: cli.File?) -> Calibration {
+fn read_plan(file: cli.File?) -> Plan {
   bytes = io.reader_or_stdin(file?.path()).read_all() catch e {
     fail Stop { exit_code: bad_input_or_output, message: "{e}" }
   }
 
-  // Anything that isn't UTF-8 is harmless in a comment, and a mistake anywhere else.
+  // Anything that isn't UTF-8 is harmless in a comment or a label, and a mistake anywhere else.
   calibration.parse(bytes.utf8_lossy()) catch mistake {
     fail Stop { exit_code: bad_input_or_output, message: mistake.message }
   }
@@ -46,19 +47,35 @@ fn no_verdict(exit_code: u8, reason: Str) -> Stop {
   Stop { exit_code, message: "no verdict: {reason}" }
 }
 
-fn run(options: Options) -> Verdict {
-  calibration = read_calibration(options.file)
+// Returns the exit code, once the report is printed.
+fn run(options: Options) -> u8 {
+  match read_plan(options.file) {
+    :single(calibration) => run_single(calibration)
+    :points(points) => run_points(points)
+  }
+}
+
+fn run_single(calibration: Calibration) -> u8 {
   outcome = outcome_of(calibration) catch check { fail no_verdict(failed_check, check.reason) }
-  assessment = match take outcome {
-    :assessed(made) => made
+  match outcome {
+    :assessed(assessment) => {
+      print_report(assessment.report())
+      exit_code(assessment.verdict)
+    }
     :no_verdict(reason) => fail no_verdict(no_bounds, reason)
   }
+}
 
-  io.write_stdout(assessment.report()) catch e {
+fn run_points(points: [TestPoint]) -> u8 {
+  summary = assess_points(points) catch check { fail no_verdict(failed_check, check.reason) }
+  print_report(summary.report())
+  if summary.verdict() is some(verdict) { exit_code(verdict) } else { no_bounds }
+}
+
+fn print_report(report: Str) {
+  io.write_stdout(report) catch e {
     fail Stop { exit_code: bad_input_or_output, message: "the report is incomplete: {e}" }
   }
-
-  assessment.verdict
 }
 
 // The exit code that README.md gives for a range and a tolerance.
@@ -66,29 +83,61 @@ spec fn documented_code(range: Range, tolerance: Range) -> Int {
   if range.is_all_within(tolerance) { 0 } else if range.is_all_outside(tolerance) { 1 } else { 3 }
 }
 
+// The one that it gives for a file with points.
+spec fn documented_overall_code(summary: Summary) -> Int {
+  codes = summary.points.map(point => match point.outcome {
+    :assessed(made) => documented_code(made.range, made.tolerance)
+    :no_verdict(_) => 4
+  })
+
+  if codes.has(1) { 1 } else if codes.has(4) { 4 } else if codes.has(3) { 3 } else { 0 }
+}
+
 fn main() -> u8 {
-  // Apart from --help, all that it prints is one report, on the calibration that it read.
+  // Apart from --help, all that it prints is one report, on the file that it read.
   claim never uses Stdout except [io.write_stdout, cli.read, cli.report]
-  claim assess.calls.size <= 1, io.write_stdout.calls.size <= 1
+  claim calibration.parse.calls.size <= 1, io.write_stdout.calls.size <= 1
+  claim run_single.calls.size + run_points.calls.size <= 1
+  claim before run_single(given) {
+    any calibration.parse returned :single(read) { identical(given, read) }
+  }
+
+  claim before assess_points(given) {
+    any calibration.parse returned :points(read) { identical(given, read) }
+  }
+
+  claim if run_points never called { assess.calls.size <= 1 }
   claim before assess(given) {
-    any calibration.parse returned read { identical(given, read) }
+    run_points called or any calibration.parse returned :single(read) { identical(given, read) }
   }
 
   claim before io.write_stdout(text) {
-    any assess returned made { text == made.report() }
+    if run_points called {
+      any assess_points returned summary { text == summary.report() }
+    } else {
+      any assess returned made { text == made.report() }
+    }
   }
 
   // The exit code is that of the verdict if the report was printed, and that of no verdict if not.
   claim if io.write_stdout returned _ {
-    every assess returned made { result == documented_code(made.range, made.tolerance) }
+    if run_points called {
+      every assess_points returned summary { result == documented_overall_code(summary) }
+    } else {
+      every assess returned made { result == documented_code(made.range, made.tolerance) }
+    }
   } else {
     cli.report called or result is 2 | 4 | 5
   }
 
-  // The user is told of a divisor or a root by its own text, and whether the work ran out on it.
-  claim if assess failed Undefined { .. } { result == 4 and io.report.calls.size == 1 }
+  // In a file without points, the user is told of a divisor or a root by its own text, and whether
+  // the work ran out on it.
+  claim if run_points never called and assess failed Undefined { .. } {
+    result == 4 and io.report.calls.size == 1
+  }
+
   claim before io.report(_, line) {
-    every assess failed problem {
+    run_points called or every assess failed problem {
       if problem is Undefined { risk, operand, ran_out_of_work } {
         trouble = match risk {
           :zero_divisor => "the divisor {operand.text} might be zero"
@@ -102,9 +151,7 @@ fn main() -> u8 {
   }
 
   options = cli.read<Options>("bounds") catch e { return cli.report(e) }
-  verdict = run(options) catch stop {
-    return io.report(stop.exit_code, "bounds: {system.unquoted_line(stop.message)}")
+  run(options) catch stop {
+    io.report(stop.exit_code, "bounds: {system.unquoted_line(stop.message)}")
   }
-
-  exit_code(verdict)
 }

@@ -11,6 +11,7 @@ pub const max_formula_size = 10_000
 const digits = ascii_set("0123456789")
 const mantissa_bytes = ascii_set("0123456789.")
 const name_bytes = ascii_set_where(byte => byte is 'a'..='z' | 'A'..='Z' | '0'..='9' | '_')
+const other_bytes = ascii_set_where(byte => not name_bytes.has(byte))
 
 // Each measurement's position, by its name.
 pub type Names = Map<Text, Size>
@@ -28,6 +29,13 @@ pub fn read_formula(edit input: Scanner, names: Names) -> Formula {
 
   if input.skip_to_token() is not none { fail input.error("expected an operator") }
   formula
+}
+
+// Fails unless the rest of the input would be a formula if all of its names were measurements.
+pub fn check_formula(start: Scanner) {
+  var input = copy start, names: Names = Map()
+  for word in start.rest.split_in(other_bytes) { names[word] = 0 }
+  _ = read_formula(edit input, names)
 }
 
 // Skips to the next token, and returns its offset.

@@ -1,4 +1,4 @@
-import ./calibration
+import ./helpers { calibration_in }
 
 // What x has to be for 1 / x to get each outcome against 0 to 1.
 table Reading | range: Str | title: Str {
@@ -9,10 +9,7 @@ table Reading | range: Str | title: Str {
 }
 
 fn point(label: Str, formula: Str, x: Str) -> TestPoint {
-  TestPoint {
-    label,
-    calibration: calibration.parse("formula: {formula}\ntolerance: 0 to 1\nx = {x}"),
-  }
+  TestPoint { label, calibration: calibration_in("formula: {formula}\ntolerance: 0 to 1\nx = {x}") }
 }
 
 test "the title is the first of fail, no verdict, too close and pass that any point has" {

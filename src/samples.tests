@@ -1,5 +1,4 @@
-import ./calibration
-import ./helpers { parse }
+import ./helpers { calibration_in, parse }
 
 fn value(text: Str) -> Text {
   result = exact_value(parse(text), [Exact.parse("0.1"), Exact.parse("0.2")]) else return "none"
@@ -16,7 +15,7 @@ test value {
 }
 
 fn check_difference(low: Str, high: Str) {
-  difference = calibration.parse("formula: a - b\ntolerance: 0\na = 0.5 to 0.7\nb = 0.1 to 0.2")
+  difference = calibration_in("formula: a - b\ntolerance: 0\na = 0.5 to 0.7\nb = 0.1 to 0.2")
   check_samples(difference, Range { low: Exact.parse(low), high: Exact.parse(high) })
 }
 
@@ -32,7 +31,7 @@ test "bounds that are too narrow by any amount are caught" {
 }
 
 test "a peak between the corners is sampled" {
-  peak = calibration.parse("formula: a * (1 - a)\ntolerance: 0\na = 0 to 1")
+  peak = calibration_in("formula: a * (1 - a)\ntolerance: 0\na = 0 to 1")
   expect check_samples(peak, Range {
     low: Exact.zero(),
     high: Exact.parse("0.24"),

@@ -1,5 +1,4 @@
-import ./calibration
-import ./helpers { parse, span }
+import ./helpers { calibration_in, parse, span }
 import ./rounding { Operation, Pair, Rounding }
 
 const far_away = Interval { low: 1e9, high: 2e9 }
@@ -60,7 +59,7 @@ test "every stage keeps to the limit on work, however many measurements there ar
   sum = names.map(name => term.replace("X", name)).join(" + ")
   formula = each(sum, "1 / ({sum} + 1e-9)", "sqrt(-m0) + 1 / ({sum} + 1e-9)")
   lines = names.map(name => "{name} = 1 to 2").join("\n")
-  read = calibration.parse("formula: {formula}\ntolerance: 0\n{lines}")
+  read = calibration_in("formula: {formula}\ntolerance: 0\n{lines}")
 
   work = 1000
   var counted = Counted {}
