@@ -18,3 +18,4 @@ expect divider 0 'Result:     0.09981983 to 0.10018046'
 expect pressure_gauge 1 'Result:     0.54269 to 0.66959'
 expect thermometer 3 'Retake:     ohms'
 expect gain 4 'the divisor (in_high - in_low) might be zero'
+expect voltmeter 3 'Points:     2 pass, 0 fail, 1 too close to call, 0 no verdict'
