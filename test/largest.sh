@@ -32,3 +32,15 @@ grep -qF 'might be zero' error
 
 run_on_names 45 "$(sum_of '&+&')"
 grep -qF 'Result:     3200 to 6400' out
+
+# Each point gets the full limits on work, so one that uses them up doesn't change the next.
+run 'x - x'
+for label in a b; do printf '\nPoint:      %s\n' $label; cat out; done > twice
+printf 'formula: x - x\ntolerance: -1e4 to 1e4\nx = 1 to 2\npoint: a\npoint: b\n' | "$PROGRAM" > out
+tail -n +3 out | diff twice -
+
+{
+  printf 'formula: shown - ref\ntolerance: 0 +/- 1%% of ref\naccuracy: shown +/- 50 ppm + 0.001\n'
+  seq 1000 | sed 's/.*/point: & V\nref = &\nshown = &.001/'
+} | timeout 45 "$PROGRAM" > out
+grep -qF 'Points:     1000 pass, 0 fail' out
