@@ -48,7 +48,13 @@ pub data Calibration {
 pub data TestPoint { label: Text, calibration: Calibration }
 
 // What a file asks for. Each point is a whole calibration, with nothing left of how it was shared.
-pub type Plan = single(Calibration) | points(List<TestPoint>)
+// As a variant, this stalls the proof of any claim about the calls of `parse`.
+pub type Plan {
+  pub readonly single: Calibration? = none,
+  pub readonly points: List<TestPoint> = [],
+}
+  // It has one or the other, so no instrument passes for want of points.
+  claim (@single is none) == (@points.size > 0)
 
 // Whether each measurement is in its range, exactly as that was typed.
 pub spec fn Calibration.allows(self, truth: Truth) -> Bool {
@@ -158,12 +164,12 @@ pub fn parse(text: Str) -> Plan {
     draft.read_line(index, line) catch e { fail Mistake.on_line(index, e) }
   }
 
-  if draft.points.is_empty() { return :single(draft.calibration(draft.common)) }
+  if draft.points.is_empty() { return Plan { single: draft.calibration(draft.common) } }
 
   // A formula that's malformed isn't the fault of any one point.
   (index, input) = draft.formula_line()
   check_formula(input) catch e { fail Mistake.on_line(index, e) }
-  :points(draft.points.map(point => draft.test_point(point)))
+  Plan { points: draft.points.map(point => draft.test_point(point)) }
 }
 
 fn Draft.test_point(self, point: DraftPoint) -> TestPoint {

@@ -185,11 +185,11 @@ test "a point's own lines replace the shared ones, for that point alone" {
     accuracy = 3
     """)
 
-  expect plan == :points([
+  expect plan.points == [
     alone("µ: x = 1", "tolerance: 5\npoint = 19 to 21\nspan = 100\naccuracy = 1"),
     alone("second", "tolerance: -2 to 2\npoint = 8 to 12\naccuracy = 2"),
     alone("third", "tolerance: -1 to 1\npoint = 9 to 11\naccuracy = 3"),
-  ])
+  ]
 }
 
 // Random text rarely gets far into the parser, so it's built from these.

@@ -14,6 +14,5 @@ pub fn parse(text: Str) -> Formula {
 
 // Reads a file that has no points.
 pub fn calibration_in(text: Str) -> Calibration {
-  :single(read) = calibration.parse(text) else panic("the file has points")
-  read
+  calibration.parse(text).single else panic("the file has points")
 }

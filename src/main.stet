@@ -49,13 +49,27 @@ fn no_verdict(exit_code: u8, reason: Str) -> Stop {
 
 // Returns the exit code, once the report is printed.
 fn run(options: Options) -> u8 {
-  match read_plan(options.file) {
-    :single(calibration) => run_single(calibration)
-    :points(points) => run_points(points)
-  }
+  plan = read_plan(options.file)
+  if plan.single is some(calibration) { run_single(calibration) } else { run_points(plan.points) }
 }
 
 fn run_single(calibration: Calibration) -> u8 {
+  claim before io.write_stdout(text) {
+    any assess returned made { text == made.report() }
+  }
+
+  claim every assess failed problem {
+    if problem is Undefined { risk, operand, ran_out_of_work } {
+      trouble = match risk {
+        :zero_divisor => "the divisor {operand.text} might be zero"
+        :negative_root => "sqrt({operand.text}) might be the root of a negative number"
+      }
+
+      fails Stop { message, .. }
+        and message == "no verdict: {trouble}{if ran_out_of_work { unsettled } else { "" }}"
+    }
+  }
+
   outcome = outcome_of(calibration) catch check { fail no_verdict(failed_check, check.reason) }
   match outcome {
     :assessed(assessment) => {
@@ -67,8 +81,18 @@ fn run_single(calibration: Calibration) -> u8 {
 }
 
 fn run_points(points: [TestPoint]) -> u8 {
+  claim before io.write_stdout(text) {
+    any assess_points returned summary { text == summary.report() }
+  }
+
   summary = assess_points(points) catch check { fail no_verdict(failed_check, check.reason) }
   print_report(summary.report())
+  overall_exit_code(summary)
+}
+
+fn overall_exit_code(summary: Summary) -> u8 {
+  claim result == documented_overall_code(summary)
+
   if summary.verdict() is some(verdict) { exit_code(verdict) } else { no_bounds }
 }
 
@@ -85,37 +109,40 @@ spec fn documented_code(range: Range, tolerance: Range) -> Int {
 
 // The one that it gives for a file with points.
 spec fn documented_overall_code(summary: Summary) -> Int {
-  codes = summary.points.map(point => match point.outcome {
-    :assessed(made) => documented_code(made.range, made.tolerance)
-    :no_verdict(_) => 4
-  })
+  opaque
 
-  if codes.has(1) { 1 } else if codes.has(4) { 4 } else if codes.has(3) { 3 } else { 0 }
+  if has_code(summary, 1) { return 1 }
+  if has_code(summary, 4) { return 4 }
+  if has_code(summary, 3) { 3 } else { 0 }
+}
+
+spec fn has_code(summary: Summary, code: Int) -> Bool {
+  any point in summary.points {
+    match point.outcome {
+      :assessed(made) => documented_code(made.range, made.tolerance) == code
+      :no_verdict(_) => code == 4
+    }
+  }
 }
 
 fn main() -> u8 {
   // Apart from --help, all that it prints is one report, on the file that it read.
   claim never uses Stdout except [io.write_stdout, cli.read, cli.report]
+  claim never uses io.write_stdout except [run_single, run_points]
   claim calibration.parse.calls.size <= 1, io.write_stdout.calls.size <= 1
   claim run_single.calls.size + run_points.calls.size <= 1
-  claim before run_single(given) {
-    any calibration.parse returned :single(read) { identical(given, read) }
+  claim before run_single(_) {
+    any calibration.parse returned plan { plan.points.is_empty() }
   }
 
   claim before assess_points(given) {
-    any calibration.parse returned :points(read) { identical(given, read) }
+    any calibration.parse returned plan { given.size > 0 and identical(given, plan.points) }
   }
 
   claim if run_points never called { assess.calls.size <= 1 }
   claim before assess(given) {
-    run_points called or any calibration.parse returned :single(read) { identical(given, read) }
-  }
-
-  claim before io.write_stdout(text) {
-    if run_points called {
-      any assess_points returned summary { text == summary.report() }
-    } else {
-      any assess returned made { text == made.report() }
+    any calibration.parse returned plan {
+      if plan.single is some(read) { identical(given, read) }
     }
   }
 
