@@ -9,7 +9,7 @@
 // A line such as "point: 10 V" begins a test point, whose own lines replace those above the first.
 import scan { ParseError, Scanner }
 import unicode
-import ./exact { Exact, NumberError }
+import ./exact { Exact, NumberError, one }
 import ./formula { Formula, Truth }
 import ./interval { Interval }
 import ./margin { Margin, NamedShare, eat_plus_or_minus, read_margin }
@@ -31,6 +31,12 @@ pub fn Given.can_narrow(self) -> Bool { @exact.low != @exact.high }
 
 // Moves both ends outward. The amount is none if it had too many decimal places.
 fn Given.widened(self, amount: Exact?) -> Given {
+  claim if succeeds {
+    amount is some(margin)
+      and result.exact.low.value() == @exact.low.value() - margin.value()
+      and result.exact.high.value() == @exact.high.value() + margin.value()
+  }
+
   margin = amount else fail NumberError.too_fine
   exact = Range { low: @exact.low.subtract(margin), high: @exact.high.add(margin) }
   Given { exact, floats: Interval.around(exact) else fail NumberError.too_large }
@@ -100,9 +106,23 @@ type Ranges = Map<Text, Given>
 // A tolerance's line. Its shares of measurements are still to be added to its range.
 data Tolerance { line: Size, range: Given, shares: List<NamedShare> }
 
+// Whether the limits are further out than the range by exactly the sum of these shares.
+spec fn adds_shares(range: Range, shares: [NamedShare], ranges: Ranges, limits: Range) -> Bool {
+  added = limits.high.value() - range.high.value()
+  range.low.value() - limits.low.value() == added
+    and (every share in shares { ranges.has(share.name) })
+    and added * one() * 2_000_000 == shares.sum(share => {
+      if ranges.get(share.name) is some(named) { share.scaled_value(named.exact) } else { 0 }
+    })
+}
+
 fn Tolerance.limits(self, ranges: Ranges) -> Given {
+  claim if succeeds { adds_shares(@range.exact, @shares, ranges, result.exact) }
+
   var limits = @range
-  for share in @shares {
+  for at, share in @shares {
+    invariant adds_shares(@range.exact, @shares[..at], ranges, limits.exact)
+
     named = ranges.get(share.name) else fail missing(@line, share.name)
     limits = limits.widened(share.amount(named.exact)) catch problem {
       fail Mistake.about_line(@line, problem.message)
@@ -114,13 +134,37 @@ fn Tolerance.limits(self, ranges: Ranges) -> Given {
 
 data Accuracy { line: Size, margin: Margin }
 
+// Whether both ends have moved out by exactly the margin, with its shares of the larger end.
+spec fn Accuracy.widens(self, typed: Range, wide: Range) -> Bool {
+  opaque
+
+  added = wide.high.value() - typed.high.value()
+  size = max(typed.low.value().abs(), typed.high.value().abs())
+  typed.low.value() - wide.low.value() == added and @margin.comes_to(added, size)
+}
+
 fn Accuracy.applied_to(self, typed: Given) -> Given {
+  claim if succeeds { @widens(typed.exact, result.exact) }
+
   typed.widened(@margin.amount(typed.exact.magnitude())) catch problem {
     fail Mistake.about_line(@line, problem.message)
   }
 }
 
 fn with_accuracies(typed: Ranges, accuracies: Map<Text, Accuracy>) -> Ranges {
+  // No accuracy is dropped, even one with a misspelt name, and no other range changes.
+  claim if succeeds {
+    every name: Text {
+      if accuracies.get(name) is some(accuracy) {
+        typed.get(name) is some(narrow)
+          and result.get(name) is some(wide)
+          and accuracy.widens(narrow.exact, wide.exact)
+      } else {
+        identical(result.get(name), typed.get(name))
+      }
+    }
+  }
+
   var ranges = copy typed
   for name, accuracy in accuracies {
     ranges[name] = accuracy.applied_to(typed.get(name) else fail missing(accuracy.line, name))
@@ -140,11 +184,22 @@ type Section {
   accuracies: Map<Text, Accuracy> = Map(),
 }
 
-// A measurement that's replaced keeps its place in the order.
 fn Section.replaced_by(self, own: Section) -> Section {
-  var merged = Section { ..self, tolerance: own.tolerance else @tolerance }
-  for name, range in own.ranges { merged.ranges[name] = range }
-  for name, accuracy in own.accuracies { merged.accuracies[name] = accuracy }
+  Section {
+    tolerance: own.tolerance else @tolerance,
+    ranges: overlaid(@ranges, own.ranges),
+    accuracies: overlaid(@accuracies, own.accuracies),
+  }
+}
+
+// An entry that's replaced keeps its place in the order.
+fn overlaid<T: Copy>(common: Map<Text, T>, own: Map<Text, T>) -> Map<Text, T> {
+  claim every name: Text {
+    identical(result.get(name), own.get(name) else common.get(name))
+  }
+
+  var merged = copy common
+  for name, value in own { merged[name] = value }
   merged
 }
 
@@ -183,6 +238,19 @@ fn Draft.test_point(self, point: DraftPoint) -> TestPoint {
 }
 
 fn Draft.calibration(self, section: Section) -> Calibration {
+  // What's assessed has this section's accuracies, and all of its tolerance's shares.
+  claim if succeeds {
+    any with_accuracies(typed, accuracies) returned ranges {
+      identical(typed, section.ranges)
+        and identical(accuracies, section.accuracies)
+        and (every measurement in result.measurements {
+          ranges.get(measurement.name) is some(range) and identical(range, measurement.range)
+        })
+        and section.tolerance is some(given)
+        and adds_shares(given.range.exact, given.shares, ranges, result.tolerance.exact)
+    }
+  }
+
   uses = @parsed_formula(section.ranges.keys()).census().uses
   tolerance = section.tolerance else fail Mistake { message: "there's no tolerance: line" }
   ranges = with_accuracies(section.ranges, section.accuracies)
@@ -191,6 +259,10 @@ fn Draft.calibration(self, section: Section) -> Calibration {
   // Those that the formula never mentions are left out, or every split would copy them.
   var measurements = List<Measurement>(), unused_names = List<Text>()
   for index, entry in ranges.entry_list() {
+    invariant every measurement in measurements {
+      ranges.get(measurement.name) is some(range) and identical(range, measurement.range)
+    }
+
     if uses.has(index) {
       measurements.push(Measurement { name: entry.key, range: entry.value })
     } else if not tolerance_names.has(entry.key) {

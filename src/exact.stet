@@ -31,6 +31,9 @@ fn power_of_ten(exponent: Size) -> Integer { Integer.from_int(10).pow(exponent) 
 // The number of units, for claims.
 pub spec fn Exact.value(self) -> Int { @units.value() }
 
+// The value of the number 1.
+pub spec fn one() -> Int { units_in_one.value() }
+
 pub spec fn Exact.fraction(self) -> Fraction { of_units(@value()) }
 
 pub spec fn of_units(units: Int) -> Fraction {
@@ -87,10 +90,17 @@ pub fn Exact.share_of(self, whole: Exact) -> F64? { @units.divide_to_float(whole
 // Cuts `whole` into equal parts and returns this many, or none if that has too many decimal places.
 pub fn Exact.parts_of(self, whole: Exact, parts_in_whole: Int) -> Exact? {
   require parts_in_whole > 0
+  claim if result is some(share) {
+    share.value() * one() * parts_in_whole == @value() * whole.value()
+  }
 
   division = @units.mul(whole.units).div_rem_floor(units_in_one.mul_int(parts_in_whole))
     else panic("the divisor is above zero")
 
+  prove one() > 0
+  spec divisor = one() * parts_in_whole
+  prove divisor > 0
+  prove division.quotient.value() * divisor + division.remainder.value() == @value() * whole.value()
   if division.remainder.is_zero() { Exact { units: division.quotient } } else { none }
 }
 

@@ -1,6 +1,6 @@
 // What comes after +/-: a sum of terms, such as 50 ppm + 0.1% + 0.002.
 import scan { Scanner }
-import ./exact { Exact }
+import ./exact { Exact, one }
 import ./notation { eat_word, read_name, read_number, token_start }
 import ./verdict { Range }
 
@@ -13,13 +13,27 @@ pub data NamedShare { ppm: Exact, name: Text }
 const ppm_in_percent = 10_000
 const ppm_in_whole = 1_000_000
 
+// Whether the margin is exactly this amount, when its shares are of this size. Both are values.
+pub spec fn Margin.comes_to(self, amount: Int, size: Int) -> Bool {
+  (amount - @fixed.value()) * one() * 1_000_000 == @ppm.value() * size
+}
+
 // The margin when its shares are of this size, or none if that has too many decimal places.
 pub fn Margin.amount(self, size: Exact) -> Exact? {
+  claim if result is some(amount) { @comes_to(amount.value(), size.value()) }
+
   @fixed.add(try @ppm.parts_of(size, ppm_in_whole))
+}
+
+// Twice the share's value, counted in millionths and times `one()`, so that nothing is divided.
+pub spec fn NamedShare.scaled_value(self, range: Range) -> Int {
+  @ppm.value() * (range.low.value() + range.high.value()).abs()
 }
 
 // The share of the range's middle, or none if that has too many decimal places.
 pub fn NamedShare.amount(self, range: Range) -> Exact? {
+  claim if result is some(amount) { amount.value() * one() * 2_000_000 == @scaled_value(range) }
+
   // The halving comes last, since the middle itself may need one more place than there is.
   @ppm.parts_of(range.low.add(range.high).abs(), 2 * ppm_in_whole)
 }
