@@ -24,7 +24,7 @@ Build it with `stet release -o out/bounds`, which needs a C compiler. Keep the o
     $ out/bounds samples/gain.txt
     bounds: no verdict: the divisor (in_high - in_low) might be zero
 
-With no file, it reads standard input. samples/ has three more calibrations.
+With no file, it reads standard input. samples/ has four more calibrations, one with test points.
 
 | Exit code | Meaning |
 |-|-|
@@ -36,13 +36,70 @@ With no file, it reads standard input. samples/ has three more calibrations.
 | 2 | There's a mistake in the file or the command, or it couldn't read or write. |
 
 ## Writing a calibration
-- The lines may come in any order, and `#` starts a comment.
+- Apart from test points, the lines may come in any order. `#` starts a comment.
 - A measurement or the tolerance is `9.9 to 10.1`, `10 +/- 0.1` (or `10 ± 0.1`), `10 +/- 1%`, or one
   exact number such as `3.9083e-3`.
+- A margin, after `+/-` or `±`, may be a sum such as `0.1% + 50 ppm + 0.002`. A share in `%` or `ppm`
+  is of the size of the number before the `+/-`. Margins are worked out exactly, or else refused.
+- In the tolerance alone, a share may be of a measurement, as in `0 +/- 0.1% of ref + 0.002`. That's
+  a share of the size of its middle, and it counts as a use of that measurement.
+- `accuracy: ref +/- 50 ppm + 0.0001` widens ref at both ends, on top of whatever was typed. Its
+  shares are of the end that's larger in size, so 1% widens `-11 to -9` to `-11.11 to -8.89`. An
+  accuracy whose measurement isn't there is a mistake.
 - A name has ASCII letters, digits and `_`, and doesn't start with a digit.
 - The formula is one line, with `+ - * /`, parentheses, `sqrt(…)`, `abs(…)`, and `^` with a whole
   number from 1 up. `-x^2` means `-(x^2)`. For π, give a range, as samples/pressure_gauge.txt does.
 - The bounds are tightest when each name appears once, so write `(a - b)^2` and not `(a - b) * (a - b)`.
+
+## Test points
+`point: LABEL` begins a point, which runs to the next one. The label is the rest of the line before
+any comment, and each point needs a different one.
+
+    $ cat voltmeter.txt
+    formula: shown - ref
+    tolerance: 0 +/- 0.1% of ref + 0.002
+    accuracy: ref +/- 50 ppm + 0.0001
+    accuracy: shown +/- 0.0005
+
+    point: 1 V
+    ref = 1
+    shown = 1.001
+
+    point: 10 V
+    ref = 10
+    shown = 10.006
+
+    $ out/bounds voltmeter.txt
+    PASS
+    Points:     2 pass, 0 fail, 0 too close to call, 0 no verdict
+
+    Point:      1 V
+    PASS
+    Result:     0.0003499 to 0.0016501
+    Tolerance:  -0.003 to 0.003
+    Retake:     shown (knowing it exactly would narrow the result by about 77%)
+    Splits:     0
+
+    Point:      10 V
+    PASS
+    Result:     0.0048999 to 0.0071001
+    Tolerance:  -0.012 to 0.012
+    Retake:     ref (knowing it exactly would narrow the result by about 55%)
+    Splits:     0
+
+- The lines above the first point are shared by all, and the formula has to be among them.
+- A point's own tolerance, measurement or accuracy replaces the shared one, for that point alone.
+  Replacing a measurement keeps its accuracy. samples/voltmeter.txt has a point with its own range.
+- Each point needs a tolerance, and every measurement that the formula, its tolerance or one of its
+  accuracies names. A mistake anywhere means exit code 2, and no report.
+- For ties and "Not used", shared measurements come first, even if replaced, and then the point's own.
+- Each point gets the full limits on work, and the report that it would get in a file of its own.
+- A point with an unsafe divisor, an unsafe root or too large a value doesn't stop the others. Its
+  report is `NO VERDICT` and a `Reason:` line, and nothing goes to standard error.
+- The overall title and exit code are the first of these that any point has: FAIL (1), NO VERDICT
+  (4), TOO CLOSE TO CALL (3), PASS (0).
+- If one of the program's checks on itself fails, there's no report, the message names the point,
+  and the exit code is 5.
 
 ## How it works
 Each typed range is widened to the floats on either side of it. The interval rules then take those
@@ -96,7 +153,8 @@ early" don't call for the caution by themselves, and a file of exact measurement
 
 ## What's proved, checked and tested
 The proofs start from the calibration as it was read, and end at the text that's printed. They say
-nothing of a run that crashes or never ends.
+nothing of a run that crashes or never ends. In a file with points, what's said here of a range, a
+verdict or a report goes for each point, and what's said of an exit code goes for a file without.
 
 **Proved, provided that the C code rounds correctly:**
 - Wherever the measurements are in their ranges, the *true* answer is in the range that's shown.
@@ -124,6 +182,16 @@ nothing of a run that crashes or never ends.
 - There's no verdict if the check on a pair from the C code finds it out of order, whichever stage
   asked for it.
 
+**Proved of points, margins and accuracies:**
+- The overall title is PASS exactly when every point's range is all within its tolerance, and FAIL
+  exactly when some point's is all outside. Once the report is printed, the exit code is the first
+  of 1, 4, 3 and 0 that any point has.
+- Each point is reported in its place, under its label, with what came of assessing its own
+  calibration. The run stops at a point exactly when one of the program's checks fails there.
+- Once a margin's terms are read and added up, its shares are worked out with no rounding.
+- In a calibration that's accepted, each accuracy has its measurement, and has moved both of its ends
+  by exactly its margin. The tolerance has all of its shares of measurements, exactly.
+
 **Checked on every run:**
 - The floats that stand for a typed number or range are at or outside its ends.
 - Each pair from the C code is in order, with the ordinary float result between its ends.
@@ -134,7 +202,11 @@ nothing of a run that crashes or never ends.
 - That the C code rounds correctly, and restores the rounding mode. src/rounding.tests runs the very
   condition that the proofs assume, on floats of every size. test/against_fractions.py checks the
   whole program against Python's fractions.
-- Reading the file, including each divisor's text, and writing out a number's digits.
+- Reading the file, including each divisor's text, and writing out a number's digits. That includes
+  adding up a margin's terms, putting it around a typed number, and which lines belong to a point.
+- That a point gets just the report that it would in a file of its own, and the count of points.
+  test/points_alone.py runs drawn files both ways, and works out their margins with fractions.
+- How a point's reason is printed.
 - Which trouble is named: that it's a divisor that might be zero and not a safe one, and that a
   square root or an overflow beside it or inside it doesn't hide it.
 - That the search is right about whether its work ran out on that divisor or root.
