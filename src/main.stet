@@ -49,6 +49,8 @@ fn no_verdict(exit_code: u8, reason: Str) -> Stop {
 
 // Returns the exit code, once the report is printed.
 fn run(options: Options) -> u8 {
+  claim every run_single failed stop { fails Stop { message, .. } and message == stop.message }
+
   plan = read_plan(options.file)
   if plan.single is some(calibration) { run_single(calibration) } else { run_points(plan.points) }
 }
@@ -58,6 +60,7 @@ fn run_single(calibration: Calibration) -> u8 {
     any assess returned made { text == made.report() }
   }
 
+  // The user is told of a divisor or a root by its own text, and whether the work ran out on it.
   claim every assess failed problem {
     if problem is Undefined { risk, operand, ran_out_of_work } {
       trouble = match risk {
@@ -157,24 +160,13 @@ fn main() -> u8 {
     cli.report called or result is 2 | 4 | 5
   }
 
-  // In a file without points, the user is told of a divisor or a root by its own text, and whether
-  // the work ran out on it.
+  // In a file without points, a divisor or a root gets one message, the one from run_single.
   claim if run_points never called and assess failed Undefined { .. } {
     result == 4 and io.report.calls.size == 1
   }
 
   claim before io.report(_, line) {
-    run_points called or every assess failed problem {
-      if problem is Undefined { risk, operand, ran_out_of_work } {
-        trouble = match risk {
-          :zero_divisor => "the divisor {operand.text} might be zero"
-          :negative_root => "sqrt({operand.text}) might be the root of a negative number"
-        }
-
-        told = "no verdict: {trouble}{if ran_out_of_work { unsettled } else { "" }}"
-        line == "bounds: {system.unquoted_line(told)}"
-      }
-    }
+    every run failed stop { line == "bounds: {system.unquoted_line(stop.message)}" }
   }
 
   options = cli.read<Options>("bounds") catch e { return cli.report(e) }
