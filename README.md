@@ -186,8 +186,8 @@ verdict or a report goes for each point, and what's said of an exit code goes fo
 - The overall title is PASS exactly when every point's range is all within its tolerance, and FAIL
   exactly when some point's is all outside. Once the report is printed, the exit code is the first
   of 1, 4, 3 and 0 that any point has.
-- Each point is reported in its place, under its label, with what came of assessing its own
-  calibration. The run stops at a point exactly when one of the program's checks fails there.
+- No point is skipped, and each label goes with what came of assessing that point's own calibration.
+  The points after one are given up only if one of the program's checks on itself fails there.
 - Once a margin's terms are read and added up, its shares are worked out with no rounding.
 - In a calibration that's accepted, each accuracy has its measurement, and has moved both of its ends
   by exactly its margin. The tolerance has all of its shares of measurements, exactly.
@@ -206,7 +206,8 @@ verdict or a report goes for each point, and what's said of an exit code goes fo
   adding up a margin's terms, putting it around a typed number, and which lines belong to a point.
 - That a point gets just the report that it would in a file of its own, and the count of points.
   test/points_alone.py runs drawn files both ways, and works out their margins with fractions.
-- How a point's reason is printed.
+- Putting the points' reports together, and printing a point's reason.
+- That a sound margin or accuracy is accepted.
 - Which trouble is named: that it's a divisor that might be zero and not a safe one, and that a
   square root or an overflow beside it or inside it doesn't hide it.
 - That the search is right about whether its work ran out on that divisor or root.
