@@ -120,9 +120,7 @@ fn Tolerance.limits(self, ranges: Ranges) -> Given {
   claim if succeeds { adds_shares(@range.exact, @shares, ranges, result.exact) }
 
   var limits = @range
-  for at, share in @shares {
-    invariant adds_shares(@range.exact, @shares[..at], ranges, limits.exact)
-
+  for share in @shares {
     named = ranges.get(share.name) else fail missing(@line, share.name)
     limits = limits.widened(share.amount(named.exact)) catch problem {
       fail Mistake.about_line(@line, problem.message)

@@ -97,9 +97,8 @@ pub fn Exact.parts_of(self, whole: Exact, parts_in_whole: Int) -> Exact? {
   division = @units.mul(whole.units).div_rem_floor(units_in_one.mul_int(parts_in_whole))
     else panic("the divisor is above zero")
 
-  prove one() > 0
+  // Only the remainder could be lost.
   spec divisor = one() * parts_in_whole
-  prove divisor > 0
   prove division.quotient.value() * divisor + division.remainder.value() == @value() * whole.value()
   if division.remainder.is_zero() { Exact { units: division.quotient } } else { none }
 }

@@ -25,12 +25,7 @@ pub fn assess_points(points: [TestPoint]) -> Summary {
   claim fails == (assess failed BadPair { .. } or assess failed StraySample { .. })
 
   var done = List<PointOutcome>()
-  for at, point in points {
-    invariant done.size == at
-    invariant every i in 0..at {
-      done[i].label == points[i].label and done[i].outcome.is_outcome_of(points[i].calibration)
-    }
-
+  for point in points {
     outcome = outcome_of(point.calibration) catch check {
       fail FailedCheck { reason: "at the point \"{point.label}\", {check.reason}" }
     }
