@@ -369,7 +369,8 @@ fn read_ends(edit input: Scanner, is_tolerance: Bool) -> (Exact, Exact, List<Nam
   if not eat_plus_or_minus(edit input) { return (first, first, []) }
 
   (margin, shares) = read_margin(edit input, is_tolerance)
-  amount = margin.amount(first.abs()) else fail input.error(NumberError.too_fine.message)
+  end = input.text_since(0).trim_end().size
+  amount = margin.amount(first.abs()) else fail input.error_at(end, NumberError.too_fine.message)
   (first.subtract(amount), first.add(amount), shares)
 }
 

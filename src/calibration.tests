@@ -46,6 +46,7 @@ test tolerance {
   "1 to"                          => "line 2, column 16: expected a number, such as 12.5 or 3e-6"
   "1,5"                           => "line 2, column 13: expected a range such as 9.9 to 10.1, 10 +/- 0.1 or 10 +/- 1%"
   "9e307 +/- 200%"                => "line 2, column 12: a number has to be smaller than 1e308"
+  "1e-1074 +/- 1%  # why"         => "line 2, column 26: a number can't have more than 1074 decimal places"
   "1e-1074 +/- 1%"                => "line 2, column 26: a number can't have more than 1074 decimal places"
 }
 
