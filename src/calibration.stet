@@ -256,15 +256,15 @@ fn Draft.calibration(self, section: Section) -> Calibration {
 
   // Those that the formula never mentions are left out, or every split would copy them.
   var measurements = List<Measurement>(), unused_names = List<Text>()
-  for index, entry in ranges.entry_list() {
+  for index, name in ranges.keys() {
     invariant every measurement in measurements {
       ranges.get(measurement.name) is some(range) and identical(range, measurement.range)
     }
 
     if uses.has(index) {
-      measurements.push(Measurement { name: entry.key, range: entry.value })
-    } else if not tolerance_names.has(entry.key) {
-      unused_names.push(entry.key)
+      measurements.push(Measurement { name, range: ranges[name] })
+    } else if not tolerance_names.has(name) {
+      unused_names.push(name)
     }
   }
 
