@@ -24,6 +24,10 @@ None.
 11. A point's verdict, range and advice are what it would get in a file of its own, whatever the other
     points are.
 12. No margin or accuracy is ever rounded or dropped.
+13. A result that's within tolerance passes even when it ends exactly on a limit, if the formula has
+    no square root, each measurement that has a range appears once, and it isn't too much work.
+14. Working a range out exactly only ever turns "too close to call" into a pass. Any other report is
+    the one that the bounds in floats give.
 
 ## Other rules
 - A divisor or a square root's operand that only looks unsafe is split until it's cleared, or until
@@ -36,8 +40,11 @@ None.
   for one that's inside the divisor, as in `1 / sqrt(a - b)`.
 - The range is shown with enough digits to give its width to five, up to 17 in all, and with more
   only if the verdict needs them.
-- A result that's exactly on a limit is within tolerance. But the verdict goes by the range shown,
-  so it's "too close to call" if a number such as 0.1 takes the bounds just past the limit.
+- A result that's exactly on a limit is within tolerance. Where rule 13 doesn't apply, it's "too
+  close to call" if a number such as 0.1 takes the bounds just past the limit.
+- A result that's inside a limit by less than floats can tell passes by rule 13 too. That end is
+  rounded outward from its exact value, so it may be shown as the limit. One that's outside by so
+  little is too close to call, and doesn't fail.
 - A measurement that the formula reads once isn't split, so a formula with no repeated name or odd
   power reports 0 splits. The searches for the advice aren't counted in that line.
 - A measurement to retake is named with every verdict, unless none would help, even if its
