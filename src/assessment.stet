@@ -1,13 +1,14 @@
 // Takes a calibration to its verdict.
 import ./advice { Advice, Retake, worth_retaking }
 import ./calibration { Calibration }
+import ./ends { exact_range }
 import ./exact { Exact, float_units }
 import ./formula { Truth, Undefined, is_inside }
 import ./interval
 import ./rounding { BadPair, Overflow, has_rounded_outward }
 import ./samples { check_samples }
 import ./search { Bounds, tighten }
-import ./verdict { Range, Verdict, judge, shortened }
+import ./verdict { Range, Verdict, judge, shortened, shortened_to_pass }
 
 pub type Assessment {
   pub readonly range: Range,
@@ -65,10 +66,14 @@ pub fn assess(calibration: Calibration) -> Assessment {
     }
   }
 
-  // The range that's shown holds all of the bounds.
+  // The range that's shown is the bounds, shortened, unless a result that they can't call passes.
   claim if succeeds {
-    result.range.includes(Exact.of_float(result.bounds.range.low))
-      and result.range.includes(Exact.of_float(result.bounds.range.high))
+    bounds = result.bounds.range.to_range()
+    if judge(bounds, result.tolerance) != :too_close or result.verdict != :pass {
+      result.range == shortened(bounds, result.tolerance)
+        and result.range.includes(bounds.low)
+        and result.range.includes(bounds.high)
+    }
   }
 
   // There's no verdict unless this calibration's samples were checked against these very bounds.
@@ -91,7 +96,7 @@ pub fn assess(calibration: Calibration) -> Assessment {
   check_samples(calibration, exact_bounds)
 
   tolerance = calibration.tolerance.exact
-  range = shortened(exact_bounds, tolerance)
+  range = shown_range(calibration, exact_bounds)
   retake = worth_retaking(calibration, bounds)
   Assessment {
     range,
@@ -101,6 +106,19 @@ pub fn assess(calibration: Calibration) -> Assessment {
     retake,
     unused_names: calibration.unused_names,
   }
+}
+
+// Rounding can take the bounds past a limit that the result only reaches, so its exact ends get the
+// last word on a pass.
+fn shown_range(calibration: Calibration, bounds: Range) -> Range {
+  tolerance = calibration.tolerance.exact
+  if judge(bounds, tolerance) == :too_close
+      and exact_range(calibration) is some(ends)
+      and judge(ends, tolerance) == :pass {
+    return shortened_to_pass(ends, bounds, tolerance)
+  }
+
+  shortened(bounds, tolerance)
 }
 
 const best_guess = "that advice is a best guess, since its search wasn't complete"

@@ -36,6 +36,8 @@ pub fn Range.between(take one: Exact, take other: Exact) -> Range {
   }
 }
 
+fn Range.negate(self) -> Range { Range { low: @high.negate(), high: @low.negate() } }
+
 pub fn Range.size(self) -> Exact { @high.subtract(@low) }
 
 // The size of the end that's further from zero.
@@ -84,6 +86,12 @@ pub fn judge(range: Range, tolerance: Range) -> Verdict {
 const width_digits = 5
 const float_digits = 17
 
+// How many of the last digits go, unless the verdict needs them.
+fn Range.spare_digits(self) -> Int {
+  longest = max(@low.digit_count(), @high.digit_count())
+  max(@size().digit_count() - width_digits, longest - float_digits)
+}
+
 // Rounds a range outward so that it's easy to read, but keeps any digits that the verdict rests on.
 pub fn shortened(range: Range, tolerance: Range) -> Range {
   claim every number: Exact {
@@ -92,13 +100,35 @@ pub fn shortened(range: Range, tolerance: Range) -> Range {
 
   claim judge(result, tolerance) == judge(range, tolerance)
 
-  width = range.high.subtract(range.low)
-  longest = max(range.low.digit_count(), range.high.digit_count())
-  most_dropped = max(width.digit_count() - width_digits, longest - float_digits)
-  for dropped in reverse 1..=most_dropped {
+  for dropped in reverse 1..=range.spare_digits() {
     rounded = Range { low: range.low.rounded_down(dropped), high: range.high.rounded_up(dropped) }
     if judge(rounded, tolerance) == judge(range, tolerance) { return rounded }
   }
 
   range
+}
+
+// What's shown of a result whose exact ends are within tolerance, though its bounds aren't.
+pub fn shortened_to_pass(ends: Range, bounds: Range, tolerance: Range) -> Range {
+  require judge(ends, tolerance) == :pass
+
+  spare = bounds.spare_digits()
+  Range {
+    low: passing_low(ends.low, bounds.low, tolerance, spare),
+    high: passing_low(ends.high.negate(), bounds.high.negate(), tolerance.negate(), spare).negate(),
+  }
+}
+
+// An end that's on a limit is shown as that limit. Any other is shown as its bound would be, or
+// from its own digits if the bound is past the limit.
+fn passing_low(end: Exact, bound: Exact, tolerance: Range, spare_digits: Int) -> Exact {
+  if end == tolerance.low or end == tolerance.high { return end }
+
+  low = if tolerance.low.is_at_most(bound) and bound.is_at_most(end) { bound } else { end }
+  for dropped in reverse 1..=spare_digits {
+    rounded = low.rounded_down(dropped)
+    if tolerance.low.is_at_most(rounded) { return rounded }
+  }
+
+  low
 }
