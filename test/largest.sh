@@ -44,3 +44,15 @@ tail -n +3 out | diff twice -
   seq 1000 | sed 's/.*/point: & V\nref = &\nshown = &.001/'
 } | timeout 45 "$PROGRAM" > out
 grep -qF 'Points:     1000 pass, 0 fail' out
+
+# The longest sum lands on its limit, unless its digits make that too much work.
+sum_on_limit() {
+  printf 'formula: x%s\ntolerance: 0 to 5000e-%s\nx = 1e-%s\n' "$(repeat +x 4999)" "$1" "$1" |
+    timeout 45 "$PROGRAM" > out
+}
+
+sum_on_limit 3
+grep -qF 'Result:     5 to 5' out
+
+if sum_on_limit 1074; then exit 1; fi
+grep -qF 'TOO CLOSE TO CALL' out
