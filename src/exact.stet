@@ -104,17 +104,27 @@ pub fn Exact.parts_of(self, whole: Exact, parts_in_whole: Int) -> Exact? {
   if division.remainder.is_zero() { Exact { units: division.quotient } } else { none }
 }
 
-pub fn Exact.to_ratio(self) -> Ratio { Ratio { top: @units, bottom: units_in_one }.reduced() }
+pub fn Exact.to_ratio(self) -> Ratio {
+  claim result.fraction().is_within(@fraction(), @fraction())
+
+  Ratio { top: @units, bottom: units_in_one }.reduced()
+}
 
 // Rounds down to a whole unit.
 pub fn Exact.below(ratio: Ratio) -> Exact {
+  claim result.fraction().is_at_most(ratio.fraction())
+
   division =
     ratio.top.mul(units_in_one).div_rem_floor(ratio.bottom) else panic("a bottom is above zero")
 
   Exact { units: division.quotient }
 }
 
-pub fn Exact.above(ratio: Ratio) -> Exact { Exact.below(ratio.negate()).negate() }
+pub fn Exact.above(ratio: Ratio) -> Exact {
+  claim ratio.fraction().is_at_most(result.fraction())
+
+  Exact.below(ratio.negate()).negate()
+}
 
 // Counts the digits from the first that isn't 0 to the last decimal place.
 pub fn Exact.digit_count(self) -> Size { @units.magnitude.decimal().size }

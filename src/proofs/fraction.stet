@@ -131,3 +131,64 @@ proof fn roots_keep_order(a: Int, b: Int) {
 }
 
 pub proof fn square_has_no_sign(x: Fraction) { claim x.abs().multiply(x.abs()) == x.multiply(x) }
+
+pub proof fn even_power_has_no_sign(x: Fraction, exponent: Int) {
+  require exponent >= 2, exponent % 2 == 0
+  claim x.abs().power(exponent) == x.power(exponent)
+
+  negated_power(x, exponent)
+}
+
+proof fn negated_power(x: Fraction, exponent: Int) {
+  require exponent >= 1
+  claim x.negate().power(exponent)
+    == if exponent % 2 == 0 { x.power(exponent) } else { x.power(exponent).negate() }
+
+  if exponent > 1 { negated_power(x, exponent / 2) }
+}
+
+pub proof fn power_is_held(x: Fraction, xs: Ends, exponent: Int) {
+  require xs.holds(x), exponent >= 1, exponent % 2 == 1 or xs.low.top >= 0
+  claim x.power(exponent).is_within(xs.low.power(exponent), xs.high.power(exponent))
+
+  powers_keep_order(xs.low, x, exponent)
+  powers_keep_order(x, xs.high, exponent)
+}
+
+proof fn powers_keep_order(a: Fraction, b: Fraction, exponent: Int) {
+  require a.is_at_most(b), exponent >= 1, exponent % 2 == 1 or a.top >= 0
+  claim a.power(exponent).is_at_most(b.power(exponent))
+
+  // An odd power of a negative number mirrors that of its size.
+  negated_power(a, exponent)
+  negated_power(b, exponent)
+  if a.top >= 0 {
+    powers_of_sizes_keep_order(a, b, exponent)
+  } else if b.top <= 0 {
+    powers_of_sizes_keep_order(b.negate(), a.negate(), exponent)
+  } else {
+    powers_of_sizes_keep_order(a.negate(), a.negate(), exponent)
+    powers_of_sizes_keep_order(b, b, exponent)
+  }
+}
+
+proof fn powers_of_sizes_keep_order(a: Fraction, b: Fraction, exponent: Int) {
+  require a.top >= 0, a.is_at_most(b)
+  claim a.power(exponent).top >= 0, a.power(exponent).is_at_most(b.power(exponent))
+
+  if exponent > 1 {
+    (x, y) = (a.power(exponent / 2), b.power(exponent / 2))
+    powers_of_sizes_keep_order(a, b, exponent / 2)
+    products_of_sizes_keep_order(x, y, x, y)
+    products_of_sizes_keep_order(x.multiply(x), y.multiply(y), a, b)
+  }
+}
+
+proof fn products_of_sizes_keep_order(a: Fraction, b: Fraction, c: Fraction, d: Fraction) {
+  require a.top >= 0, a.is_at_most(b), c.top >= 0, c.is_at_most(d)
+  claim a.multiply(c).top >= 0, a.multiply(c).is_at_most(b.multiply(d))
+
+  multiplying_keeps_order(a, b, c)
+  multiplying_keeps_order(c, d, b)
+  order_is_transitive(a.multiply(c), b.multiply(c), b.multiply(d))
+}
