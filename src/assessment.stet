@@ -4,7 +4,8 @@ import ./calibration { Calibration }
 import ./ends { exact_range }
 import ./exact { Exact, float_units }
 import ./formula { Truth, Undefined, is_inside }
-import ./interval
+import ./fraction
+import ./interval { Interval }
 import ./rounding { BadPair, Overflow, has_rounded_outward }
 import ./samples { check_samples }
 import ./search { Bounds, tighten }
@@ -29,10 +30,6 @@ pub fn assess(calibration: Calibration) -> Assessment {
   claim every truth: Truth {
     if succeeds and has_rounded_outward() and calibration.allows(truth) {
       calibration.formula.true_value(truth) is some(answer) and result.range.holds(answer)
-    }
-  } by {
-    if calibration.formula.true_value(truth) is some(answer) {
-      interval.shown_range_holds(answer, result.bounds.range, result.range)
     }
   }
 
@@ -76,6 +73,12 @@ pub fn assess(calibration: Calibration) -> Assessment {
     }
   }
 
+  // Such a result passes if its exact ends are within tolerance, and one that's on a limit is shown
+  // as that limit.
+  claim if succeeds and judge(result.bounds.range.to_range(), result.tolerance) == :too_close {
+    passes_by_its_ends(calibration, result.range)
+  }
+
   // There's no verdict unless this calibration's samples were checked against these very bounds.
   claim if succeeds {
     any check_samples(sampled, held_to) returned _ {
@@ -92,11 +95,10 @@ pub fn assess(calibration: Calibration) -> Assessment {
   claim if rounding.has_refused_a_pair() { fails BadPair }
 
   bounds = tighten(calibration.formula, calibration.inputs(), calibration.tolerance.floats)
-  exact_bounds = bounds.range.to_range()
-  check_samples(calibration, exact_bounds)
+  check_samples(calibration, bounds.range.to_range())
 
   tolerance = calibration.tolerance.exact
-  range = shown_range(calibration, exact_bounds)
+  range = shown_range(calibration, bounds.range)
   retake = worth_retaking(calibration, bounds)
   Assessment {
     range,
@@ -110,8 +112,25 @@ pub fn assess(calibration: Calibration) -> Assessment {
 
 // Rounding can take the bounds past a limit that the result only reaches, so its exact ends get the
 // last word on a pass.
-fn shown_range(calibration: Calibration, bounds: Range) -> Range {
-  tolerance = calibration.tolerance.exact
+fn shown_range(calibration: Calibration, floats: Interval) -> Range {
+  claim every truth: Truth {
+    if calibration.allows(truth)
+        and calibration.formula.true_value(truth) is some(answer)
+        and floats.holds(answer) {
+      result.holds(answer)
+    }
+  } by {
+    if calibration.formula.true_value(truth) is some(answer) {
+      // What's shown holds either the bounds or the exact ends, and each of those holds the answer.
+      if floats.to_range().is_all_within(result) {
+        interval.shown_range_holds(answer, floats, result)
+      } else if exact_range(calibration) is some(ends) {
+        fraction.wider_ends_hold(answer, ends.ends(), result.ends())
+      }
+    }
+  }
+
+  (bounds, tolerance) = (floats.to_range(), calibration.tolerance.exact)
   if judge(bounds, tolerance) == :too_close
       and exact_range(calibration) is some(ends)
       and judge(ends, tolerance) == :pass {
@@ -119,6 +138,15 @@ fn shown_range(calibration: Calibration, bounds: Range) -> Range {
   }
 
   shortened(bounds, tolerance)
+}
+
+spec fn passes_by_its_ends(calibration: Calibration, shown: Range) -> Bool {
+  tolerance = calibration.tolerance.exact
+  if exact_range(calibration) is some(ends) and ends.is_all_within(tolerance) {
+    shown.is_all_within(tolerance)
+      and (if tolerance.has_end(ends.low) { shown.low.value() == ends.low.value() })
+      and (if tolerance.has_end(ends.high) { shown.high.value() == ends.high.value() })
+  }
 }
 
 const best_guess = "that advice is a best guess, since its search wasn't complete"

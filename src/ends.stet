@@ -1,8 +1,9 @@
 // Works out just where a result ends. Floats can't, since 0.1 and 1 / 3 fall between two of them.
 import ./bracket { Bracket }
-import ./calibration { Calibration, Measurement }
+import ./calibration { Calibration }
 import ./exact { Exact }
-import ./formula { Formula }
+import ./fraction { Fraction }
+import ./formula { Formula, Truth }
 import ./verdict { Range }
 
 // Multiplying two numbers counts as the product of their sizes in bits. This is about a second's
@@ -13,40 +14,75 @@ const default_work = 4_000_000_000_000
 // none if the formula has a square root, repeats a measurement that has a range, might divide by
 // zero or takes too much work.
 pub fn exact_range(calibration: Calibration, work: Size = default_work) -> Range? {
+  claim every truth: Truth {
+    if result is some(range)
+        and calibration.allows(truth)
+        and calibration.formula.true_value(truth) is some(answer) {
+      range.holds(answer)
+    }
+  }
+
   var walk = Walk { work }
-  ends = try walk.bracket(calibration.formula, calibration.measurements)
-  Range { low: Exact.below(ends.low), high: Exact.above(ends.high) }
+  in_decimals(try walk.bracket(calibration.formula, calibration))
+}
+
+fn in_decimals(bracket: Bracket) -> Range {
+  claim every x: Fraction {
+    if bracket.holds(x) { result.holds(x) }
+  } by {
+    fraction.wider_ends_hold(x, bracket.ends(), result.ends())
+  }
+
+  Range { low: Exact.below(bracket.low), high: Exact.above(bracket.high) }
+}
+
+fn in_ratios(range: Range) -> Bracket {
+  claim every x: Fraction {
+    if range.holds(x) { result.holds(x) }
+  } by {
+    fraction.wider_ends_hold(x, range.ends(), result.ends())
+  }
+
+  Bracket { low: range.low.to_ratio(), high: range.high.to_ratio() }
 }
 
 // One pass over a formula: the work that's left, and the measurements with a range that it has met.
 type Walk { work: Int, ranged: Set<Size> = Set() }
 
-fn Walk.bracket(edit self, formula: Formula, measurements: [Measurement]) -> Bracket? {
+fn Walk.bracket(edit self, formula: Formula, calibration: Calibration) -> Bracket? {
+  claim every truth: Truth {
+    if result is some(bracket)
+        and calibration.allows(truth)
+        and formula.true_value(truth) is some(answer) {
+      bracket.holds(answer)
+    }
+  }
+
   match formula {
-    :number(number) => Bracket { low: number.exact.to_ratio(), high: number.exact.to_ratio() }
+    :number(number) => in_ratios(Range.between(number.exact, number.exact))
     :measurement(index) => {
-      given = measurements[index].range
+      given = calibration.measurements[index].range
       if @ranged.has(index) { return none }
       if given.can_narrow() { @ranged.add(index) }
-      Bracket { low: given.exact.low.to_ratio(), high: given.exact.high.to_ratio() }
+      in_ratios(given.exact)
     }
-    :negate(inner) => (try @bracket(inner, measurements)).negate()
+    :negate(inner) => (try @bracket(inner, calibration)).negate()
     :abs(inner) => {
-      x = try @bracket(inner, measurements)
+      x = try @bracket(inner, calibration)
       if @spend(x.size(), x.size()) { x.abs() } else { none }
     }
     :square_root(_) => none
     :power(base, exponent) => {
-      x = try @bracket(base, measurements)
+      x = try @bracket(base, calibration)
       size = try x.size().checked_mul(exponent)
       if @spend(size, size) { x.power(exponent) } else { none }
     }
-    :add(a, b) => @sum(try @bracket(a, measurements), try @bracket(b, measurements))
-    :subtract(a, b) => @sum(try @bracket(a, measurements), (try @bracket(b, measurements)).negate())
-    :multiply(a, b) => @product(try @bracket(a, measurements), try @bracket(b, measurements))
+    :add(a, b) => @sum(try @bracket(a, calibration), try @bracket(b, calibration))
+    :subtract(a, b) => @sum(try @bracket(a, calibration), (try @bracket(b, calibration)).negate())
+    :multiply(a, b) => @product(try @bracket(a, calibration), try @bracket(b, calibration))
     :divide(a, b) => {
-      divisor = try @bracket(b.formula, measurements)
-      @product(try @bracket(a, measurements), try divisor.reciprocal())
+      divisor = try @bracket(b.formula, calibration)
+      @product(try @bracket(a, calibration), try divisor.reciprocal())
     }
   }
 }

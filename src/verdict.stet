@@ -2,7 +2,7 @@
 part proofs/verdict
 
 import ./exact { Exact }
-import ./fraction { Fraction }
+import ./fraction { Ends, Fraction }
 
 // The numbers from low to high, including both.
 pub data Range { low: Exact, high: Exact } where low.is_at_most(high)
@@ -15,6 +15,8 @@ pub spec fn Range.includes(self, number: Exact) -> Bool {
   @low.value() <= number.value() <= @high.value()
 }
 
+pub spec fn Range.ends(self) -> Ends { Ends { low: @low.fraction(), high: @high.fraction() } }
+
 // Like `includes`, but for a number that needn't be a decimal.
 pub spec fn Range.holds(self, number: Fraction) -> Bool {
   number.is_within(@low.fraction(), @high.fraction())
@@ -26,6 +28,10 @@ pub spec fn Range.is_all_within(self, tolerance: Range) -> Bool {
 
 pub spec fn Range.is_all_outside(self, tolerance: Range) -> Bool {
   @high.value() < tolerance.low.value() or tolerance.high.value() < @low.value()
+}
+
+pub spec fn Range.has_end(self, number: Exact) -> Bool {
+  number.value() == @low.value() or number.value() == @high.value()
 }
 
 pub fn Range.between(take one: Exact, take other: Exact) -> Range {
@@ -110,7 +116,10 @@ pub fn shortened(range: Range, tolerance: Range) -> Range {
 
 // What's shown of a result whose exact ends are within tolerance, though its bounds aren't.
 pub fn shortened_to_pass(ends: Range, bounds: Range, tolerance: Range) -> Range {
-  require judge(ends, tolerance) == :pass
+  proved require ends.is_all_within(tolerance)
+  claim ends.is_all_within(result), result.is_all_within(tolerance)
+  claim if tolerance.has_end(ends.low) { result.low.value() == ends.low.value() }
+  claim if tolerance.has_end(ends.high) { result.high.value() == ends.high.value() }
 
   spare = bounds.spare_digits()
   Range {
@@ -122,7 +131,11 @@ pub fn shortened_to_pass(ends: Range, bounds: Range, tolerance: Range) -> Range 
 // An end that's on a limit is shown as that limit. Any other is shown as its bound would be, or
 // from its own digits if the bound is past the limit.
 fn passing_low(end: Exact, bound: Exact, tolerance: Range, spare_digits: Int) -> Exact {
-  if end == tolerance.low or end == tolerance.high { return end }
+  proved require tolerance.includes(end)
+  claim tolerance.low.value() <= result.value() <= end.value()
+  claim if tolerance.has_end(end) { result.value() == end.value() }
+
+  if end.is_at_most(tolerance.low) or tolerance.high.is_at_most(end) { return end }
 
   low = if tolerance.low.is_at_most(bound) and bound.is_at_most(end) { bound } else { end }
   for dropped in reverse 1..=spare_digits {
