@@ -71,6 +71,7 @@ fn Bracket.joined(self, other: Bracket) -> Bracket {
   claim every x: Fraction {
     if @holds(x) or other.holds(x) { result.holds(x) }
   } by {
+    // The result reaches at least as far as each.
     fraction.wider_ends_hold(x, @ends(), result.ends())
     fraction.wider_ends_hold(x, other.ends(), result.ends())
   }
@@ -96,6 +97,7 @@ pub fn Bracket.power(self, exponent: Exponent) -> Bracket {
   claim every x: Fraction {
     if @holds(x) { result.holds(x.power(exponent)) }
   } by {
+    // An even power is that of the size, which isn't negative.
     if exponent % 2 == 0 {
       fraction.even_power_has_no_sign(x, exponent)
       fraction.power_is_held(x.abs(), @abs().ends(), exponent)

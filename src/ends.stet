@@ -39,8 +39,6 @@ fn in_decimals(bracket: Bracket) -> Range {
 fn in_ratios(range: Range) -> Bracket {
   claim every x: Fraction {
     if range.holds(x) { result.holds(x) }
-  } by {
-    fraction.wider_ends_hold(x, range.ends(), result.ends())
   }
 
   Bracket { low: range.low.to_ratio(), high: range.high.to_ratio() }

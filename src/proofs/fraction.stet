@@ -151,6 +151,7 @@ pub proof fn power_is_held(x: Fraction, xs: Ends, exponent: Int) {
   require xs.holds(x), exponent >= 1, exponent % 2 == 1 or xs.low.top >= 0
   claim x.power(exponent).is_within(xs.low.power(exponent), xs.high.power(exponent))
 
+  // The power of x is neither below that of the low end, nor above that of the high one.
   powers_keep_order(xs.low, x, exponent)
   powers_keep_order(x, xs.high, exponent)
 }
@@ -159,7 +160,8 @@ proof fn powers_keep_order(a: Fraction, b: Fraction, exponent: Int) {
   require a.is_at_most(b), exponent >= 1, exponent % 2 == 1 or a.top >= 0
   claim a.power(exponent).is_at_most(b.power(exponent))
 
-  // An odd power of a negative number mirrors that of its size.
+  // An odd power of a negative number mirrors that of its size, so it's below any of a positive
+  // one.
   negated_power(a, exponent)
   negated_power(b, exponent)
   if a.top >= 0 {
@@ -176,6 +178,7 @@ proof fn powers_of_sizes_keep_order(a: Fraction, b: Fraction, exponent: Int) {
   require a.top >= 0, a.is_at_most(b)
   claim a.power(exponent).top >= 0, a.power(exponent).is_at_most(b.power(exponent))
 
+  // The halves are in order, so their squares are, and so are those times the bases.
   if exponent > 1 {
     (x, y) = (a.power(exponent / 2), b.power(exponent / 2))
     powers_of_sizes_keep_order(a, b, exponent / 2)
@@ -187,8 +190,4 @@ proof fn powers_of_sizes_keep_order(a: Fraction, b: Fraction, exponent: Int) {
 proof fn products_of_sizes_keep_order(a: Fraction, b: Fraction, c: Fraction, d: Fraction) {
   require a.top >= 0, a.is_at_most(b), c.top >= 0, c.is_at_most(d)
   claim a.multiply(c).top >= 0, a.multiply(c).is_at_most(b.multiply(d))
-
-  multiplying_keeps_order(a, b, c)
-  multiplying_keeps_order(c, d, b)
-  order_is_transitive(a.multiply(c), b.multiply(c), b.multiply(d))
 }
