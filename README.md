@@ -51,6 +51,36 @@ With no file, it reads standard input. samples/ has four more calibrations, one 
   number from 1 up. `-x^2` means `-(x^2)`. For π, give a range, as samples/pressure_gauge.txt does.
 - The bounds are tightest when each name appears once, so write `(a - b)^2` and not `(a - b) * (a - b)`.
 
+## A result on a limit
+The limits belong to the tolerance, so a result passes even if one or both of its ends are on them.
+
+    $ cat meter.txt
+    formula: shown - ref
+    tolerance: 0 +/- 0.05
+    shown = 10.04
+    ref = 10 +/- 0.01
+
+    $ out/bounds meter.txt
+    PASS
+    Result:     0.029999 to 0.05
+    Tolerance:  -0.05 to 0.05
+    Retake:     ref (knowing it exactly would narrow the result by about 100%)
+    Splits:     0
+
+An end that's on a limit is shown as that limit, and the other is rounded outward as usual. A range
+that starts on a limit and runs outward is still too close to call.
+
+That goes for ranges, margins, accuracies and test points, provided that:
+- The formula has no square root.
+- Each measurement that has a range appears once. An exact one may repeat, as `ref` does in
+  `100 * (shown - ref) / ref`. One that an accuracy widens has a range.
+- Working it out in exact fractions takes no more than a fixed amount of work, about a second. That
+  allows for `x^10000` or a sum of 5,000 terms, if the readings have a few digits, but not for
+  `x^1000000`.
+
+Any other formula goes by its bounds in floats, which a number such as 0.1 can take just past the
+limit. It's too close to call then.
+
 ## Test points
 `point: LABEL` begins a point, which runs to the next one. The label is the rest of the line before
 any comment, and each point needs a different one.
@@ -112,6 +142,9 @@ the tolerance is in that gap. It also stops after a fixed amount of work, a seco
 bounds still hold then, and the report says if they may be loose. Checking the samples comes on top
 of that, and can take a minute or more for a formula with hundreds of enormous powers.
 
+If the bounds are too close to call, it applies the rules again in exact fractions, where the formula
+allows that. It passes if those ends are within tolerance, and otherwise the report stays as it was.
+
 A divisor or a square root can look unsafe just because a name is repeated, so it's split too. If
 the one that's named was neither cleared nor found unsafe before the work ran out, the exit code is
 still 4, and the message goes on:
@@ -170,15 +203,19 @@ verdict or a report goes for each point, and what's said of an exit code goes fo
   and FAIL exactly when all of it is outside. These are exact comparisons of decimals. Once the
   report is printed, the exit code is the one for that title.
 - The formula's result *in ordinary floats*, with its own numbers rounded down, is within the bounds.
-- Shortening the bounds for the report never narrows them, and never changes the verdict.
+- The range that's shown is the bounds, shortened, unless they're too close to call and the result
+  passes. Shortening never narrows them, and never changes the verdict.
+- If the bounds are too close to call, and the ends in exact fractions were worked out and are within
+  tolerance, it passes. Any of those ends that's on a limit is shown as that limit. The true answer
+  is always between them, but that they're no wider than the true range is only tested.
 - It never divides by a range that includes zero. When it stops because of a divisor, it names one
   of the formula's own divisors, says that it might be zero, and exits with 4.
 - The message about a divisor or a root says that the work ran out exactly when the search reports
   that it did.
 - The caution comes directly after the Retake line, exactly when the advice is marked as not
   confirmed.
-- There's no verdict unless 128 samples of this calibration were checked against the bounds that
-  are then shortened and shown, and no sample was outside them.
+- There's no verdict unless 128 samples of this calibration were checked against the bounds, and no
+  sample was outside them. Those are the bounds in floats, even where exact ends are then shown.
 - There's no verdict if the check on a pair from the C code finds it out of order, whichever stage
   asked for it.
 
@@ -213,6 +250,9 @@ verdict or a report goes for each point, and what's said of an exit code goes fo
 - That the search is right about whether its work ran out on that divisor or root.
 - The message when a check fails, and that its exit code is 5.
 - Where the samples fall, and their arithmetic.
+- That the exact ends are worked out for each formula that they're promised for, that they're the
+  true ones, and how the end that isn't on a limit is shown. test/on_the_limit.py draws results on
+  and beside a limit, and works out their ends with fractions.
 - That a sound calibration gets a verdict at all, and how tight its bounds get.
 - Which measurement is named, and its percentage. src/advice.tests compares them with the true
   narrowing, on drawn formulas whose ranges can be worked out directly. test/bench_readings.py does
