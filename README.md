@@ -185,9 +185,11 @@ than about 5e-324, for which nothing is named, with or without the caution. Boun
 early" don't call for the caution by themselves, and a file of exact measurements never gets it.
 
 ## What's proved, checked and tested
-The proofs start from the calibration as it was read, and end at the text that's printed. They say
-nothing of a run that crashes or never ends. In a file with points, what's said here of a range, a
-verdict or a report goes for each point, and what's said of an exit code goes for a file without.
+The proofs start from the calibration as it was read, so reading your file is only tested. So is
+writing out a number's digits. They say nothing of a run that crashes or never ends.
+
+Below, "the bounds" are the result's range in floats, before it's shortened for the report. The first
+two lists go for each test point too, apart from their exit codes and messages.
 
 **Proved, provided that the C code rounds correctly:**
 - Wherever the measurements are in their ranges, the *true* answer is in the range that's shown.
@@ -203,11 +205,10 @@ verdict or a report goes for each point, and what's said of an exit code goes fo
   and FAIL exactly when all of it is outside. These are exact comparisons of decimals. Once the
   report is printed, the exit code is the one for that title.
 - The formula's result *in ordinary floats*, with its own numbers rounded down, is within the bounds.
-- The range that's shown is the bounds, shortened, unless they're too close to call and the result
-  passes. Shortening never narrows them, and never changes the verdict.
-- If the bounds are too close to call, and the ends in exact fractions were worked out and are within
-  tolerance, it passes. Any of those ends that's on a limit is shown as that limit. The true answer
-  is always between them, but that they're no wider than the true range is only tested.
+- When the bounds are too close to call, it passes if the ends that it works out in exact fractions
+  are within tolerance, and one that's on a limit is shown as that limit. Those ends always hold the
+  true answer. That it finds them, and no wider than they really are, is only tested.
+- Any other report shows the bounds, shortened. That never narrows them, or changes the verdict.
 - It never divides by a range that includes zero. When it stops because of a divisor, it names one
   of the formula's own divisors, says that it might be zero, and exits with 4.
 - The message about a divisor or a root says that the work ran out exactly when the search reports
@@ -215,7 +216,7 @@ verdict or a report goes for each point, and what's said of an exit code goes fo
 - The caution comes directly after the Retake line, exactly when the advice is marked as not
   confirmed.
 - There's no verdict unless 128 samples of this calibration were checked against the bounds, and no
-  sample was outside them. Those are the bounds in floats, even where exact ends are then shown.
+  sample was outside them. They aren't checked against the exact ends.
 - There's no verdict if the check on a pair from the C code finds it out of order, whichever stage
   asked for it.
 
@@ -223,11 +224,12 @@ verdict or a report goes for each point, and what's said of an exit code goes fo
 - The overall title is PASS exactly when every point's range is all within its tolerance, and FAIL
   exactly when some point's is all outside. Once the report is printed, the exit code is the first
   of 1, 4, 3 and 0 that any point has.
-- No point is skipped, and each label goes with what came of assessing that point's own calibration.
-  The points after one are given up only if one of the program's checks on itself fails there.
+- Every point that was read is assessed by its own calibration, unless one of the program's checks
+  on itself fails. That the report then lists them all is only tested.
 - Once a margin's terms are read and added up, its shares are worked out with no rounding.
-- In a calibration that's accepted, each accuracy has its measurement, and has moved both of its ends
-  by exactly its margin. The tolerance has all of its shares of measurements, exactly.
+- Each accuracy that a calibration has moves both ends of its measurement by exactly its margin, or
+  the file is refused. Likewise, the tolerance gets all of its shares of measurements, exactly. That
+  a point has the right accuracies, measurements and tolerance, shared or its own, is only tested.
 
 **Checked on every run:**
 - The floats that stand for a typed number or range are at or outside its ends.
@@ -239,8 +241,8 @@ verdict or a report goes for each point, and what's said of an exit code goes fo
 - That the C code rounds correctly, and restores the rounding mode. src/rounding.tests runs the very
   condition that the proofs assume, on floats of every size. test/against_fractions.py checks the
   whole program against Python's fractions.
-- Reading the file, including each divisor's text, and writing out a number's digits. That includes
-  adding up a margin's terms, putting it around a typed number, and which lines belong to a point.
+- Reading the file. That includes each divisor's text, adding up a margin's terms, putting it around
+  a typed number, and which lines belong to a point.
 - That a point gets just the report that it would in a file of its own, and the count of points.
   test/points_alone.py runs drawn files both ways, and works out their margins with fractions.
 - Putting the points' reports together, and printing a point's reason.
@@ -250,9 +252,9 @@ verdict or a report goes for each point, and what's said of an exit code goes fo
 - That the search is right about whether its work ran out on that divisor or root.
 - The message when a check fails, and that its exit code is 5.
 - Where the samples fall, and their arithmetic.
-- That the exact ends are worked out for each formula that they're promised for, that they're the
-  true ones, and how the end that isn't on a limit is shown. test/on_the_limit.py draws results on
-  and beside a limit, and works out their ends with fractions.
+- That a result on a limit passes for every formula that it's promised for, and how its other end is
+  shown. test/on_the_limit.py draws results on and beside a limit, and works out their ends with
+  fractions.
 - That a sound calibration gets a verdict at all, and how tight its bounds get.
 - Which measurement is named, and its percentage. src/advice.tests compares them with the true
   narrowing, on drawn formulas whose ranges can be worked out directly. test/bench_readings.py does
