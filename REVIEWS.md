@@ -42,3 +42,60 @@ Each of these is allowed by README.md, NOTES.md or a ticket, but could hurt. A `
 7. **Should a lone carriage return in a comment or a label be refused?** It doesn't end the line, so
    in a file with mixed line endings, `# note<CR>accuracy: a +/- 1` drops the accuracy with no
    warning. `formula: a; tolerance: 0 to 1; a = 1` then passes.
+
+## 2027-01-07, of a133540
+A second review, of what the first didn't try. **One small bug.** It never gives a wrong pass or fail.
+
+### Bug: the work runs out before the verdict is settled, and the report doesn't say so
+This is the larger of two readings, so its true range is exactly 1 to 2, which is within tolerance:
+
+    formula: (a + b + abs(a - b)) / 2
+    tolerance: 0 to 2.0001
+    a = 1 to 2
+    b = 1 to 2
+
+**What it did:** TOO CLOSE TO CALL, `1 to 2.0005`, retake a, and a bare `Splits:     6018`. That's
+all of its work for the upper bound, but it reads as a finished search.
+
+**The right answer:** a pass, or else a Splits line that ends `, and stopped early: the true range
+may be narrower`. README.md says that splitting goes on while a limit is in the gap, and that if the
+work runs out, "the report says if they may be loose". These bounds are within its 0.1%, but they're
+loose enough to decide the verdict, so the user retakes a reading that was good enough.
+
+A true fail does the same, with `tolerance: 2.0001 to 3`. So does the power in a load,
+`v^2*r/(r+s)^2`, with `v = 10 +/- 0.05; r = 45 to 55; s = 50; tolerance: 0 to 0.505013`, whose true
+top is 0.5050125.
+
+### What I tried
+- Which trouble is named, on 3,000 drawn formulas with divisors or roots. About 800 got no verdict.
+  My own search found no safe divisor or root that was blamed, and no zero divisor that was hidden.
+- Range and advice against my own search, on 1,070 drawn formulas of four to nine measurements, and
+  on 1,270 symmetric ones, where a tie has to go to the one listed first. All agreed.
+- Odd powers across zero, exponents up to 2^63 - 1, roots of negated ranges, formulas that are really
+  constant, chains of 5,000 operations, and measurements named after keywords.
+- Odd arguments and file names, UTF-16, closed streams, slow input, a link to the program, and a
+  70 s pause in the middle of a run. Killing the C code's process gives no verdict, but a panic and
+  exit code 101, which README.md doesn't list.
+- 450 enormous powers take 25 s. Forty points that each use up their work take 60 to 80 s, as for a
+  standard deviation of five readings, even when every one clearly passes.
+
+### For the owner to decide
+These follow on from the seven above.
+
+8. **Should a share of zero in a tolerance be refused?** `shown - ref`, with `ref = 10;
+   shown = 10.005; tolerance: 0 +/- 0.1% + 50 ppm of ref`, fails. The `of ref` goes with the last
+   term alone, so the 0.1% is of 0, and only the Tolerance line shows it. With `of ref` on both, it
+   passes. `0 +/- 0.1%` likewise allows only 0 to 0.
+9. **Should a fitted slope get tighter bounds?** For three readings it's
+   `(3*(x*p+y*q+z*r)-(x+y+z)*(p+q+r))/(3*(x^2+y^2+z^2)-(x+y+z)^2)`. With x and p at 1, y and q at 2,
+   and z and r at 3, each `+/- 0.001`, the true range is about 0.998 to 1.002. It stops early at
+   0.9924 to 1.007015, so `1 +/- 0.5%` is too close to call. It says to retake p, but it's still too
+   close with `p = 1`.
+10. **Should an odd power count as a repeated name?** `1/((a+b+c+d+e+f+g+h)^3+0.52)`, with each at
+    `-0.1 to 0.9`, has a divisor of at least 0.008. It runs out of work, and says to use each name
+    once, which it does already. It also meets README.md's conditions for a pass on a limit. A
+    divisor that really is zero can get those words too: `1/sqrt(a^2+b^2+c^2+d^2+e^2)^3`, with each
+    at `0 +/- 0.1`.
+11. **Should a point with no lines of its own be refused?** `formula: shown - ref;
+    tolerance: 0 +/- 0.01; ref = 0; shown = 0; point: zero; point: 10 V` reports two passes. So where
+    readings are shared, a point that was never filled in, or was cut off, passes with no warning.
