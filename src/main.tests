@@ -840,3 +840,38 @@ test "a point that's across a limit, or runs outward from it, is still too close
 
   expect_report(input, 1, stdout)
 }
+
+const not_filled_in = "needs its own tolerance, or its own measurement or accuracy for a name that "
+  + "the formula or the tolerance uses"
+
+test "a point that was never filled in is a mistake" with scenarios {
+  input = """
+    formula: shown - ref
+    tolerance: 0 +/- 0.01
+    ref = 0
+    shown = 0
+    point: zero
+    shown = 0.001
+    point: 10V
+    # to do
+
+    """
+
+  expect_mistake(input, "line 7: the point \"10V\" {not_filled_in}")
+}
+
+test "a point whose only line is misspelt is a mistake" with scenarios {
+  input = """
+    formula: shown - ref
+    tolerance: 0 +/- 0.01
+    ref = 10
+    shown = 10
+    point: warm
+    shwon = 10.5
+    point: cold
+    shown = 10.002
+
+    """
+
+  expect_mistake(input, "line 5: the point \"warm\" {not_filled_in}")
+}
