@@ -193,6 +193,43 @@ test "a point's own lines replace the shared ones, for that point alone" {
   ]
 }
 
+// What a point may have, below a formula of x, a tolerance of span, and readings of those and room.
+table OwnLine   | text: Str           | fills_it_in: Bool {
+  nothing       | ""                  | false
+  comment       | "# x = 2"           | false
+  tolerance     | "tolerance: 2"      | true
+  reading       | "x = 2"             | true
+  same_reading  | "x = 1"             | true
+  accuracy      | "accuracy: x ± 1"   | true
+  span          | "span = 2"          | true
+  span_accuracy | "accuracy: span ±1" | true
+  room          | "room = 2"          | false
+  room_accuracy | "accuracy: room ±1" | false
+  misspelt      | "X = 2"             | false
+}
+
+test "a file is accepted exactly when each point has a line of its own that counts" (
+  points: [List<OwnLine>; 2],
+) {
+  var file = "formula: x\ntolerance: 0 ± 1% of span\nx = 1\nspan = 1\nroom = 1\naccuracy: x ± 2\n"
+  var unfilled = List<Text>()
+  for number, drawn in points {
+    // A point may give each thing only once.
+    own = OwnLine.all.filter(line => {
+      drawn.has(line) and not (line == :same_reading and drawn.has(:reading))
+    })
+
+    if not own.any(line => line.fills_it_in) {
+      unfilled.push("line {file.count("\n") + 1}: the point \"p{number}\" needs its own")
+    }
+
+    file.add("point: p{number}\n")
+    for line in own { file.add("{line.text}\n") }
+  }
+
+  expect complaint(file).starts_with(unfilled.first() else "accepted")
+}
+
 // Random text rarely gets far into the parser, so it's built from these.
 table Fragment | text: Str {
   formula      | "\nformula:"

@@ -71,8 +71,9 @@ def written(ends):
     return f"{scaled[0]}e-200 to {scaled[1]}e-200"
 
 
-def file_of_its_own(formula, lines):
-    """Returns None if the point lacks something."""
+def file_of_its_own(formula, shared, own):
+    """Returns None if the point lacks something, or has no line of its own that counts."""
+    lines = shared | own
     ranges = {start[:-3]: widened(*given[1:], {}) for start, given in lines.items() if "=" in start}
     accuracies = {name: lines[f"accuracy: {name}"] for name in NAMES if f"accuracy: {name}" in lines}
     if "tolerance: " not in lines:
@@ -80,6 +81,9 @@ def file_of_its_own(formula, lines):
     in_formula = {name for name in NAMES if name in formula}
     in_tolerance = {name for _, name in lines["tolerance: "].margin.shares if name}
     if not in_formula | in_tolerance | set(accuracies) <= set(ranges):
+        return None
+    counted = {start for name in in_formula | in_tolerance for start in (f"{name} = ", f"accuracy: {name}")}
+    if not set(own) & (counted | {"tolerance: "}):
         return None
 
     for name, accuracy in accuracies.items():
@@ -102,7 +106,7 @@ def check_one():
         text += heading + "".join(f"{start}{value.text}\n" for start, value in lines.items())
 
     got = run(text)
-    files = {label: file_of_its_own(formula, shared | own) for label, own in points.items()}
+    files = {label: file_of_its_own(formula, shared, own) for label, own in points.items()}
     lacking = [label for label, file in files.items() if file is None]
     if lacking:
         assert got[:2] == (2, "") and f'"{lacking[0]}"' in got[2], (text, got)
