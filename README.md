@@ -120,6 +120,11 @@ any comment, and each point needs a different one.
 - The lines above the first point are shared by all, and the formula has to be among them.
 - A point's own tolerance, measurement or accuracy replaces the shared one, for that point alone.
   Replacing a measurement keeps its accuracy. samples/voltmeter.txt has a point with its own range.
+- **A line at the foot of the file belongs to the last point alone.** To share an accuracy or a
+  tolerance, put it above the first point.
+- Each point must have its own tolerance, or its own measurement or accuracy for a name that the
+  formula or its tolerance uses. So one that's empty, or has only a misspelt name, is a mistake, and
+  the message gives its label and line.
 - Each point needs a tolerance, and every measurement that the formula, its tolerance or one of its
   accuracies names. A mistake anywhere means exit code 2, and no report.
 - For ties and "Not used", shared measurements come first, even if replaced, and then the point's own.
@@ -245,6 +250,7 @@ two lists go for each test point too, apart from their exit codes and messages.
   a typed number, and which lines belong to a point.
 - That a point gets just the report that it would in a file of its own, and the count of points.
   test/points_alone.py runs drawn files both ways, and works out their margins with fractions.
+- That a point is refused unless a line of its own counts. src/calibration.tests draws such files.
 - Putting the points' reports together, and printing a point's reason.
 - That a sound margin or accuracy is accepted.
 - Which trouble is named: that it's a divisor that might be zero and not a safe one, and that a

@@ -190,6 +190,14 @@ fn Section.replaced_by(self, own: Section) -> Section {
   }
 }
 
+// Whether a calibration that was made with these lines uses any of them.
+fn Section.bears_on(self, calibration: Calibration) -> Bool {
+  if @tolerance is not none { return true }
+  unused = Set.of(calibration.unused_names)
+  @ranges.any((name, _) => not unused.has(name))
+    or @accuracies.any((name, _) => not unused.has(name))
+}
+
 // An entry that's replaced keeps its place in the order.
 fn overlaid<T: Copy>(common: Map<Text, T>, own: Map<Text, T>) -> Map<Text, T> {
   claim every name: Text {
@@ -230,6 +238,14 @@ fn Draft.test_point(self, point: DraftPoint) -> TestPoint {
     fail Mistake {
       message: "{mistake.message} (for the point \"{point.label}\" on line {point.line + 1})",
     }
+  }
+
+  if not point.own.bears_on(calibration) {
+    fail Mistake.about_line(
+      point.line,
+      "the point \"{point.label}\" needs its own tolerance, or its own measurement or accuracy for "
+        + "a name that the formula or the tolerance uses",
+    )
   }
 
   TestPoint { label: point.label, calibration }

@@ -155,12 +155,12 @@ test "a mistake in a file with points has its line, and the point that lacks som
 
   expect complaint("formula: 1\npoint: a\ntolerance: 1\npoint: b")
     == `there's no tolerance: line (for the point "b" on line 4)`
-  expect complaint(top + "accuracy: y ± 1\npoint: a\ny = 1\npoint: b")
-    == `line 4: no measurement is named y (for the point "b" on line 7)`
-  expect complaint(top + "point: a\ny = 1\npoint: b\naccuracy: y ± 1")
-    == `line 7: no measurement is named y (for the point "b" on line 6)`
-  expect complaint(top + "point: a\ny = 1\npoint: b\ntolerance: 0 ± 1% of y")
-    == `line 7: no measurement is named y (for the point "b" on line 6)`
+  expect complaint(top + "accuracy: y ± 1\npoint: a\nx = 1\ny = 1\npoint: b")
+    == `line 4: no measurement is named y (for the point "b" on line 8)`
+  expect complaint(top + "point: a\nx = 1\ny = 1\npoint: b\naccuracy: y ± 1")
+    == `line 8: no measurement is named y (for the point "b" on line 7)`
+  expect complaint(top + "point: a\nx = 1\ny = 1\npoint: b\ntolerance: 0 ± 1% of y")
+    == `line 8: no measurement is named y (for the point "b" on line 7)`
 }
 
 fn alone(label: Str, lines: Str) -> TestPoint {

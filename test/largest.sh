@@ -36,7 +36,8 @@ grep -qF 'Result:     3200 to 6400' out
 # Each point gets the full limits on work, so one that uses them up doesn't change the next.
 run 'x - x'
 for label in a b; do printf '\nPoint:      %s\n' $label; cat out; done > twice
-printf 'formula: x - x\ntolerance: -1e4 to 1e4\nx = 1 to 2\npoint: a\npoint: b\n' | "$PROGRAM" > out
+printf 'formula: x - x\ntolerance: -1e4 to 1e4\npoint: a\nx = 1 to 2\npoint: b\nx = 1 to 2\n' |
+  "$PROGRAM" > out
 tail -n +3 out | diff twice -
 
 {
