@@ -230,6 +230,52 @@ test "a file is accepted exactly when each point has a line of its own that coun
   expect complaint(file).starts_with(unfilled.first() else "accepted")
 }
 
+table Ending | text: Str {
+  lf         | "\n"
+  cr         | "\r"
+  cr_lf      | "\r\n"
+}
+
+// The plan, or the message about a mistake.
+fn read_as(text: Str) -> (List<TestPoint>, Text) {
+  plan = parse(text) catch mistake { return ([], mistake.message) }
+  (plan.points, "accepted")
+}
+
+test "a file is read the same way, whichever line endings it has" (endings: [Ending; 9]) {
+  lines = [
+    "# a comment",
+    "accuracy: x ± 1",
+    "formula: x + y",
+    "",
+    "tolerance: 1 # another",
+    "point: a label",
+    "x = 1",
+    each("y = 2", "y = ?", "# y is missing"),
+    "",
+  ]
+
+  var mixed = ""
+  for index, line in lines {
+    // Around an empty line, these two would be the one ending CR LF.
+    is_pair = mixed.ends_with("\r") and line == "" and endings[index] == :lf
+    mixed.add(line + if is_pair { "\r\n" } else { endings[index].text })
+  }
+
+  expect read_as(mixed) == read_as(lines.join("\n"))
+}
+
+test "each ending counts as one line" (endings: List<Ending>) {
+  comments = endings.map(ending => "#{ending.text}").join("")
+  expect complaint(comments + "?").starts_with("line {endings.size + 1}, column 1:")
+}
+
+test "nothing else ends a comment or a label" {
+  other = each("\u{0}", "\u{b}", "\u{c}", "\u{1c}", "\u{1e}", "\u{85}", "\u{2028}", "\u{2029}")
+  plan = parse("formula: 1 #{other}?\npoint: a{other}b\ntolerance: 1")
+  expect plan.points.map(point => point.label) == ["a{other}b"]
+}
+
 // Random text rarely gets far into the parser, so it's built from these.
 table Fragment | text: Str {
   formula      | "\nformula:"
