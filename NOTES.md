@@ -29,6 +29,7 @@ None.
 14. Working a range out exactly only ever turns "too close to call" into a pass. Any other report is
     the one that the bounds in floats give.
 15. No point passes on shared lines alone.
+16. A file gets the same answer whichever line endings it has.
 
 ## Other rules
 - A divisor or a square root's operand that only looks unsafe is split until it's cleared, or until

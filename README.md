@@ -37,6 +37,8 @@ With no file, it reads standard input. samples/ has four more calibrations, one 
 
 ## Writing a calibration
 - Apart from test points, the lines may come in any order. `#` starts a comment.
+- A line ends at a line feed, a carriage return or the pair CR LF, and at nothing else. A file may
+  mix them. That goes for comments, labels and the line numbers in messages too.
 - A measurement or the tolerance is `9.9 to 10.1`, `10 +/- 0.1` (or `10 ± 0.1`), `10 +/- 1%`, or one
   exact number such as `3.9083e-3`.
 - A margin, after `+/-` or `±`, may be a sum such as `0.1% + 50 ppm + 0.002`. A share in `%` or `ppm`
@@ -246,8 +248,8 @@ two lists go for each test point too, apart from their exit codes and messages.
 - That the C code rounds correctly, and restores the rounding mode. src/rounding.tests runs the very
   condition that the proofs assume, on floats of every size. test/against_fractions.py checks the
   whole program against Python's fractions.
-- Reading the file. That includes each divisor's text, adding up a margin's terms, putting it around
-  a typed number, and which lines belong to a point.
+- Reading the file. That includes its line endings, each divisor's text, adding up a margin's terms,
+  putting it around a typed number, and which lines belong to a point.
 - That a point gets just the report that it would in a file of its own, and the count of points.
   test/points_alone.py runs drawn files both ways, and works out their margins with fractions.
 - That a point is refused unless a line of its own counts. src/calibration.tests draws such files.

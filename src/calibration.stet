@@ -220,8 +220,11 @@ type Draft {
 }
 
 pub fn parse(text: Str) -> Plan {
+  // A lone carriage return ends a line too, which `lines` doesn't allow for.
+  with_line_feeds = text.replace("\r\n", "\n").replace("\r", "\n")
+
   var draft = Draft {}
-  for index, line in text.trim_prefix("\u{feff}").lines() {
+  for index, line in with_line_feeds.trim_prefix("\u{feff}").lines() {
     draft.read_line(index, line) catch e { fail Mistake.on_line(index, e) }
   }
 

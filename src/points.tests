@@ -29,7 +29,7 @@ test "the title is the first of fail, no verdict, too close and pass that any po
 
 test "a point with no verdict gives its reason, and doesn't stop the others" {
   summary = assess_points([
-    point("divisor", "1 / (x -\r2)", "2"),
+    point("divisor", "1 / (x -\u{c}2)", "2"),
     point("root", "sqrt(x)", "-1"),
     point("large", "x^2000", "2"),
     point("sound", "x", "0.5"),
@@ -41,7 +41,7 @@ test "a point with no verdict gives its reason, and doesn't stop the others" {
 
     Point:      divisor
     NO VERDICT
-    Reason:     the divisor (x -\\x0d2) might be zero
+    Reason:     the divisor (x -\\x0c2) might be zero
 
     Point:      root
     NO VERDICT
