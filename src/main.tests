@@ -929,3 +929,12 @@ test "a file with points may mix its line endings" with scenarios {
 
   expect_report(input, 1, stdout)
 }
+
+test "a share of zero in a tolerance is a mistake" with scenarios {
+  margin = each("0.1% + 50 ppm of ref", "0.1% + 0.002")
+  expect_mistake(
+    "formula: shown - ref\nref = 10\nshown = 10.005\ntolerance: 0 +/- {margin}\n",
+    "line 4, column 18: this is a share of zero, so it adds nothing: give it its own \"of NAME\", "
+      + "as in 0.1% of ref",
+  )
+}
