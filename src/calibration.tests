@@ -88,6 +88,45 @@ test "a share of a measurement is refused if it can't be worked out exactly" {
   expect tolerance("0 +/- 200% of x\nx = 9e307") == "line 2: a number has to be smaller than 1e308"
 }
 
+table MarginTerm | text: Str         | is_bare_share: Bool {
+  fixed          | "0.002"           | false
+  percent        | "0.1%"            | true
+  ppm            | "50 ppm"          | true
+  no_percent     | "0%"              | true
+  percent_of     | "0.1% of ref"     | false
+  ppm_of_zero    | "50ppm of offset" | false
+}
+
+type MarginTerms = List<MarginTerm> where it.size > 0
+
+test "a tolerance is refused exactly when it has a share of its own zero" (terms: MarginTerms) {
+  (middle, is_zero) = each(
+    ("0 +/-", true),
+    ("-0.0±", true),
+    ("+.0e5 +/-", true),
+    ("00e-2000 ±", true),
+    ("1e-400 +/-", false),
+    ("-10 ±", false),
+  )
+
+  line = "tolerance: {middle} {terms.map(term => term.text).join(" + ")}"
+  shared = "formula: ref\nref = 10\noffset = 0\n"
+  outcome = complaint(
+    shared
+      + each("\n{line}", "point: its own\n{line}", "\n{line}\npoint: replaces it\ntolerance: 1")
+  )
+
+  if is_zero and terms.any(term => term.is_bare_share) {
+    expect outcome.starts_with("line 5, ") and outcome.contains("a share of zero")
+  } else {
+    expect outcome == "accepted"
+  }
+}
+
+test "a measurement or an accuracy may have a share of zero" {
+  expect with_accuracy("0 +/- 1%", "x +/- 50 ppm + 1") == "-1 to 1"
+}
+
 test "a measurement that only the tolerance uses is neither split nor listed" {
   calibration = calibration_in("formula: x\ntolerance: 0 +/- 1% of span\nspan = 1\nroom = 2\nx = 3")
   expect calibration.measurements.map(measurement => measurement.name) == ["x"]
