@@ -45,6 +45,9 @@ With no file, it reads standard input. samples/ has four more calibrations, one 
   is of the size of the number before the `+/-`. Margins are worked out exactly, or else refused.
 - In the tolerance alone, a share may be of a measurement, as in `0 +/- 0.1% of ref + 0.002`. That's
   a share of the size of its middle, and it counts as a use of that measurement.
+- If the tolerance's number before the `+/-` is zero, each share needs its own `of NAME`. So
+  `0 +/- 0.1% + 50 ppm of ref` is a mistake, since the 0.1% would be a share of zero. A share `of` a
+  measurement that's zero is allowed, and so is a share of zero in a measurement or an accuracy.
 - `accuracy: ref +/- 50 ppm + 0.0001` widens ref at both ends, on top of whatever was typed. Its
   shares are of the end that's larger in size, so 1% widens `-11 to -9` to `-11.11 to -8.89`. An
   accuracy whose measurement isn't there is a mistake.
@@ -254,7 +257,7 @@ two lists go for each test point too, apart from their exit codes and messages.
   test/points_alone.py runs drawn files both ways, and works out their margins with fractions.
 - That a point is refused unless a line of its own counts. src/calibration.tests draws such files.
 - Putting the points' reports together, and printing a point's reason.
-- That a sound margin or accuracy is accepted.
+- That a sound margin or accuracy is accepted, and that a tolerance with a share of zero isn't.
 - Which trouble is named: that it's a divisor that might be zero and not a safe one, and that a
   square root or an overflow beside it or inside it doesn't hide it.
 - That the search is right about whether its work ran out on that divisor or root.

@@ -382,12 +382,22 @@ fn read_given(edit input: Scanner, is_tolerance: Bool) -> (Given, List<NamedShar
   (Given { exact, floats }, shares)
 }
 
+const share_of_zero =
+  `this is a share of zero, so it adds nothing: give it its own "of NAME", as in 0.1% of ref`
+
 fn read_ends(edit input: Scanner, is_tolerance: Bool) -> (Exact, Exact, List<NamedShare>) {
   first = read_signed_number(edit input)
   if input.eat_token("to") { return (first, read_signed_number(edit input), []) }
   if not eat_plus_or_minus(edit input) { return (first, first, []) }
 
   (margin, shares) = read_margin(edit input, is_tolerance)
+
+  // If there's more on the line, that's the mistake to name, since it may be a misspelt "of".
+  is_whole_line = input.skip_to_token() is none
+  if is_tolerance and is_whole_line and first == Exact.zero() and margin.first_share is some(at) {
+    fail input.error_at(at, share_of_zero)
+  }
+
   end = input.text_since(0).trim_end().size
   amount = margin.amount(first.abs()) else fail input.error_at(end, NumberError.too_fine.message)
   (first.subtract(amount), first.add(amount), shares)

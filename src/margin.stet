@@ -4,8 +4,11 @@ import ./exact { Exact, one }
 import ./notation { eat_word, read_name, read_number, token_start }
 import ./verdict { Range }
 
-// The sum of the plain numbers, and the sum of the shares in parts per million.
-pub data Margin { fixed: Exact = Exact.zero(), ppm: Exact = Exact.zero() }
+pub data Margin {
+  fixed: Exact = Exact.zero(),  // the sum of the plain numbers
+  ppm: Exact = Exact.zero(),    // the sum of the shares that have no "of", in parts per million
+  first_share: Size? = none,    // where the first of those starts in its line
+}
 
 // A term such as 0.1% of ref. It's kept apart, since it has to wait for that measurement.
 pub data NamedShare { ppm: Exact, name: Text }
@@ -45,12 +48,16 @@ pub fn eat_plus_or_minus(edit input: Scanner) -> Bool {
 pub fn read_margin(edit input: Scanner, is_tolerance: Bool) -> (Margin, List<NamedShare>) {
   var margin = Margin {}, shares = List<NamedShare>()
   loop {
+    start = token_start(edit input)
     number = read_number(edit input)
     if read_unit(edit input) is some(ppm_each) {
       ppm = number.times(ppm_each)
       match read_of(edit input, is_tolerance) {
         some(name) => shares.push(NamedShare { ppm, name })
-        none => margin.ppm = margin.ppm.add(ppm)
+        none => {
+          margin.ppm = margin.ppm.add(ppm)
+          margin.first_share = margin.first_share else start
+        }
       }
     } else {
       margin.fixed = margin.fixed.add(number)

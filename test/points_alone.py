@@ -98,6 +98,11 @@ def run(text):
     return done.returncode, done.stdout.decode(), done.stderr.decode()
 
 
+def has_share_of_zero(lines):
+    tolerance = lines.get("tolerance: ")
+    return tolerance and tolerance.low == 0 and any(name is None for _, name in tolerance.margin.shares)
+
+
 def check_one():
     formula, shared = rng.choice(FORMULAS), section(0.9)
     points = {f"no. {number}": section(0.5) for number in range(rng.randint(1, 4))}
@@ -106,6 +111,10 @@ def check_one():
         text += heading + "".join(f"{start}{value.text}\n" for start, value in lines.items())
 
     got = run(text)
+    if any(map(has_share_of_zero, [shared, *points.values()])):
+        assert got[:2] == (2, "") and "a share of zero" in got[2], (text, got)
+        return "mistake"
+
     files = {label: file_of_its_own(formula, shared, own) for label, own in points.items()}
     lacking = [label for label, file in files.items() if file is None]
     if lacking:
