@@ -52,3 +52,18 @@ Tolerance:  0 to 0.06
 Retake:     a (knowing it exactly would narrow the result by about 31%)
 Splits:     862, and stopped early: the true range may be narrower
 END
+
+# The larger of two readings ends at 2. Its bound is within 0.1% of that, but a limit is in between.
+for tolerance in '0 to 2.0001' '2.0001 to 3'; do
+  code=0
+  printf 'formula: (a + b + abs(a - b)) / 2\ntolerance: %s\na = 1 to 2\nb = 1 to 2\n' "$tolerance" |
+    "$PROGRAM" > out || code=$?
+  [ "$code" = 3 ]
+  diff - out <<END
+TOO CLOSE TO CALL
+Result:     1 to 2.0005
+Tolerance:  $tolerance
+Retake:     a (knowing it exactly would narrow the result by about 50%)
+Splits:     6018, and stopped early: the true range may be narrower
+END
+done
