@@ -79,6 +79,12 @@ pub fn assess(calibration: Calibration) -> Assessment {
     passes_by_its_ends(calibration, result.range)
   }
 
+  // If it may be too close to call only because the bounds are loose, it says that it stopped
+  // early.
+  claim if succeeds and result.verdict == :too_close {
+    if result.bounds.may_hide_a_verdict(calibration.tolerance.floats) { result.has_stopped_early() }
+  }
+
   // There's no verdict unless this calibration's samples were checked against these very bounds.
   claim if succeeds {
     any check_samples(sampled, held_to) returned _ {
@@ -149,7 +155,10 @@ spec fn passes_by_its_ends(calibration: Calibration, shown: Range) -> Bool {
   }
 }
 
+fn Assessment.has_stopped_early(self) -> Bool { not @bounds.is_tight }
+
 const best_guess = "that advice is a best guess, since its search wasn't complete"
+const stopped_early = ", and stopped early: the true range may be narrower"
 
 pub fn Assessment.report(self) -> Text {
   claim result.starts_with(
@@ -158,15 +167,17 @@ pub fn Assessment.report(self) -> Text {
       + "Tolerance:  {@tolerance.low} to {@tolerance.high}\n"
   )
 
-  // The caution comes directly after the advice, exactly when that isn't sure.
+  // The caution comes directly after the advice, exactly when that isn't sure. The splits are next,
+  // and their line says whether it stopped early.
   claim result.starts_with(
     "{@verdict.title}\nResult:     {@range}\nTolerance:  {@tolerance}\n"
       + "Retake:     {describe(@retake.advice)}\n"
-      + if @retake.is_sure { "Splits:" } else { "Caution:    {best_guess}\nSplits:" }
+      + (if @retake.is_sure { "" } else { "Caution:    {best_guess}\n" })
+      + "Splits:     {@bounds.splits}{if @has_stopped_early() { stopped_early } else { "" }}\n"
   )
 
   caution = if @retake.is_sure { "" } else { "\nCaution:    {best_guess}" }
-  caveat = if @bounds.is_tight { "" } else { ", and stopped early: the true range may be narrower" }
+  caveat = if @has_stopped_early() { stopped_early } else { "" }
   unused = if @unused_names.is_empty() { "" } else { "Not used:   {@unused_names.join(", ")}\n" }
   """
     {@verdict.title}

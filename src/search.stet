@@ -16,6 +16,17 @@ const default_work = 300_000
 
 pub data Bounds { range: Interval, seen: Extremes, splits: Int, is_tight: Bool }
 
+// Whether the results that were seen are all within the limits, or all past one of them, though the
+// bounds aren't. More splitting might then have given a pass or a fail.
+pub spec fn Bounds.may_hide_a_verdict(self, limits: Interval) -> Bool {
+  seen = @seen.range()
+  if seen.high < limits.low { return @range.high >= limits.low }
+  if seen.low > limits.high { return @range.low <= limits.high }
+  limits.includes(seen.low)
+    and limits.includes(seen.high)
+    and (@range.low < limits.low or @range.high > limits.high)
+}
+
 pub fn tighten(
   formula: Formula,
   inputs: [Interval],
