@@ -30,6 +30,7 @@ None.
     the one that the bounds in floats give.
 15. No point passes on shared lines alone.
 16. A file gets the same answer whichever line endings it has.
+17. If the work on splitting ran out with the verdict unsettled, the report says so.
 
 ## Other rules
 - A divisor or a square root's operand that only looks unsafe is split until it's cleared, or until
@@ -49,6 +50,8 @@ None.
   little is too close to call, and doesn't fail.
 - A measurement that the formula reads once isn't split, so a formula with no repeated name or odd
   power reports 0 splits. The searches for the advice aren't counted in that line.
+- A limit that's on a bound, or on the furthest result that was seen, counts as being in the gap
+  between them. The limits are rounded outward to floats for this.
 - A measurement to retake is named with every verdict, unless none would help, even if its
   narrowing rounds to 0%.
 - Two narrowings are a tie if they differ by less than a billionth of the width, and a smaller

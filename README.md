@@ -148,9 +148,17 @@ through the formula, with a little C (src/rounding.c) rounding each step down an
 The rules overestimate when a measurement appears twice, so the program takes the piece of the
 ranges that reaches furthest, halves the measurement that widens it most, and repeats. It stops when
 each bound is beyond the results that it has seen by at most 0.1% of their spread, and no limit of
-the tolerance is in that gap. It also stops after a fixed amount of work, a second or two. The
-bounds still hold then, and the report says if they may be loose. Checking the samples comes on top
-of that, and can take a minute or more for a formula with hundreds of enormous powers.
+the tolerance is in that gap. It also stops after a fixed amount of work, a second or two. Checking
+the samples comes on top of that, and can take a minute or more for a formula with hundreds of
+enormous powers.
+
+The bounds still hold when the work runs out. If one is further out than that 0.1%, the Splits line
+ends with these words:
+
+    , and stopped early: the true range may be narrower
+
+It also does if it's too close to call and a limit is still in such a gap, however small the gap is.
+Your readings may be good enough then, so try rewriting the formula before you retake one.
 
 If the bounds are too close to call, it applies the rules again in exact fractions, where the formula
 allows that. It passes if those ends are within tolerance, and otherwise the report stays as it was.
@@ -225,6 +233,9 @@ two lists go for each test point too, apart from their exit codes and messages.
   that it did.
 - The caution comes directly after the Retake line, exactly when the advice is marked as not
   confirmed.
+- If it's too close to call, though the results that it saw are all within tolerance or all past one
+  limit, and its bounds aren't, the Splits line says that it stopped early. This compares floats, with
+  the limits rounded outward. That the words are left out of other reports is only tested.
 - There's no verdict unless 128 samples of this calibration were checked against the bounds, and no
   sample was outside them. They aren't checked against the exact ends.
 - There's no verdict if the check on a pair from the C code finds it out of order, whichever stage

@@ -155,7 +155,10 @@ spec fn passes_by_its_ends(calibration: Calibration, shown: Range) -> Bool {
   }
 }
 
-fn Assessment.has_stopped_early(self) -> Bool { not @bounds.is_tight }
+// Even tight bounds may be all that stands in the way of a pass or a fail.
+fn Assessment.has_stopped_early(self) -> Bool {
+  not @bounds.is_tight or (@verdict == :too_close and not @bounds.is_settled)
+}
 
 const best_guess = "that advice is a best guess, since its search wasn't complete"
 const stopped_early = ", and stopped early: the true range may be narrower"

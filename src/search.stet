@@ -14,7 +14,8 @@ const tight_share = 0.001
 // that a file gets the same answer on every machine.
 const default_work = 300_000
 
-pub data Bounds { range: Interval, seen: Extremes, splits: Int, is_tight: Bool }
+// The search only leaves a bound unsettled when its work runs out. Tight bounds can be so too.
+pub data Bounds { range: Interval, seen: Extremes, splits: Int, is_tight: Bool, is_settled: Bool }
 
 // Whether the results that were seen are all within the limits, or all past one of them, though the
 // bounds aren't. More splitting might then have given a pass or a fail.
@@ -45,6 +46,7 @@ pub fn tighten(
     }
   }
 
+  claim if succeeds and result.is_settled { not result.may_hide_a_verdict(tolerance) }
   claim if fails Undefined { risk, operand, .. } { formula.runs_risk(risk, operand) }
   claim if has_refused_a_pair() { fails BadPair }
 
@@ -70,7 +72,8 @@ pub fn tighten(
 
   range = hull(pieces)
   is_tight = Side.all.all(side => is_tight_on(side, range, seen.range()))
-  Bounds { range, seen, splits: pieces.size - 1, is_tight }
+  is_settled = Side.all.all(side => is_settled_on(side, range, seen.range(), tolerance))
+  Bounds { range, seen, splits: pieces.size - 1, is_tight, is_settled }
 }
 
 // Splits the piece that reaches furthest on one side, until that side's bound is settled.
@@ -111,7 +114,7 @@ fn refined(
 
     furthest = queue.peek() else panic("there's always a piece")
     seen.keep_if_further(probe_middle(formula, furthest.inputs))
-    if is_settled(side, furthest.range, seen.range(), tolerance) { break }
+    if is_settled_on(side, furthest.range, seen.range(), tolerance) { break }
 
     (first, second) = furthest.halves(formula) else break
     replace_furthest(edit queue, side, first, second)
@@ -156,7 +159,7 @@ fn is_tight_on(side: Side, bounds: Interval, seen: Interval) -> Bool {
 
 // Even a tight bound isn't settled while it could still move past a limit of the tolerance, since
 // that might change the verdict.
-fn is_settled(side: Side, bounds: Interval, seen: Interval, tolerance: Interval) -> Bool {
+fn is_settled_on(side: Side, bounds: Interval, seen: Interval, tolerance: Interval) -> Bool {
   if side.reach(bounds) <= side.reach(seen) { return true }
   could_cross = [tolerance.low, tolerance.high].any(limit => match side {
     :lower => bounds.low <= limit <= seen.low

@@ -36,6 +36,24 @@ test "when the work runs out, the bounds are loose but still hold" {
   expect tighten(parse("x - x"), inputs, far_away, work: 0).range == span(-1.0, 1.0)
 }
 
+test "tight bounds aren't settled if the work runs out with a limit in the gap" {
+  // The result's size is 0.25 to 0.75, and its outer bound gets no nearer than 0.75003.
+  sign = each("abs", "-")
+  (inner, outer, is_settled) = each(
+    (0.0, 0.75, false),
+    (0.0, 0.7500000000000001, false),
+    (0.7500001, 1.0, false),
+    (0.5, 0.7500001, false),
+    (0.0, 0.7499999, true),
+    (0.0, 0.7501, true),
+  )
+
+  tolerance = if sign == "-" { span(-outer, -inner) } else { span(inner, outer) }
+  inputs = [span(1.0, 3.0), span(1.0, 3.0)]
+  bounds = tighten(parse("{sign}(x / (x + y))"), inputs, tolerance, work: 840)
+  expect bounds.is_tight and bounds.is_settled == is_settled
+}
+
 test "the widest ranges don't overflow the search" {
   bounds = tighten(parse("x - x / 4 / 1e300"), [span(-1e308, 1e308)], far_away, work: 1000)
   expect bounds.range.low <= -1e308 and bounds.range.high >= 1e308

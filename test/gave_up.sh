@@ -67,3 +67,8 @@ Retake:     a (knowing it exactly would narrow the result by about 50%)
 Splits:     6018, and stopped early: the true range may be narrower
 END
 done
+
+# A limit that's on the bound uses up the work too, but a pass is settled all the same.
+printf 'formula: (a + b + abs(a - b)) / 2\ntolerance: 0 to 2.00048828125\na = 1 to 2\nb = 1 to 2\n' |
+  "$PROGRAM" > out
+grep -qx 'Splits:     6018' out
