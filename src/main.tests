@@ -938,3 +938,36 @@ test "a share of zero in a tolerance is a mistake" with scenarios {
       + "as in 0.1% of ref",
   )
 }
+
+test "an odd power of a long sum needs no splits" with scenarios {
+  var input = "formula: 1/((a+b+c+d+e+f+g+h)^3+0.52)\ntolerance: 0 to 125\n"
+  for name in "abcdefgh".chars { input.add("{name} = -0.1 to 0.9\n") }
+
+  stdout = """
+    PASS
+    Result:     0 to 125
+    Tolerance:  0 to 125
+    Retake:     a (knowing it exactly would narrow the result by about 98%)
+    Splits:     0
+
+    """
+
+  expect_report(input, 0, stdout)
+}
+
+test "an odd power that reaches zero isn't put down to the work" with scenarios {
+  var input = "formula: 1/sqrt(a^2+b^2+c^2+d^2+e^2)^3\ntolerance: 0 to 1000\npoint: middle\n"
+  for name in "abcde".chars { input.add("{name} = 0 +/- 0.1\n") }
+
+  stdout = """
+    NO VERDICT
+    Points:     0 pass, 0 fail, 0 too close to call, 1 no verdict
+
+    Point:      middle
+    NO VERDICT
+    Reason:     the divisor sqrt(a^2+b^2+c^2+d^2+e^2)^3 might be zero
+
+    """
+
+  expect_report(input, 4, stdout)
+}
