@@ -182,6 +182,25 @@ fn check_divisor(divisor: Operand, range: Interval) {
   if range.has_zero() { fail Undefined { risk: :zero_divisor, operand: divisor } }
 }
 
+// How many times a measurement's name is written in the formula.
+pub spec fn Formula.appearances(self, index: Size) -> Int {
+  claim result >= 0
+
+  match self {
+    :number(_) => 0
+    :measurement(named) => if named == index { 1 } else { 0 }
+    :negate(inner) | :abs(inner) | :power(inner, _) => inner.appearances(index)
+    :square_root(operand) => operand.formula.appearances(index)
+    :add(left, right) | :subtract(left, right) | :multiply(left, right) =>
+      left.appearances(index) + right.appearances(index)
+    :divide(left, divisor) => left.appearances(index) + divisor.formula.appearances(index)
+  }
+}
+
+pub spec fn Formula.has_each_name_once(self) -> Bool {
+  every index: Size { @appearances(index) <= 1 }
+}
+
 // How many steps a formula takes, and how often the interval rules read each measurement.
 pub data Census { steps: Int = 0, uses: Map<Size, Int> = Map() }
 
