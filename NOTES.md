@@ -31,6 +31,7 @@ None.
 15. No point passes on shared lines alone.
 16. A file gets the same answer whichever line endings it has.
 17. If the work on splitting ran out with the verdict unsettled, the report says so.
+18. A formula in which each name appears once is never split.
 
 ## Other rules
 - A divisor or a square root's operand that only looks unsafe is split until it's cleared, or until
@@ -48,8 +49,8 @@ None.
 - A result that's inside a limit by less than floats can tell passes by rule 13 too. That end is
   rounded outward from its exact value, so it may be shown as the limit. One that's outside by so
   little is too close to call, and doesn't fail.
-- A measurement that the formula reads once isn't split, so a formula with no repeated name or odd
-  power reports 0 splits. The searches for the advice aren't counted in that line.
+- A measurement that appears once isn't split, even if others repeat. The searches for the advice
+  aren't counted in the Splits line.
 - A limit that's on a bound, or on the furthest result that was seen, counts as being in the gap
   between them. The limits are rounded outward to floats for this.
 - A measurement to retake is named with every verdict, unless none would help, even if its

@@ -54,7 +54,9 @@ With no file, it reads standard input. samples/ has four more calibrations, one 
 - A name has ASCII letters, digits and `_`, and doesn't start with a digit.
 - The formula is one line, with `+ - * /`, parentheses, `sqrt(…)`, `abs(…)`, and `^` with a whole
   number from 1 up. `-x^2` means `-(x^2)`. For π, give a range, as samples/pressure_gauge.txt does.
-- The bounds are tightest when each name appears once, so write `(a - b)^2` and not `(a - b) * (a - b)`.
+- A formula in which each name appears once needs no splits, whatever its powers. Its bounds are the
+  true range, apart from rounding, and the work never runs out on its divisors or roots. So write
+  `(a - b)^2` and not `(a - b) * (a - b)`.
 
 ## A result on a limit
 The limits belong to the tolerance, so a result passes even if one or both of its ends are on them.

@@ -21,6 +21,7 @@ test trouble {
   "1 / (y - 0.3) + 1 / (x - 1.5)"                  => "zero_divisor (y - 0.3)"
   "1 / (x^2000 + 1 / y)"                           => "zero_divisor y"
   "1 / (1 + sqrt(x - 1.5))"                        => "negative_root x - 1.5"
+  "1 / (sqrt(x - 1.5) + (y - 0.5)^3 + 0.2)"        => "negative_root x - 1.5"
   "1 / sqrt(x - 1.5)"                              => "zero_divisor sqrt(x - 1.5)"
   "1 / (sqrt(y - 1) - 0.5)"                        => "zero_divisor (sqrt(y - 1) - 0.5)"
   "1 / y^2000"                                     => "zero_divisor y^2000"

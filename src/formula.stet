@@ -201,39 +201,39 @@ pub spec fn Formula.has_each_name_once(self) -> Bool {
   every index: Size { @appearances(index) <= 1 }
 }
 
-// How many steps a formula takes, and how often the interval rules read each measurement.
+// How many steps a formula takes, and how often each measurement appears in it.
 pub data Census { steps: Int = 0, uses: Map<Size, Int> = Map() }
 
 pub fn Formula.census(self) -> Census {
   var census = Census {}
-  census.count(self, 1)
+  census.count(self)
   census
 }
 
-fn Census.count(edit self, formula: Formula, uses: Int) {
+fn Census.count(edit self, formula: Formula) {
   @steps += 1
   match formula {
     :number(_) => {}
-    :measurement(index) => @uses.get_or_insert(index, 0) += uses
-    :negate(inner) | :abs(inner) => @count(inner, uses)
-    :square_root(operand) => @count(operand.formula, uses)
+    :measurement(index) => @uses.get_or_insert(index, 0) += 1
+    :negate(inner) | :abs(inner) => @count(inner)
+    :square_root(operand) => @count(operand.formula)
     :power(base, exponent) => {
-      // A power takes a square for each bit of its exponent. An odd one also reads the base again.
+      // A power takes a square for each bit of its exponent.
       @steps += exponent.to_radix(2).size
-      @count(base, if exponent % 2 == 1 { 2 } else { uses })
+      @count(base)
     }
     :add(left, right) | :subtract(left, right) | :multiply(left, right) => {
-      @count(left, uses)
-      @count(right, uses)
+      @count(left)
+      @count(right)
     }
     :divide(left, divisor) => {
-      @count(left, uses)
-      @count(divisor.formula, uses)
+      @count(left)
+      @count(divisor.formula)
     }
   }
 }
 
-// The measurements that are worth splitting. The rules lose nothing over one that they read once.
+// The measurements that are worth splitting. The rules lose nothing over one that appears once.
 pub fn Census.repeated(self) -> List<Size> {
   @uses.filter_map((index, uses) => if uses > 1 { index } else { none })
 }

@@ -287,6 +287,40 @@ pub fn Interval.power(self, exponent: Exponent) -> Interval {
 
   claim every x: Fraction {
     if succeeds and has_rounded_outward() and @holds(x) { result.holds(x.power(exponent)) }
+  }
+
+  claim if has_refused_a_pair() { fails BadPair }
+
+  if exponent % 2 == 0 or not (@low < 0.0 < @high) { return @power_by_squares(exponent) }
+
+  (negative, positive) = @halves() else panic("it's cut at zero")
+  negative.power_by_squares(exponent).joined(positive.power_by_squares(exponent))
+}
+
+// The narrowest interval that holds both.
+fn Interval.joined(self, other: Interval) -> Interval {
+  claim every x: Fraction {
+    if @holds(x) or other.holds(x) { result.holds(x) }
+  } by {
+    // The result reaches at least as far as each.
+    wider_interval_holds(x, self, result)
+    wider_interval_holds(x, other, result)
+  }
+
+  Interval { low: min(@low, other.low), high: max(@high, other.high) }
+}
+
+// This is too wide for an odd power of a base that has both signs, since it multiplies the square
+// of one end by the other end.
+fn Interval.power_by_squares(self, exponent: Exponent) -> Interval {
+  claim if succeeds {
+    every x: F64 {
+      if @includes(x) { result.includes(float_power(x, exponent)) }
+    }
+  }
+
+  claim every x: Fraction {
+    if succeeds and has_rounded_outward() and @holds(x) { result.holds(x.power(exponent)) }
   } by {
     fraction.square_has_no_sign(x.power(exponent / 2))
   }
@@ -296,7 +330,7 @@ pub fn Interval.power(self, exponent: Exponent) -> Interval {
   if exponent == 1 { return self }
 
   // Without its sign, a square can't come out negative.
-  half = @power(exponent / 2).abs()
+  half = @power_by_squares(exponent / 2).abs()
   square = half.multiply(half)
   if exponent % 2 == 0 { square } else { square.multiply(self) }
 }

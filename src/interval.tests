@@ -11,6 +11,8 @@ test "each rule takes the right ends" {
   expect span(-3.0, 2.0).power(2) == span(0.0, 9.0)
   expect span(-3.0, -2.0).power(2) == span(4.0, 9.0)
   expect span(-3.0, -2.0).power(5) == span(-243.0, -32.0)
+  expect span(-3.0, 2.0).power(3) == span(-27.0, 8.0)
+  expect span(-1.0, 2.0).power(7) == span(-1.0, 128.0)
   expect span(-3.0, 2.0).abs() == span(0.0, 3.0)
   expect span(-3.0, 2.0).negate() == span(-2.0, 3.0)
 }

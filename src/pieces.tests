@@ -9,11 +9,11 @@ test "the input that widens the result most is split, and not the widest one" {
 }
 
 test "a range that has both signs is split at zero" {
-  expect split(parse("x^3"), [span(-1.0, 5.0)]) == ([span(-1.0, 0.0)], [span(0.0, 5.0)])
+  expect split(parse("x * x * x"), [span(-1.0, 5.0)]) == ([span(-1.0, 0.0)], [span(0.0, 5.0)])
 }
 
 test "nothing is split if that can't help" {
-  expect split(parse("x^2 * y"), [span(-1.0, 5.0), span(1.0, 2.0)]) is none
+  expect split(parse(each("x^2 * y", "x^3 * y")), [span(-1.0, 5.0), span(1.0, 2.0)]) is none
   expect split(parse("x - x"), [span(0.09999999999999999, 0.1)]) is none
 }
 

@@ -1,8 +1,9 @@
 // Looks for a zero of a formula that the interval rules give up on, because of a root that might be
 // negative or a value that might be too large. This only decides which trouble is named.
 import ./formula { Formula }
-import ./interval { Exponent, Interval }
+import ./interval { Interval }
 import ./pieces { Inputs, splittable, with_input }
+import ./rules { Rules }
 import ./span { Span }
 
 pub type Finding = cleared | reaches_zero | ran_out_of_work
@@ -39,7 +40,7 @@ fn range_where_defined(formula: Formula, inputs: [Interval]) -> Span? {
       if square.high < 0.0 { return none }
       square.square_root()
     }
-    :power(base, exponent) => power(try range_where_defined(base, inputs), exponent)
+    :power(base, exponent) => Rules.safe.power(try range_where_defined(base, inputs), exponent)
     :add(a, b) => (try range_where_defined(a, inputs)).add(try range_where_defined(b, inputs))
     :subtract(a, b) =>
       (try range_where_defined(a, inputs)).add((try range_where_defined(b, inputs)).negate())
@@ -51,11 +52,4 @@ fn range_where_defined(formula: Formula, inputs: [Interval]) -> Span? {
 
   // Rounding could hide a zero at the end of the range.
   range.widened()
-}
-
-// Span's own power may be off by many floats.
-fn power(base: Span, exponent: Exponent) -> Span {
-  if exponent == 1 { return base }
-  square = power(base, exponent / 2).power(2).widened()
-  if exponent % 2 == 0 { square } else { square.multiply(base).widened() }
 }

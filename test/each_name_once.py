@@ -87,6 +87,12 @@ def check_one():
         return "negative root"
 
     assert done.returncode == 0 and "\nSplits:     0\n" in done.stdout, context
+
+    # Nor is it blamed as a divisor that only just clears zero, if there's other trouble in that.
+    # The rules that look for such a zero allow for more rounding, even in a step that's exact.
+    divisor = f"{text} - {float(min(results) - 1000 * slack)} + sqrt(z)"
+    done, context = run(f"1 / ({divisor})", lines + ["z = -1 to 1"])
+    assert done.stderr == "bounds: no verdict: sqrt(z) might be the root of a negative number\n", context
     return "bounded"
 
 
