@@ -233,6 +233,9 @@ two lists go for each test point too, apart from their exit codes and messages.
   of the formula's own divisors, says that it might be zero, and exits with 4.
 - The message about a divisor or a root says that the work ran out exactly when the search reports
   that it did.
+- If each name appears once, the search for the bounds makes no splits, and never reports that its
+  work ran out on a divisor or a root. That those bounds are the true range is only tested, by
+  test/each_name_once.py.
 - The caution comes directly after the Retake line, exactly when the advice is marked as not
   confirmed.
 - If it's too close to call, though the results that it saw are all within tolerance or all past one

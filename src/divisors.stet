@@ -10,6 +10,7 @@ import ./zeros { look_for_zero }
 // so before this passes on anything else, it looks at each divisor by itself.
 pub fn safe_pieces(formula: Formula, inputs: [Interval], max_splits: Int) -> List<Piece> {
   claim if fails Undefined { risk, operand, .. } { formula.runs_risk(risk, operand) }
+  claim if fails Undefined { ran_out_of_work: true, .. } { not formula.has_each_name_once() }
   claim if has_refused_a_pair() { fails BadPair }
 
   defined_pieces(formula, inputs, max_splits) catch e {
@@ -34,6 +35,7 @@ fn reaches_zero(undefined: Undefined) -> Bool {
 // Fails with a divisor that reaches zero, or else with the first that isn't cleared in time.
 fn check_divisors(formula: Formula, inputs: [Interval], max_splits: Int) {
   claim if fails Undefined { risk, operand, .. } { formula.runs_risk(risk, operand) }
+  claim if fails Undefined { ran_out_of_work: true, .. } { not formula.has_each_name_once() }
   claim if has_refused_a_pair() { fails BadPair }
 
   divisors = divisors_in(formula)
@@ -45,6 +47,7 @@ fn check_divisors(formula: Formula, inputs: [Interval], max_splits: Int) {
   var doubtful: Undefined? = none
   for divisor in divisors {
     proof formula.risks_include_those_of(:zero_divisor, divisor)
+    proof formula.has_the_names_of(:zero_divisor, divisor)
 
     undefined = trouble_with(divisor, inputs, splits_each) else continue
     if reaches_zero(undefined) { fail undefined }
@@ -56,6 +59,10 @@ fn check_divisors(formula: Formula, inputs: [Interval], max_splits: Int) {
 
 // Returns none if the divisor is never zero.
 fn trouble_with(divisor: Operand, inputs: [Interval], max_splits: Int) -> Undefined? {
+  claim if succeeds and result is some(undefined) and undefined.ran_out_of_work {
+    not divisor.formula.has_each_name_once()
+  }
+
   // Dividing zero by it can't overflow.
   zero = Number.new(Exact.zero()) else panic("zero is a float")
   _ = defined_pieces(:divide(:number(zero), divisor), inputs, max_splits) catch e {

@@ -25,6 +25,7 @@ pub type Extremes { lowest: Piece, highest: Piece }
 // take more than `work` steps.
 pub fn Extremes.find(formula: Formula, inputs: [Interval], work: Size) -> Extremes {
   claim if fails Undefined { risk, operand, .. } { formula.runs_risk(risk, operand) }
+  claim never fails Undefined { ran_out_of_work: true, .. }
   claim if has_refused_a_pair() { fails BadPair }
 
   middle = probe_middle(formula, inputs)

@@ -139,7 +139,10 @@ pub fn Formula.range_over(self, inputs: [Interval]) -> Interval {
     }
   }
 
-  claim if fails Undefined { risk, operand, .. } { @runs_risk(risk, operand) }
+  claim if fails Undefined { risk, operand, ran_out_of_work } {
+    @runs_risk(risk, operand) and not ran_out_of_work
+  }
+
   claim if has_refused_a_pair() { fails BadPair }
 
   match self {
@@ -201,16 +204,31 @@ pub spec fn Formula.has_each_name_once(self) -> Bool {
   every index: Size { @appearances(index) <= 1 }
 }
 
+// A divisor or a root's operand has no name more often than the whole formula does.
+pub proof fn Formula.has_the_names_of(self, risk: Risk, part: Operand) {
+  claim every index: Size {
+    if @runs_risk(risk, part) { part.formula.appearances(index) <= @appearances(index) }
+  }
+}
+
 // How many steps a formula takes, and how often each measurement appears in it.
 pub data Census { steps: Int = 0, uses: Map<Size, Int> = Map() }
 
+pub spec fn Census.uses_of(self, index: Size) -> Int { @uses.get(index) else 0 }
+
 pub fn Formula.census(self) -> Census {
+  claim every index: Size { result.uses_of(index) == @appearances(index) }
+
   var census = Census {}
   census.count(self)
   census
 }
 
 fn Census.count(edit self, formula: Formula) {
+  claim every index: Size {
+    @uses_of(index) == (old self).uses_of(index) + formula.appearances(index)
+  }
+
   @steps += 1
   match formula {
     :number(_) => {}
@@ -235,5 +253,7 @@ fn Census.count(edit self, formula: Formula) {
 
 // The measurements that are worth splitting. The rules lose nothing over one that appears once.
 pub fn Census.repeated(self) -> List<Size> {
+  claim every index in result { @uses_of(index) > 1 }
+
   @uses.filter_map((index, uses) => if uses > 1 { index } else { none })
 }

@@ -51,11 +51,14 @@ pub fn with_input(inputs: [Interval], index: Size, input: Interval) -> Inputs {
 
 // The inputs whose halves might give the formula a narrower range.
 pub fn splittable(formula: Formula, inputs: [Interval]) -> List<Size> {
+  claim if formula.has_each_name_once() { result.is_empty() }
+
   formula.census().repeated().filter(index => inputs[index].halves() is not none)
 }
 
 // Finds the input that widens the range most, which is the one that leaves least when it's pinned.
 fn widest_input(formula: Formula, inputs: [Interval]) -> Size? {
+  claim never fails Undefined { ran_out_of_work: true, .. }
   claim if fails Undefined { risk, operand, .. } { formula.runs_risk(risk, operand) }
   claim if has_refused_a_pair() { fails BadPair }
 
@@ -82,6 +85,8 @@ fn split(formula: Formula, inputs: [Interval]) -> (Inputs, Inputs)? {
     }
   }
 
+  claim if succeeds and formula.has_each_name_once() { result is none }
+
   index = try widest_input(formula, inputs)
   (lower, upper) = try inputs[index].halves()
   (with_input(inputs, index, lower), with_input(inputs, index, upper))
@@ -103,6 +108,8 @@ pub fn Piece.halves(self, formula: Formula) -> (Piece, Piece)? {
     }
   }
 
+  claim if succeeds and formula.has_each_name_once() { result is none }
+  claim never fails Undefined { ran_out_of_work: true, .. }
   claim if fails Undefined { risk, operand, .. } { formula.runs_risk(risk, operand) }
   claim if has_refused_a_pair() { fails BadPair }
 
@@ -147,6 +154,8 @@ pub fn defined_pieces(formula: Formula, inputs: [Interval], max_splits: Int) -> 
     }
   }
 
+  claim if succeeds and formula.has_each_name_once() { result.size == 1 }
+  claim if fails Undefined { ran_out_of_work: true, .. } { not formula.has_each_name_once() }
   claim if fails Undefined { risk, operand, .. } { formula.runs_risk(risk, operand) }
   claim if has_refused_a_pair() { fails BadPair }
 
@@ -166,10 +175,15 @@ pub fn defined_pieces(formula: Formula, inputs: [Interval], max_splits: Int) -> 
       }
     }
 
+    invariant if formula.has_each_name_once() and not has_overflowed {
+      pieces.size + waiting.size == 1
+    }
+
     match outcome(formula, next) {
       :bounded(piece) => pieces.push(piece)
       :undefined(undefined) => {
         proof formula.risks_include_those_of(undefined.risk, undefined.operand)
+        proof formula.has_the_names_of(undefined.risk, undefined.operand)
         if splits >= max_splits and not splittable(undefined.operand.formula, next).is_empty() {
           range = undefined.operand.formula.range_over(next)
           fail Undefined { ..undefined, ran_out_of_work: not is_all_unsafe(undefined.risk, range) }

@@ -47,9 +47,8 @@ pub fn tighten(
   }
 
   // A formula in which each name appears once is never split, so its work can't run out.
-  claim if formula.has_each_name_once() {
-    (if succeeds { result.splits == 0 }) and not (fails Undefined { ran_out_of_work: true, .. })
-  }
+  claim if succeeds and formula.has_each_name_once() { result.splits == 0 }
+  claim if fails Undefined { ran_out_of_work: true, .. } { not formula.has_each_name_once() }
 
   claim if succeeds and result.is_settled { not result.may_hide_a_verdict(tolerance) }
   claim if fails Undefined { risk, operand, .. } { formula.runs_risk(risk, operand) }
@@ -102,6 +101,8 @@ fn refined(
     }
   }
 
+  claim if succeeds and formula.has_each_name_once() { result.size == (old pieces).size }
+  claim never fails Undefined { ran_out_of_work: true, .. }
   claim if fails Undefined { risk, operand, .. } { formula.runs_risk(risk, operand) }
   claim if has_refused_a_pair() { fails BadPair }
 

@@ -9,6 +9,8 @@ import ./span { Span }
 pub type Finding = cleared | reaches_zero | ran_out_of_work
 
 pub fn look_for_zero(formula: Formula, inputs: [Interval], max_splits: Int) -> Finding {
+  claim if formula.has_each_name_once() { result != :ran_out_of_work }
+
   var waiting: List<Inputs> = [inputs], splits = 0
   while waiting.pop() is some(next) {
     range = range_where_defined(formula, next) else continue
