@@ -46,6 +46,11 @@ fn check_divisors(formula: Formula, inputs: [Interval], max_splits: Int) {
 
   var doubtful: Undefined? = none
   for divisor in divisors {
+    // The one that's kept for later meets the claims, just as one that fails at once does.
+    invariant if doubtful is some(kept) {
+      formula.runs_risk(kept.risk, kept.operand) and not formula.has_each_name_once()
+    }
+
     proof formula.risks_include_those_of(:zero_divisor, divisor)
     proof formula.has_the_names_of(:zero_divisor, divisor)
 
@@ -59,8 +64,11 @@ fn check_divisors(formula: Formula, inputs: [Interval], max_splits: Int) {
 
 // Returns none if the divisor is never zero.
 fn trouble_with(divisor: Operand, inputs: [Interval], max_splits: Int) -> Undefined? {
-  claim if succeeds and result is some(undefined) and undefined.ran_out_of_work {
-    not divisor.formula.has_each_name_once()
+  claim if succeeds and result is some(undefined) {
+    undefined.risk == :zero_divisor
+      and (identical(undefined.operand, divisor)
+        or divisor.formula.runs_risk(:zero_divisor, undefined.operand))
+      and (if undefined.ran_out_of_work { not divisor.formula.has_each_name_once() })
   }
 
   // Dividing zero by it can't overflow.
