@@ -1,7 +1,12 @@
 # Notes
 
 ## Open questions about the spec
-None.
+- Should the report also say so when it's the work in exact fractions that ran out? With x at
+  `0 to 0.5`, `x^1000000000 + 0.1` is too close to call against `0.1 to 1`, with a bare `Splits: 0`.
+  I took "the work ran out" to mean splitting, since that's what leaves a gap for a limit to be in.
+- Should a point count as filled in if all it has is an accuracy for a name that only the tolerance
+  uses? It does, by the rule in README.md. But an accuracy doesn't move that measurement's middle,
+  so the point gets the very answer that the shared lines would.
 
 ## Rules that must always hold
 1. The true answer is never outside the range I'm given, even when I type a decimal that the machine
@@ -25,7 +30,8 @@ None.
     points are.
 12. No margin or accuracy is ever rounded or dropped.
 13. A result that's within tolerance passes even when it ends exactly on a limit, if the formula has
-    no square root, each measurement that has a range appears once, and it isn't too much work.
+    no square root, each measurement that has a range appears once, and it isn't too much work. Rule
+    3 comes first, even for a divisor that's only within rounding of zero.
 14. Working a range out exactly only ever turns "too close to call" into a pass. Any other report is
     the one that the bounds in floats give.
 15. No point passes on shared lines alone.

@@ -74,11 +74,12 @@ The limits belong to the tolerance, so a result passes even if one or both of it
     Retake:     ref (knowing it exactly would narrow the result by about 100%)
     Splits:     0
 
-An end that's on a limit is shown as that limit, and the other is rounded outward as usual. A range
-that starts on a limit and runs outward is still too close to call.
+An end that's on a limit is shown as that limit, and the other is rounded outward as usual. If the
+bounds in floats pass by themselves, it's those that are shown. A range that starts on a limit and
+runs outward is still too close to call.
 
 That goes for ranges, margins, accuracies and test points, provided that:
-- The formula has no square root.
+- The formula has no square root, and no divisor that's within rounding of zero.
 - Each measurement that has a range appears once. An exact one may repeat, as `ref` does in
   `100 * (shown - ref) / ref`. One that an accuracy widens has a range.
 - Working it out in exact fractions takes no more than a fixed amount of work, about a second. That

@@ -1,4 +1,6 @@
 # Reviews
+The owner has settled all eleven questions below. The answers in 1 to 6 and 9 stay as they are, and
+README.md warns of the one in 1. Those in 7, 8, 10 and 11 are fixed, as is the second review's bug.
 
 ## 2027-01-07, of 68422b8
 **No bug found.**
