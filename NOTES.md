@@ -71,8 +71,8 @@
 - An accuracy's shares are of the range as it was typed, with its own margin.
 - A shared line has to be sound by itself, even if every point replaces it. But the names after a
   tolerance's `of` are only needed at the points that have that tolerance.
-- A point's own line counts even if it repeats the shared one's value. A point that has no such line,
-  and also lacks a tolerance or a measurement, is told what it lacks.
+- A point's own line counts even if it repeats the shared one's value. A point that has no such
+  line, and also lacks a tolerance or a measurement, is told what it lacks.
 - Labels are compared as they're typed, so `1 V` and `1 v` are different points. A byte in one that
   isn't UTF-8 is read as U+FFFD.
 - Only the first mistake is named, and all of the file is checked before any point is worked out.

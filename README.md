@@ -240,8 +240,8 @@ two lists go for each test point too, apart from their exit codes and messages.
 - The caution comes directly after the Retake line, exactly when the advice is marked as not
   confirmed.
 - If it's too close to call, though the results that it saw are all within tolerance or all past one
-  limit, and its bounds aren't, the Splits line says that it stopped early. This compares floats, with
-  the limits rounded outward. That the words are left out of other reports is only tested.
+  limit, and its bounds aren't, the Splits line says that it stopped early. This compares floats,
+  with the limits rounded outward. That the words are left out of other reports is only tested.
 - There's no verdict unless 128 samples of this calibration were checked against the bounds, and no
   sample was outside them. They aren't checked against the exact ends.
 - There's no verdict if the check on a pair from the C code finds it out of order, whichever stage
