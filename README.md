@@ -51,6 +51,8 @@ With no file, it reads standard input. samples/ has four more calibrations, one 
 - `accuracy: ref +/- 50 ppm + 0.0001` widens ref at both ends, on top of whatever was typed. Its
   shares are of the end that's larger in size, so 1% widens `-11 to -9` to `-11.11 to -8.89`. An
   accuracy whose measurement isn't there is a mistake.
+- A measurement that neither the formula nor the tolerance uses is allowed, even with an accuracy.
+  The report lists it on a "Not used" line, in case it's a slip.
 - A name has ASCII letters, digits and `_`, and doesn't start with a digit.
 - The formula is one line, with `+ - * /`, parentheses, `sqrt(…)`, `abs(…)`, and `^` with a whole
   number from 1 up. `-x^2` means `-(x^2)`. For π, give a range, as samples/pressure_gauge.txt does.
@@ -132,7 +134,8 @@ any comment, and each point needs a different one.
   tolerance, put it above the first point.
 - Each point must have its own tolerance, or its own measurement or accuracy for a name that the
   formula or its tolerance uses. So one that's empty, or has only a misspelt name, is a mistake, and
-  the message gives its label and line.
+  the message gives its label and line. An accuracy for a name that only the tolerance uses counts
+  as a point's own line, even though it can't change that point's answer.
 - Each point needs a tolerance, and every measurement that the formula, its tolerance or one of its
   accuracies names. A mistake anywhere means exit code 2, and no report.
 - For ties and "Not used", shared measurements come first, even if replaced, and then the point's own.
@@ -165,6 +168,8 @@ Your readings may be good enough then, so try rewriting the formula before you r
 
 If the bounds are too close to call, it applies the rules again in exact fractions, where the formula
 allows that. It passes if those ends are within tolerance, and otherwise the report stays as it was.
+"Stopped early" is about splitting alone. When the work in exact fractions runs out, the result
+stays too close to call, with no added words.
 
 A divisor or a square root can look unsafe just because a name is repeated, so it's split too. If
 the one that's named was neither cleared nor found unsafe before the work ran out, the exit code is
@@ -173,13 +178,13 @@ still 4, and the message goes on:
     , but the work ran out before that was settled: try using each name once, as in a^2 for a*a
 
 Your readings may be fine then, so rewrite the formula first. Without those words, it was found
-unsafe, or within rounding of it.
+unsafe, or within rounding of it. So `sqrt(x - 0.1)` gets no verdict when x starts at 0.1.
 
 ## Which measurement to retake
-It names the measurement that narrows the result's whole range most when it's known exactly, at the
-middle of its range, while all the others keep their full ranges. The percentage is the share of the
-true range's width that goes. A tie goes to the one listed first, and nothing is named only if no
-one measurement is found to help.
+With every verdict, it names the measurement that narrows the result's whole range most when it's
+known exactly, at the middle of its range, while all the others keep their full ranges. The
+percentage is the share of the true range's width that goes. A tie goes to the one listed first, and
+nothing is named only if no one measurement is found to help.
 
 To find that, it searches for the lowest and highest results, and then again with each measurement
 pinned. It follows the formula's slopes, and splits a range only where they could change sign. If
@@ -203,7 +208,8 @@ The advice may still be right then, and the bounds and the verdict hold as ever.
 no other measurement would narrow the result by over one percentage point more than the one named,
 and the percentage is within one point of what you'd get. The one exception is a true range narrower
 than about 5e-324, for which nothing is named, with or without the caution. Bounds that "stopped
-early" don't call for the caution by themselves, and a file of exact measurements never gets it.
+early" don't call for the caution by themselves, and nor does a search that ran out of work or went
+without floats, if its answer is confirmed. A file of exact measurements never gets the caution.
 
 ## What's proved, checked and tested
 The proofs start from the calibration as it was read, so reading your file is only tested. So is

@@ -92,8 +92,8 @@ def check(calibration, gains):
         return
 
     name, percent = re.search(r"Retake: +(\w) \(.* about (\d+)%\)", run.stdout).groups()
-    assert most - gains[name] <= 1, context  # rule 7
-    assert abs(int(percent) - gains[name]) <= 1, context  # rule 8
+    assert most - gains[name] <= 1, context
+    assert abs(int(percent) - gains[name]) <= 1, context
 
 
 cases = [draw(*error, *shape) for _ in range(rounds) for error in ERRORS for shape in SHAPES]

@@ -51,8 +51,8 @@ def check(calibration, places, gains):
     advice = re.search(r"Retake: +(\w) \(.* about (\d+)%\)", run.stdout)
     assert advice, context
     name, percent = advice.groups()
-    assert max(gains.values()) - gains[name] <= 1, context  # rule 7
-    assert abs(int(percent) - gains[name]) <= 1, context  # rule 8
+    assert max(gains.values()) - gains[name] <= 1, context
+    assert abs(int(percent) - gains[name]) <= 1, context
     return False
 
 
