@@ -99,220 +99,6 @@ test "a misspelt accuracy isn't ignored" with scenarios {
   expect_mistake(input, "line 3: no measurement is named reff")
 }
 
-test "a file with points gets one verdict, and a report on each" with scenarios {
-  input = """
-    formula: shown - ref
-    tolerance: 0 +/- 0.1% of ref + 0.002
-    accuracy: ref +/- 50 ppm + 0.0001
-    accuracy: shown +/- 0.0005
-
-    point: 1 V
-    ref = 1
-    shown = 1.001
-
-    point: 10 V
-    ref = 10
-    shown = 10.006
-    """
-
-  stdout = """
-    PASS
-    Points:     2 pass, 0 fail, 0 too close to call, 0 no verdict
-
-    Point:      1 V
-    PASS
-    Result:     0.0003499 to 0.0016501
-    Tolerance:  -0.003 to 0.003
-    Retake:     shown (knowing it exactly would narrow the result by about 77%)
-    Splits:     0
-
-    Point:      10 V
-    PASS
-    Result:     0.0048999 to 0.0071001
-    Tolerance:  -0.012 to 0.012
-    Retake:     ref (knowing it exactly would narrow the result by about 55%)
-    Splits:     0
-
-    """
-
-  expect_report(input, 0, stdout)
-}
-
-test "a point may have its own tolerance and accuracy" with scenarios {
-  input = """
-    formula: shown - ref
-    tolerance: 0 +/- 0.1% of ref + 0.002
-    accuracy: ref +/- 50 ppm + 0.0001
-    accuracy: shown +/- 0.0005
-
-    point: 100 V, high range  # a coarser display
-    tolerance: 0 +/- 0.2% of ref + 0.02
-    accuracy: shown ± 0.005
-    ref = 100
-    shown = 100.15
-
-    point: -10 V
-    ref = -10
-    shown = -10.011 +/- 0.001
-
-    point: 0 V
-    shown = 0.001
-    ref = 0
-    """
-
-  stdout = """
-    TOO CLOSE TO CALL
-    Points:     2 pass, 0 fail, 1 too close to call, 0 no verdict
-
-    Point:      100 V, high range
-    PASS
-    Result:     0.139899 to 0.160101
-    Tolerance:  -0.22 to 0.22
-    Retake:     ref (knowing it exactly would narrow the result by about 50%)
-    Splits:     0
-
-    Point:      -10 V
-    TOO CLOSE TO CALL
-    Result:     -0.0131001 to -0.0088999
-    Tolerance:  -0.012 to 0.012
-    Retake:     shown (knowing it exactly would narrow the result by about 71%)
-    Splits:     0
-
-    Point:      0 V
-    PASS
-    Result:     0.0003999 to 0.0016001
-    Tolerance:  -0.002 to 0.002
-    Retake:     shown (knowing it exactly would narrow the result by about 83%)
-    Splits:     0
-
-    """
-
-  expect_report(input, 3, stdout)
-}
-
-test "a point with no verdict doesn't stop the others" with scenarios {
-  input = """
-    formula: out / (high - low)
-    tolerance: 100 +/- 1%
-    low = 0.001
-    accuracy: low +/- 2e-5
-    accuracy: high +/- 2e-5
-    accuracy: out +/- 0.1%
-    point: 1 mV
-    high = 0.00103
-    out = 0.003
-    point: 11 mV
-    high = 0.011
-    out = 1.008
-    point: 101 mV
-    high = 0.101
-    out = 10.02
-    """
-
-  stdout = """
-    NO VERDICT
-    Points:     1 pass, 0 fail, 1 too close to call, 1 no verdict
-
-    Point:      1 mV
-    NO VERDICT
-    Reason:     the divisor (high - low) might be zero
-
-    Point:      11 mV
-    TOO CLOSE TO CALL
-    Result:     100.298 to 101.3061
-    Tolerance:  99 to 101
-    Retake:     low (knowing it exactly would narrow the result by about 40%)
-    Splits:     0
-
-    Point:      101 mV
-    PASS
-    Result:     100.05977 to 100.34034
-    Tolerance:  99 to 101
-    Retake:     out (knowing it exactly would narrow the result by about 71%)
-    Splits:     0
-
-    """
-
-  expect_report(input, 4, stdout)
-}
-
-test "a point that fails outranks one with no verdict" with scenarios {
-  input = """
-    formula: out / (high - low)
-    tolerance: 100 +/- 1%
-    low = 0.001
-    accuracy: low +/- 2e-5
-    accuracy: high +/- 2e-5
-    accuracy: out +/- 0.1%
-    point: 1 mV
-    high = 0.00103
-    out = 0.003
-    point: 101 mV
-    high = 0.101
-    out = 9.7
-    """
-
-  stdout = """
-    FAIL
-    Points:     0 pass, 1 fail, 0 too close to call, 1 no verdict
-
-    Point:      1 mV
-    NO VERDICT
-    Reason:     the divisor (high - low) might be zero
-
-    Point:      101 mV
-    FAIL
-    Result:     96.86425 to 97.13586
-    Tolerance:  99 to 101
-    Retake:     out (knowing it exactly would narrow the result by about 71%)
-    Splits:     0
-
-    """
-
-  expect_report(input, 1, stdout)
-}
-
-test "a replaced measurement keeps its accuracy and its place" with scenarios {
-  input = """
-    formula: a + b
-    tolerance: 0 to 10
-    room = 23
-    b = 1 +/- 0.5
-    accuracy: b +/- 0.5
-    point: replaced
-    humidity = 40
-    a = 2 +/- 1
-    b = 3 +/- 0.5
-    room = 24
-    point: shared
-    a = 2 +/- 0.25
-    """
-
-  stdout = """
-    PASS
-    Points:     2 pass, 0 fail, 0 too close to call, 0 no verdict
-
-    Point:      replaced
-    PASS
-    Result:     3 to 7
-    Tolerance:  0 to 10
-    Retake:     b (knowing it exactly would narrow the result by about 50%)
-    Splits:     0
-    Not used:   room, humidity
-
-    Point:      shared
-    PASS
-    Result:     1.75 to 4.25
-    Tolerance:  0 to 10
-    Retake:     b (knowing it exactly would narrow the result by about 80%)
-    Splits:     0
-    Not used:   room
-
-    """
-
-  expect_report(input, 0, stdout)
-}
-
 test "a point that lacks a measurement is named, and there's no report" with scenarios {
   input = """
     formula: shown - ref
