@@ -4,6 +4,14 @@ import server/scenarios { CommandResult, run_command }
 
 const shunt = "formula: volts / amps\nvolts = 9.998 to 10.002\namps = 0.1 +/- 0.05%\n"
 
+// The shared lines of a file with points.
+pub const voltmeter = """
+  formula: shown - ref
+  tolerance: 0 +/- 0.1% of ref + 0.002
+  accuracy: ref +/- 50 ppm + 0.0001
+  accuracy: shown +/- 0.0005
+  """
+
 pub fn with_tool(scene: fn()) {
   scenarios.run(main, autostart: false, files: [("shunt", shunt + "tolerance: 99 to 101")], scene)
 }
@@ -20,6 +28,12 @@ pub fn expect_report(input: Str, exit_code: u8, stdout: Str) {
 
 pub fn expect_mistake(input: Str, message: Str) {
   with_tool(() => { expect run_command("", input: input) == stopped(2, message) })
+}
+
+pub fn expect_no_verdict(input: Str, reason: Str) {
+  with_tool(() => {
+    expect run_command("", input: input) == stopped(4, "no verdict: {reason}")
+  })
 }
 
 test "a file gets a report" with scenarios {
@@ -54,11 +68,9 @@ test "measurements that the formula leaves out are listed" with scenarios {
   })
 }
 
-test "bad input is reported" with scenarios {
+test "a missing file is reported, and there's help" with scenarios {
   with_tool(() => {
     expect run_command("missing") == stopped(2, "\"missing\": no such file or folder")
-    expect run_command("", input: "formula: x")
-      == stopped(2, "line 1, column 10: no measurement is named x")
     expect run_command("--help").stdout.contains("usage")
   })
 }

@@ -1,6 +1,10 @@
 // Files that are refused, with exit code 2 and no report.
 import server/scenarios
-import /src/main { expect_mistake }
+import /src/main { expect_mistake, voltmeter }
+
+test "a name that isn't given is a mistake" with scenarios {
+  expect_mistake("formula: x", "line 1, column 10: no measurement is named x")
+}
 
 test "a misspelt accuracy isn't ignored" with scenarios {
   input = """
@@ -25,10 +29,7 @@ test "a share of zero in a tolerance is a mistake" with scenarios {
 
 test "a point that lacks a measurement is named, and there's no report" with scenarios {
   input = """
-    formula: shown - ref
-    tolerance: 0 +/- 0.1% of ref + 0.002
-    accuracy: ref +/- 50 ppm + 0.0001
-    accuracy: shown +/- 0.0005
+    {voltmeter}
     point: first
     ref = 1
     shown = 1.001

@@ -1,25 +1,24 @@
 // Formulas that might have no value, and safe ones that mustn't be taken for those.
-import server/scenarios { run_command }
-import /src/main { expect_report, stopped, with_tool }
+import server/scenarios
+import /src/main { expect_no_verdict, expect_report }
+
+fn on_overlapping_readings(formula: Str) -> Text {
+  "formula: {formula}\ntolerance: 0 to 1\na = 1 to 2\nb = 1.5"
+}
 
 test "a formula that might have no value gets no verdict" with scenarios {
-  with_tool(() => {
-    rest = "\ntolerance: 0 to 1\na = 1 to 2\nb = 1.5"
-    expect run_command("", input: "formula: 1 / (a - b)" + rest)
-      == stopped(4, "no verdict: the divisor (a - b) might be zero")
-    expect run_command("", input: "formula: sqrt(a - b)" + rest)
-      == stopped(4, "no verdict: sqrt(a - b) might be the root of a negative number")
-    expect run_command("", input: "formula: a^2000" + rest)
-      == stopped(4, "no verdict: a value in the formula might be too large to hold")
-  })
+  (formula, reason) = each(
+    ("1 / (a - b)", "the divisor (a - b) might be zero"),
+    ("sqrt(a - b)", "sqrt(a - b) might be the root of a negative number"),
+    ("a^2000", "a value in the formula might be too large to hold"),
+  )
+
+  expect_no_verdict(on_overlapping_readings(formula), reason)
 }
 
 test "a divisor that might be zero isn't hidden by other trouble" with scenarios {
-  with_tool(() => {
-    formula = each("a^2000", "sqrt(a - b)") + " + 1 / (a - b)"
-    expect run_command("", input: "formula: {formula}\ntolerance: 0 to 1\na = 1 to 2\nb = 1.5")
-      == stopped(4, "no verdict: the divisor (a - b) might be zero")
-  })
+  formula = each("a^2000", "sqrt(a - b)") + " + 1 / (a - b)"
+  expect_no_verdict(on_overlapping_readings(formula), "the divisor (a - b) might be zero")
 }
 
 const ran_out =
@@ -35,21 +34,17 @@ fn on_ten_readings(formula: Str, tolerance: Str = "0 to 0.005") -> Text {
 
 // The squares leave it few splits. test/gave_up.sh has cases that are too slow to simulate.
 test "it says so if the work ran out on a square root or a divisor" with scenarios {
-  with_tool(() => {
-    expect run_command("", input: on_ten_readings("sqrt(a - a + 1e-9) + {squares}")) == stopped(
-      4,
-      "no verdict: sqrt(a - a + 1e-9) might be the root of a negative number{ran_out}",
-    )
-    expect run_command("", input: on_ten_readings("1 / (a - a + 1e-9) + {squares}"))
-      == stopped(4, "no verdict: the divisor (a - a + 1e-9) might be zero{ran_out}")
-  })
+  (term, reason) = each(
+    ("sqrt(a - a + 1e-9)", "sqrt(a - a + 1e-9) might be the root of a negative number"),
+    ("1 / (a - a + 1e-9)", "the divisor (a - a + 1e-9) might be zero"),
+  )
+
+  expect_no_verdict(on_ten_readings("{term} + {squares}"), reason + ran_out)
 }
 
 test "a divisor that reaches zero isn't put down to the work" with scenarios {
-  with_tool(() => {
-    expect run_command("", input: on_ten_readings("sqrt(({squares}) / 10) / (a - b)"))
-      == stopped(4, "no verdict: the divisor (a - b) might be zero")
-  })
+  formula = "sqrt(({squares}) / 10) / (a - b)"
+  expect_no_verdict(on_ten_readings(formula), "the divisor (a - b) might be zero")
 }
 
 test "an odd power that reaches zero isn't put down to the work" with scenarios {

@@ -1,13 +1,20 @@
 // Files with test points.
 import server/scenarios
-import /src/main { expect_report }
+import /src/main { expect_report, voltmeter }
+
+// The shared lines for a gain, whose divisor might be zero at the lowest point.
+const amplifier = """
+  formula: out / (high - low)
+  tolerance: 100 +/- 1%
+  low = 0.001
+  accuracy: low +/- 2e-5
+  accuracy: high +/- 2e-5
+  accuracy: out +/- 0.1%
+  """
 
 test "a file with points gets one verdict, and a report on each" with scenarios {
   input = """
-    formula: shown - ref
-    tolerance: 0 +/- 0.1% of ref + 0.002
-    accuracy: ref +/- 50 ppm + 0.0001
-    accuracy: shown +/- 0.0005
+    {voltmeter}
 
     point: 1 V
     ref = 1
@@ -43,10 +50,7 @@ test "a file with points gets one verdict, and a report on each" with scenarios 
 
 test "a point may have its own tolerance and accuracy" with scenarios {
   input = """
-    formula: shown - ref
-    tolerance: 0 +/- 0.1% of ref + 0.002
-    accuracy: ref +/- 50 ppm + 0.0001
-    accuracy: shown +/- 0.0005
+    {voltmeter}
 
     point: 100 V, high range  # a coarser display
     tolerance: 0 +/- 0.2% of ref + 0.02
@@ -136,12 +140,7 @@ test "a replaced measurement keeps its accuracy and its place" with scenarios {
 
 test "a point with no verdict doesn't stop the others" with scenarios {
   input = """
-    formula: out / (high - low)
-    tolerance: 100 +/- 1%
-    low = 0.001
-    accuracy: low +/- 2e-5
-    accuracy: high +/- 2e-5
-    accuracy: out +/- 0.1%
+    {amplifier}
     point: 1 mV
     high = 0.00103
     out = 0.003
@@ -182,12 +181,7 @@ test "a point with no verdict doesn't stop the others" with scenarios {
 
 test "a point that fails outranks one with no verdict" with scenarios {
   input = """
-    formula: out / (high - low)
-    tolerance: 100 +/- 1%
-    low = 0.001
-    accuracy: low +/- 2e-5
-    accuracy: high +/- 2e-5
-    accuracy: out +/- 0.1%
+    {amplifier}
     point: 1 mV
     high = 0.00103
     out = 0.003
