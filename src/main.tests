@@ -51,6 +51,31 @@ test "a file gets a report" with scenarios {
   })
 }
 
+test "a file may be in a folder, and begin with a byte order mark" with scenarios {
+  file = """
+    \u{feff}# Saved with a byte order mark
+    amps = 2 to 2.5
+    volts = 10 to 10.5
+    tolerance: 6 to 7
+    formula: volts / amps  # ohms
+
+    """
+
+  stdout = """
+    FAIL
+    Result:     4 to 5.25
+    Tolerance:  6 to 7
+    Retake:     amps (knowing it exactly would narrow the result by about 82%)
+    Splits:     0
+
+    """
+
+  with_tool(() => {
+    scenarios.write_file("bench/shunt.txt", file)
+    expect run_command("bench/shunt.txt") == CommandResult { exit_code: 1, stdout }
+  })
+}
+
 test "the other verdicts have their own exit codes" with scenarios {
   with_tool(() => {
     outside = run_command("", input: shunt + "tolerance: 101 to 102")

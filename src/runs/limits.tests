@@ -125,6 +125,45 @@ test "a result on a limit may have a power and a size" with scenarios {
   expect_report(input, 0, stdout)
 }
 
+test "bounds that pass by themselves are shown, though the result is on a limit" with scenarios {
+  input = """
+    formula: abs(shown - ref)
+    tolerance: 0 to 0.003
+    shown = 0.1
+    ref = 0.1
+    """
+
+  stdout = """
+    PASS
+    Result:     0 to 1.3878e-17
+    Tolerance:  0 to 0.003
+    Retake:     nothing, since no one measurement would narrow the result
+    Splits:     0
+
+    """
+
+  expect_report(input, 0, stdout)
+}
+
+test "nothing is said of the work in exact fractions, if that runs out" with scenarios {
+  input = """
+    formula: x^1000000000 + 0.1
+    tolerance: 0.1 to 1
+    x = 0 to 0.5
+    """
+
+  stdout = """
+    TOO CLOSE TO CALL
+    Result:     0.09999999999999999 to 0.10000000000000002
+    Tolerance:  0.1 to 1
+    Retake:     nothing, since no one measurement would narrow the result
+    Splits:     0
+
+    """
+
+  expect_report(input, 3, stdout)
+}
+
 test "a result that's outside by less than the machine can hold doesn't pass" with scenarios {
   with_tool(() => {
     input = "formula: x\ntolerance: 0 to 1\nx = 1.00000000000000000000000001"

@@ -77,3 +77,17 @@ test "a point whose only line is misspelt is a mistake" with scenarios {
 
   expect_mistake(input, "line 5: the point \"warm\" {not_filled_in}")
 }
+
+test "a comment doesn't make a label different" with scenarios {
+  input = """
+    formula: shown - ref
+    tolerance: 0 +/- 0.01
+    ref = 1
+    point: 1 V
+    shown = 1.001
+    point: 1 V  # again
+    shown = 1.002
+    """
+
+  expect_mistake(input, `line 6, column 1: there's already a point "1 V"`)
+}

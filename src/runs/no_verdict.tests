@@ -21,6 +21,17 @@ test "a divisor that might be zero isn't hidden by other trouble" with scenarios
   expect_no_verdict(on_overlapping_readings(formula), "the divisor (a - b) might be zero")
 }
 
+test "a divisor is named before a root of another measurement" with scenarios {
+  input = """
+    formula: sqrt(x) + 1 / (y - 1)
+    tolerance: 0 to 9
+    x = -1 to 2
+    y = 0 to 2
+    """
+
+  expect_no_verdict(input, "the divisor (y - 1) might be zero")
+}
+
 const ran_out =
   ", but the work ran out before that was settled: try using each name once, as in a^2 for a*a"
 

@@ -97,6 +97,32 @@ test "a point may have its own tolerance and accuracy" with scenarios {
   expect_report(input, 3, stdout)
 }
 
+test "an accuracy for a name that only the tolerance uses fills in a point" with scenarios {
+  input = """
+    formula: shown - 10
+    tolerance: 0 +/- 1% of span
+    shown = 10.25 to 10.5
+    span = 100
+    point: only the span
+    accuracy: span +/- 5
+    """
+
+  stdout = """
+    PASS
+    Points:     1 pass, 0 fail, 0 too close to call, 0 no verdict
+
+    Point:      only the span
+    PASS
+    Result:     0.25 to 0.5
+    Tolerance:  -1 to 1
+    Retake:     shown (knowing it exactly would narrow the result by about 100%)
+    Splits:     0
+
+    """
+
+  expect_report(input, 0, stdout)
+}
+
 test "a replaced measurement keeps its accuracy and its place" with scenarios {
   input = """
     formula: a + b
@@ -172,6 +198,44 @@ test "a point with no verdict doesn't stop the others" with scenarios {
     Result:     100.05977 to 100.34034
     Tolerance:  99 to 101
     Retake:     out (knowing it exactly would narrow the result by about 71%)
+    Splits:     0
+
+    """
+
+  expect_report(input, 4, stdout)
+}
+
+test "a root or an overflow at a point is given as its reason" with scenarios {
+  input = """
+    formula: sqrt(x) * y^400
+    tolerance: 0 to 2
+    y = 1
+    point: negative
+    x = -1 to 1
+    point: huge
+    x = 1
+    y = 10
+    point: sound
+    x = 1 to 4
+    """
+
+  stdout = """
+    NO VERDICT
+    Points:     1 pass, 0 fail, 0 too close to call, 2 no verdict
+
+    Point:      negative
+    NO VERDICT
+    Reason:     sqrt(x) might be the root of a negative number
+
+    Point:      huge
+    NO VERDICT
+    Reason:     a value in the formula might be too large to hold
+
+    Point:      sound
+    PASS
+    Result:     1 to 2
+    Tolerance:  0 to 2
+    Retake:     x (knowing it exactly would narrow the result by about 100%)
     Splits:     0
 
     """

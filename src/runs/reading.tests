@@ -1,4 +1,4 @@
-// How a file is read, from its margins and accuracies to its line endings.
+// How a file is read, from its formula and margins to its line endings.
 import server/scenarios
 import /src/main { expect_report }
 
@@ -78,4 +78,24 @@ test "a file with points may mix its line endings" with scenarios {
     """
 
   expect_report(input, 1, stdout)
+}
+
+test "a power comes before a sign, and the other operators go from left to right" with scenarios {
+  input = """
+    formula: -x^2 + 12 / y / 2 - 1 - 1
+    tolerance: -10 to 1
+    x = -1 to 3
+    y = 2 to 4
+    """
+
+  stdout = """
+    PASS
+    Result:     -9.5 to 1
+    Tolerance:  -10 to 1
+    Retake:     x (knowing it exactly would narrow the result by about 86%)
+    Splits:     0
+
+    """
+
+  expect_report(input, 0, stdout)
 }
