@@ -1,4 +1,4 @@
-import ./helpers { calibration_in, span }
+import ./helpers { calibration_in, interval }
 
 test "a file may have comments, blank lines and any order" {
   calibration = calibration_in(
@@ -6,7 +6,7 @@ test "a file may have comments, blank lines and any order" {
   )
 
   expect calibration.measurements.map(measurement => measurement.name) == ["amps", "volts"]
-  expect calibration.formula.range_over(calibration.inputs()) == span(2.0, 4.0)
+  expect calibration.formula.range_over(calibration.inputs()) == interval(2.0, 4.0)
   expect "{calibration.tolerance.exact}" == "3 to 3"
 }
 

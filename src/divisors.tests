@@ -1,9 +1,9 @@
-import ./helpers { parse, span }
+import ./helpers { formula_in, interval }
 
 // What the user is told, with x from 1 to 2 and y from 0 to 2.
 fn trouble(formula: Str) -> Text {
-  read = parse(formula)
-  _ = safe_pieces(read, [span(1.0, 2.0), span(0.0, 2.0)], 300) catch e {
+  read = formula_in(formula)
+  _ = safe_pieces(read, [interval(1.0, 2.0), interval(0.0, 2.0)], 300) catch e {
     return match e {
       Undefined(undefined) => "{undefined.risk} {undefined.operand.text}"
       Overflow(_) => "overflow"
@@ -104,8 +104,8 @@ type Splits = Int where 0 <= it <= 40
 // Whether the trouble is put down to the work. Returns none if there's no trouble.
 fn blames_the_work(formula: Str, max_splits: Splits) -> Bool? {
   _ = safe_pieces(
-    parse(formula),
-    [span(1.0, 2.0), span(0.0, 2.0)],
+    formula_in(formula),
+    [interval(1.0, 2.0), interval(0.0, 2.0)],
     max_splits,
   ) catch Undefined(undefined) {
     return undefined.ran_out_of_work

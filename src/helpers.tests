@@ -4,10 +4,10 @@ import ./formula { Formula }
 import ./interval { Interval }
 import ./notation
 
-pub fn span(low: F64, high: F64) -> Interval { Interval { low, high } }
+pub fn interval(low: F64, high: F64) -> Interval { Interval { low, high } }
 
 // Reads a formula whose measurements are x, y and z, in that order.
-pub fn parse(text: Str) -> Formula {
+pub fn formula_in(text: Str) -> Formula {
   var input = scan.new(text)
   notation.read_formula(edit input, Map.of_pairs([("x", 0), ("y", 1), ("z", 2)]))
 }

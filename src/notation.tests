@@ -1,7 +1,7 @@
-import ./helpers { parse, span }
+import ./helpers { formula_in, interval }
 
 fn value(text: Str) -> Text {
-  range = parse(text).range_over([span(2.0, 2.0), span(3.0, 3.0), span(8.0, 8.0)])
+  range = formula_in(text).range_over([interval(2.0, 2.0), interval(3.0, 3.0), interval(8.0, 8.0)])
   expect range.low == range.high
   "{range.low}"
 }
@@ -21,7 +21,7 @@ test value {
 }
 
 fn complaint(text: Str) -> Text {
-  _ = parse(text) catch e { return "{e.column}: {e.message}" }
+  _ = formula_in(text) catch e { return "{e.column}: {e.message}" }
   "accepted"
 }
 
@@ -92,7 +92,7 @@ test "a formula is read as it was written, with each divisor's own text" (steps:
 
   for step in steps {
     made = apply(step.operator, parts[parts.size - step.left], parts[parts.size - step.right])
-    expect parse(made.text) == made.formula
+    expect formula_in(made.text) == made.formula
     parts.push(made)
   }
 }

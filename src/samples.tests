@@ -1,7 +1,8 @@
-import ./helpers { calibration_in, parse }
+import ./helpers { calibration_in, formula_in }
 
 fn value(text: Str) -> Text {
-  result = exact_value(parse(text), [Exact.parse("0.1"), Exact.parse("0.2")]) else return "none"
+  result =
+    exact_value(formula_in(text), [Exact.parse("0.1"), Exact.parse("0.2")]) else return "none"
   "{result}".first_bytes(32)
 }
 

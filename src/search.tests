@@ -1,39 +1,43 @@
-import ./helpers { calibration_in, parse, span }
+import ./helpers { calibration_in, formula_in, interval }
 import ./rounding { Operation, Pair, Rounding }
 
 const far_away = Interval { low: 1e9, high: 2e9 }
 
 test "a formula that reads each measurement once isn't split" {
-  bounds = tighten(parse("x * y - z"), [span(1.0, 2.0), span(3.0, 4.0), span(0.0, 1.0)], far_away)
-  expect bounds.range == span(2.0, 8.0) and bounds.splits == 0 and bounds.is_tight
+  bounds = tighten(
+    formula_in("x * y - z"),
+    [interval(1.0, 2.0), interval(3.0, 4.0), interval(0.0, 1.0)],
+    far_away,
+  )
+  expect bounds.range == interval(2.0, 8.0) and bounds.splits == 0 and bounds.is_tight
 }
 
 test "extremes at the corners are closed in on" {
   // The interval rules alone give 0.16 to 1, and the true range is 0.25 to 2/3.
-  bounds = tighten(parse("x / (x + y)"), [span(1.0, 2.0), span(1.0, 3.0)], far_away)
+  bounds = tighten(formula_in("x / (x + y)"), [interval(1.0, 2.0), interval(1.0, 3.0)], far_away)
   expect 0.2495 < bounds.range.low <= 0.25 and 2.0 / 3.0 < bounds.range.high < 0.6671
   expect bounds.is_tight
 }
 
 test "a peak inside the range is closed in on" {
-  bounds = tighten(parse("x * (1 - x)"), [span(0.0, 0.875)], far_away)
+  bounds = tighten(formula_in("x * (1 - x)"), [interval(0.0, 0.875)], far_away)
   expect bounds.range.low == 0.0 and 0.25 <= bounds.range.high < 0.25026 and bounds.is_tight
 }
 
 test "splitting goes on while the verdict could change" {
-  formula = parse("x / (x + y)")
-  inputs = [span(1.0, 2.0), span(1.0, 3.0)]
-  expect tighten(formula, inputs, span(0.2499999, 1.0)).range.low > 0.2499999
-  expect tighten(formula, inputs, span(0.0, 0.2499999)).range.low > 0.2499999
-  expect tighten(formula, inputs, span(0.0, 0.6666667)).range.high < 0.6666667
-  expect tighten(formula, inputs, span(0.6666667, 1.0)).range.high < 0.6666667
+  formula = formula_in("x / (x + y)")
+  inputs = [interval(1.0, 2.0), interval(1.0, 3.0)]
+  expect tighten(formula, inputs, interval(0.2499999, 1.0)).range.low > 0.2499999
+  expect tighten(formula, inputs, interval(0.0, 0.2499999)).range.low > 0.2499999
+  expect tighten(formula, inputs, interval(0.0, 0.6666667)).range.high < 0.6666667
+  expect tighten(formula, inputs, interval(0.6666667, 1.0)).range.high < 0.6666667
 }
 
 test "when the work runs out, the bounds are loose but still hold" {
-  inputs = [span(0.0, 1.0)]
-  bounds = tighten(parse("x - x"), inputs, far_away, work: 12 * 7)
-  expect bounds.range == span(-0.125, 0.125) and bounds.splits == 14 and not bounds.is_tight
-  expect tighten(parse("x - x"), inputs, far_away, work: 0).range == span(-1.0, 1.0)
+  inputs = [interval(0.0, 1.0)]
+  bounds = tighten(formula_in("x - x"), inputs, far_away, work: 12 * 7)
+  expect bounds.range == interval(-0.125, 0.125) and bounds.splits == 14 and not bounds.is_tight
+  expect tighten(formula_in("x - x"), inputs, far_away, work: 0).range == interval(-1.0, 1.0)
 }
 
 test "tight bounds aren't settled if the work runs out with a limit in the gap" {
@@ -48,14 +52,14 @@ test "tight bounds aren't settled if the work runs out with a limit in the gap" 
     (0.0, 0.7501, true),
   )
 
-  tolerance = if sign == "-" { span(-outer, -inner) } else { span(inner, outer) }
-  inputs = [span(1.0, 3.0), span(1.0, 3.0)]
-  bounds = tighten(parse("{sign}(x / (x + y))"), inputs, tolerance, work: 840)
+  tolerance = if sign == "-" { interval(-outer, -inner) } else { interval(inner, outer) }
+  inputs = [interval(1.0, 3.0), interval(1.0, 3.0)]
+  bounds = tighten(formula_in("{sign}(x / (x + y))"), inputs, tolerance, work: 840)
   expect bounds.is_tight and bounds.is_settled == is_settled
 }
 
 test "the widest ranges don't overflow the search" {
-  bounds = tighten(parse("x - x / 4 / 1e300"), [span(-1e308, 1e308)], far_away, work: 1000)
+  bounds = tighten(formula_in("x - x / 4 / 1e300"), [interval(-1e308, 1e308)], far_away, work: 1000)
   expect bounds.range.low <= -1e308 and bounds.range.high >= 1e308
 }
 

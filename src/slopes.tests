@@ -1,7 +1,7 @@
-import ./helpers { parse }
+import ./helpers { formula_in }
 
 fn swing(formula: Str, low: F64, high: F64) -> (F64, F64) {
-  found = swings(parse(formula), [Interval { low, high }])[0]
+  found = swings(formula_in(formula), [Interval { low, high }])[0]
   (found.low, found.high)
 }
 
@@ -32,7 +32,7 @@ test "the range and the swings hold the change between any two points" (moves: [
     "sqrt(abs(x)) / (9 + y) + -z^3",
     "(x - y)^2 / (z * x + 65)",
   ] {
-    formula = parse(text)
+    formula = formula_in(text)
     before = formula.range_over(starts.map(Interval.at)).low
     after = formula.range_over(ends.map(Interval.at)).low
 
@@ -49,7 +49,7 @@ test "the range and the swings hold the change between any two points" (moves: [
 }
 
 test "a safe range or slope isn't lost to rounding" {
-  formula = parse("abs((1 + 1e-20 * x) - 1) * y")
+  formula = formula_in("abs((1 + 1e-20 * x) - 1) * y")
   inputs = [Interval { low: -1.0, high: 2.0 }, Interval.at(1.0)]
   expect safe_range(formula, inputs).high >= 2e-20
 
@@ -58,5 +58,5 @@ test "a safe range or slope isn't lost to rounding" {
 }
 
 test "a safe slope allows for the rounding in the sum of its parts" {
-  expect safe_slopes(parse("x - x + 1e-20 * x - x + x"), [Interval.at(1.0)])[0].high >= 1e-20
+  expect safe_slopes(formula_in("x - x + 1e-20 * x - x + x"), [Interval.at(1.0)])[0].high >= 1e-20
 }

@@ -1,7 +1,9 @@
-import ./helpers { parse, span }
+import ./helpers { formula_in, interval }
 
 // With x from -1 to 3.
-fn finding(formula: Str) -> Finding { look_for_zero(parse(formula), [span(-1.0, 3.0)], 300) }
+fn finding(formula: Str) -> Finding {
+  look_for_zero(formula_in(formula), [interval(-1.0, 3.0)], 300)
+}
 
 test finding {
   "sqrt(x) - 0.5"              => :reaches_zero
