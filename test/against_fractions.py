@@ -5,23 +5,14 @@ Usage: against_fractions.py [SEED [COUNT]]
 """
 import collections
 import itertools
-import math
-import os
-import random
 import re
-import subprocess
-import sys
 from fractions import Fraction
 
-rng = random.Random(int(sys.argv[1]) if len(sys.argv) > 1 else 1)
-count = int(sys.argv[2]) if len(sys.argv) > 2 else 120
+from helpers import read_arguments, root, run
+
+rng, count = read_arguments(default_count=120)
 NAMES = ["x", "y", "z"]
-ROOT_SCALE = 10**1200
-
-
-def root(number):
-    """Returns the square root, to more places than the program can print."""
-    return Fraction(math.isqrt(math.floor(number * ROOT_SCALE**2)), ROOT_SCALE)
+ROOT_PLACES = 1200  # more than the program can print
 
 
 def decimal():
@@ -47,11 +38,9 @@ def results(text, ranges):
     """Returns the results on a grid that includes the corners, or None if one has no value."""
     python = compile(re.sub(r"\d+e-?\d+", r"F('\g<0>')", text).replace("^", "**"), text, "eval")
     axes = [{low + (high - low) * step / 3 for step in range(4)} for _, low, high in ranges]
+    functions = {"F": Fraction, "sqrt": lambda number: root(number, ROOT_PLACES)}
     try:
-        return [
-            eval(python, {"F": Fraction, "sqrt": root, **dict(zip(NAMES, point))})
-            for point in itertools.product(*axes)
-        ]
+        return [eval(python, functions | dict(zip(NAMES, values))) for values in itertools.product(*axes)]
     except (ZeroDivisionError, ValueError):
         return None
 
@@ -69,23 +58,22 @@ def check_one():
 
     lines = [f"formula: {text}", f"tolerance: {middle} +/- {margin}"]
     lines += [f"{name} = {typed}" for name, (typed, _, _) in zip(NAMES, ranges)]
-    run = subprocess.run([os.environ["PROGRAM"]], input="\n".join(lines), capture_output=True, text=True)
-    context = "\n".join(lines + [run.stdout, run.stderr])
+    done = run("\n".join(lines))
 
-    if run.returncode == 4:
-        assert run.stdout == "" and ("/" in text or "sqrt" in text), context
+    if done.code == 4:
+        assert done.stdout == "" and ("/" in text or "sqrt" in text), done
         return "no verdict"
 
-    assert run.returncode in (0, 1, 3) and values is not None, context
-    low, high = map(Fraction, re.search(r"Result: +(\S+) to (\S+)", run.stdout).groups())
-    assert all(low <= value <= high for value in values), context
+    assert done.code in (0, 1, 3) and values is not None, done
+    low, high = done.shown_ends()
+    assert all(low <= value <= high for value in values), done
     if lower_limit <= low and high <= upper_limit:
         expected = (0, "PASS")
     elif high < lower_limit or upper_limit < low:
         expected = (1, "FAIL")
     else:
         expected = (3, "TOO CLOSE TO CALL")
-    assert (run.returncode, run.stdout.splitlines()[0]) == expected, context
+    assert (done.code, done.stdout.splitlines()[0]) == expected, done
     return expected[1]
 
 

@@ -7,17 +7,13 @@ Usage: bench_readings.py [SEED [ROUNDS]]
 """
 import itertools
 import math
-import os
-import random
-import re
-import subprocess
-import sys
 from concurrent.futures import ThreadPoolExecutor
 from decimal import Decimal
 from fractions import Fraction
 
-rng = random.Random(int(sys.argv[1]) if len(sys.argv) > 1 else 1)
-rounds = int(sys.argv[2]) if len(sys.argv) > 2 else 1
+from helpers import check_retake, read_arguments, run
+
+rng, rounds = read_arguments(default_count=1)
 NAMES = "abcdefgh"
 
 # An instrument's error, and each measurement's nominal value. An error only rises or only falls as
@@ -82,18 +78,12 @@ def draw(error, nominals, shape, result):
 
 
 def check(calibration, gains):
-    run = subprocess.run([os.environ["PROGRAM"]], input=calibration, capture_output=True, text=True)
-    context = "\n".join([calibration, run.stdout, run.stderr, f"true gains: {gains}"])
-    assert run.returncode == 0, context
-
-    most = max(gains.values())
-    if "Retake:     nothing" in run.stdout:
-        assert most <= 0.1, context
-        return
-
-    name, percent = re.search(r"Retake: +(\w) \(.* about (\d+)%\)", run.stdout).groups()
-    assert most - gains[name] <= 1, context
-    assert abs(int(percent) - gains[name]) <= 1, context
+    done = run(calibration)
+    assert done.code == 0, done
+    if "Retake:     nothing" in done.stdout:
+        assert max(gains.values()) <= 0.1, f"{done}true gains: {gains}"
+    else:
+        check_retake(done, gains)
 
 
 cases = [draw(*error, *shape) for _ in range(rounds) for error in ERRORS for shape in SHAPES]

@@ -7,31 +7,16 @@ Usage: each_name_once.py [SEED [COUNT]]
 """
 import collections
 import math
-import operator
-import os
-import random
-import subprocess
-import sys
 from fractions import Fraction
 
-rng = random.Random(int(sys.argv[1]) if len(sys.argv) > 1 else 1)
-count = int(sys.argv[2]) if len(sys.argv) > 2 else 400
-OPERATORS = {"+": operator.add, "-": operator.sub, "*": operator.mul, "/": operator.truediv}
-ROOT_SCALE = 10**40
+from helpers import OPERATORS, read_arguments, root, run, turning_points
+
+rng, count = read_arguments(default_count=400)
+ROOT_PLACES = 40
 
 
 class ZeroDivisor(Exception):
     """Has the quotient's text, and the divisor's."""
-
-
-def turning_points(results):
-    """No operation has an extreme anywhere but at an operand's ends, or at zero."""
-    low, high = min(results), max(results)
-    return {low, high, Fraction(0)} if low < 0 < high else {low, high}
-
-
-def root(number):
-    return Fraction(math.isqrt(math.floor(number * ROOT_SCALE**2)), ROOT_SCALE)
 
 
 def formula(depth, lines, unsafe_roots):
@@ -48,7 +33,7 @@ def formula(depth, lines, unsafe_roots):
     if step == "sqrt" and max(xs) > 0:
         if min(xs) < 0:
             unsafe_roots.append(text)
-        return f"sqrt({text})", turning_points([root(x) for x in xs if x >= 0])
+        return f"sqrt({text})", turning_points([root(x, ROOT_PLACES) for x in xs if x >= 0])
     if step in ("sqrt", "abs"):
         return f"abs({text})", turning_points([abs(x) for x in xs])
 
@@ -63,10 +48,8 @@ def formula(depth, lines, unsafe_roots):
     return f"({other} {step} {text})", turning_points([OPERATORS[step](y, x) for x in xs for y in ys])
 
 
-def run(text, lines, lower=0, upper=0):
-    file = f"formula: {text}\ntolerance: {float(lower)} to {float(upper)}\n{''.join(lines)}"
-    done = subprocess.run([os.environ["PROGRAM"]], input=file, capture_output=True, text=True)
-    return done, file + done.stdout + done.stderr
+def run_formula(text, lines, lower=0, upper=0):
+    return run(f"formula: {text}\ntolerance: {float(lower)} to {float(upper)}\n{''.join(lines)}")
 
 
 def check_one():
@@ -74,25 +57,25 @@ def check_one():
     try:
         text, results = formula(rng.randint(1, 4), lines, unsafe_roots)
     except ZeroDivisor as trouble:
-        done, context = run(trouble.args[0], lines)
-        assert done.stderr == f"bounds: no verdict: the divisor {trouble.args[1]} might be zero\n", context
+        done = run_formula(trouble.args[0], lines)
+        assert done.stderr == f"bounds: no verdict: the divisor {trouble.args[1]} might be zero\n", done
         return "zero divisor"
 
     # It only passes if its bounds are the true range, apart from rounding.
     slack = (1 + max(map(abs, results))) / 10**9
-    done, context = run(text, lines, min(results) - slack, max(results) + slack)
+    done = run_formula(text, lines, min(results) - slack, max(results) + slack)
     if unsafe_roots:
         reasons = [f"sqrt({operand}) might be the root of a negative number" for operand in unsafe_roots]
-        assert done.stderr in [f"bounds: no verdict: {reason}\n" for reason in reasons], context
+        assert done.stderr in [f"bounds: no verdict: {reason}\n" for reason in reasons], done
         return "negative root"
 
-    assert done.returncode == 0 and "\nSplits:     0\n" in done.stdout, context
+    assert done.code == 0 and "\nSplits:     0\n" in done.stdout, done
 
     # Nor is it blamed as a divisor that only just clears zero, if there's other trouble in that.
     # The rules that look for such a zero allow for more rounding, even in a step that's exact.
     divisor = f"{text} - {float(min(results) - 1000 * slack)} + sqrt(z)"
-    done, context = run(f"1 / ({divisor})", lines + ["z = -1 to 1"])
-    assert done.stderr == "bounds: no verdict: sqrt(z) might be the root of a negative number\n", context
+    done = run_formula(f"1 / ({divisor})", lines + ["z = -1 to 1"])
+    assert done.stderr == "bounds: no verdict: sqrt(z) might be the root of a negative number\n", done
     return "bounded"
 
 

@@ -3,15 +3,11 @@
 
 Usage: hidden_peaks.py [SEED [ROUNDS]]
 """
-import os
-import random
-import re
-import subprocess
-import sys
 from concurrent.futures import ThreadPoolExecutor
 
-rng = random.Random(int(sys.argv[1]) if len(sys.argv) > 1 else 1)
-rounds = int(sys.argv[2]) if len(sys.argv) > 2 else 3
+from helpers import check_retake, read_arguments, run
+
+rng, rounds = read_arguments(default_count=3)
 
 # Each of these goes from 0 to 1 as x does, to within 0.0001, and peaks at C.
 PEAKS = [
@@ -41,18 +37,13 @@ def draw(peak, disguise):
 
 def check(calibration, places, gains):
     """Returns whether the report has the caution."""
-    run = subprocess.run([os.environ["PROGRAM"]], input=calibration, capture_output=True, text=True)
-    context = "\n".join([calibration, run.stdout, run.stderr, f"true gains: {gains}"])
-    assert run.returncode == 0, context
-    if "Caution:" in run.stdout:
-        assert places > 0, context  # There's nothing hard about these in plain floats.
+    done = run(calibration)
+    assert done.code == 0, done
+    if "Caution:" in done.stdout:
+        assert places > 0, done  # There's nothing hard about these in plain floats.
         return True
 
-    advice = re.search(r"Retake: +(\w) \(.* about (\d+)%\)", run.stdout)
-    assert advice, context
-    name, percent = advice.groups()
-    assert max(gains.values()) - gains[name] <= 1, context
-    assert abs(int(percent) - gains[name]) <= 1, context
+    check_retake(done, gains)
     return False
 
 

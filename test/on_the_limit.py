@@ -7,17 +7,11 @@ Usage: on_the_limit.py [SEED [COUNT]]
 """
 import collections
 import math
-import operator
-import os
-import random
-import re
-import subprocess
-import sys
 from fractions import Fraction
 
-rng = random.Random(int(sys.argv[1]) if len(sys.argv) > 1 else 1)
-count = int(sys.argv[2]) if len(sys.argv) > 2 else 300
-OPERATORS = {"+": operator.add, "-": operator.sub, "*": operator.mul, "/": operator.truediv}
+from helpers import OPERATORS, read_arguments, run, turning_points
+
+rng, count = read_arguments(default_count=300)
 SCALE = 10**400
 HAIR = Fraction(1, SCALE)
 
@@ -30,12 +24,6 @@ def decimal():
 
 def written(number):
     return f"{int(number * SCALE)}e-400"
-
-
-def turning_points(results):
-    """No operation has an extreme anywhere but at an operand's ends, or at zero."""
-    low, high = min(results), max(results)
-    return {low, high, Fraction(0)} if low < 0 < high else {low, high}
 
 
 def formula(depth, ranges):
@@ -65,13 +53,11 @@ def limit_above(end):
     return Fraction(math.ceil((end + offset) * SCALE), SCALE)
 
 
-def run(text, lower, upper):
+def run_against(file, lower, upper):
     """Returns the exit code, the ends that are shown, and the lines after the tolerance."""
-    text += f"tolerance: {written(lower)} to {written(upper)}\n"
-    done = subprocess.run([os.environ["PROGRAM"]], input=text, capture_output=True, text=True)
-    assert done.returncode in (0, 1, 3), text + done.stderr
-    ends = re.search(r"Result: +(\S+) to (\S+)", done.stdout).groups()
-    return done.returncode, [Fraction(end) for end in ends], done.stdout.splitlines()[3:]
+    done = run(f"{file}tolerance: {written(lower)} to {written(upper)}\n")
+    assert done.code in (0, 1, 3), done
+    return done.code, done.shown_ends(), done.stdout.splitlines()[3:]
 
 
 def check_one():
@@ -82,7 +68,7 @@ def check_one():
     file = f"formula: {text}\n"
     file += "".join(f"{name} = {written(a)} to {written(b)}\n" for name, (a, b) in ranges.items())
 
-    code, shown, rest = run(file, lower, upper)
+    code, shown, rest = run_against(file, lower, upper)
     context = (file, lower, upper, code, shown)
     assert shown[0] <= low and high <= shown[1], context
     assert (code == 0) == (lower <= low and high <= upper) == (lower <= shown[0] and shown[1] <= upper), context
@@ -92,7 +78,8 @@ def check_one():
         return "other pass"
 
     # Moving a limit in by a hair leaves the bounds as they were, and has them shown as they are.
-    was_code, was_shown, was_rest = run(file, lower + HAIR * (low == lower), upper - HAIR * (high == upper))
+    moved_in = lower + HAIR * (low == lower), upper - HAIR * (high == upper)
+    was_code, was_shown, was_rest = run_against(file, *moved_in)
     assert was_code != 0 and rest == was_rest, context
     if lower <= was_shown[0] and was_shown[1] <= upper:
         assert shown == was_shown, context

@@ -6,15 +6,12 @@ Those files have no margins or accuracies, since their ends are worked out here 
 Usage: points_alone.py [SEED [COUNT]]
 """
 import collections
-import os
-import random
 import re
-import subprocess
-import sys
 from fractions import Fraction
 
-rng = random.Random(int(sys.argv[1]) if len(sys.argv) > 1 else 1)
-count = int(sys.argv[2]) if len(sys.argv) > 2 else 150
+from helpers import read_arguments, run
+
+rng, count = read_arguments(default_count=150)
 NAMES = ["point", "accuracy", "ppm", "of"]
 FORMULAS = ["point - of", "accuracy + ppm", "of / point", "sqrt(ppm) - point", "of * ppm + of"]
 UNITS = {"%": Fraction(1, 100), " ppm": Fraction(1, 10**6), "ppm": Fraction(1, 10**6)}
@@ -93,11 +90,6 @@ def file_of_its_own(formula, shared, own):
     return text + "".join(f"{name} = {written(ranges[name])}\n" for name in kept)
 
 
-def run(text):
-    done = subprocess.run([os.environ["PROGRAM"]], input=text.encode(), capture_output=True)
-    return done.returncode, done.stdout.decode(), done.stderr.decode()
-
-
 def has_share_of_zero(lines):
     tolerance = lines.get("tolerance: ")
     return tolerance and tolerance.low == 0 and any(name is None for _, name in tolerance.margin.shares)
@@ -110,27 +102,28 @@ def check_one():
     for heading, lines in [("", shared)] + [(f"point: {label}\n", own) for label, own in points.items()]:
         text += heading + "".join(f"{start}{value.text}\n" for start, value in lines.items())
 
-    got = run(text)
+    done = run(text)
     if any(map(has_share_of_zero, [shared, *points.values()])):
-        assert got[:2] == (2, "") and "a share of zero" in got[2], (text, got)
+        assert (done.code, done.stdout) == (2, "") and "a share of zero" in done.stderr, done
         return "mistake"
 
     files = {label: file_of_its_own(formula, shared, own) for label, own in points.items()}
     lacking = [label for label, file in files.items() if file is None]
     if lacking:
-        assert got[:2] == (2, "") and f'"{lacking[0]}"' in got[2], (text, got)
+        assert (done.code, done.stdout) == (2, "") and f'"{lacking[0]}"' in done.stderr, done
         return "mistake"
 
     codes, reports = [], ""
     for label, file in files.items():
-        code, report, error = run(file)
-        codes.append(code)
-        reports += f"\nPoint:      {label}\n{report}"
-        reports += re.sub("^bounds: no verdict: ", "NO VERDICT\nReason:     ", error)
+        alone = run(file)
+        codes.append(alone.code)
+        reports += f"\nPoint:      {label}\n{alone.stdout}"
+        reports += re.sub("^bounds: no verdict: ", "NO VERDICT\nReason:     ", alone.stderr)
 
     code = next(code for code in TITLES if code in codes)
     counts = "{} pass, {} fail, {} too close to call, {} no verdict".format(*map(codes.count, [0, 1, 3, 4]))
-    assert got == (code, f"{TITLES[code]}\nPoints:     {counts}\n{reports}", ""), (text, got, reports)
+    expected = f"{TITLES[code]}\nPoints:     {counts}\n{reports}"
+    assert (done.code, done.stdout, done.stderr) == (code, expected, ""), f"{done}expected:\n{expected}"
     return TITLES[code]
 
 
