@@ -12,7 +12,7 @@ import unicode
 import ./exact { Exact, NumberError, one }
 import ./formula { Formula, Truth }
 import ./interval { Interval }
-import ./margin { Margin, NamedShare, eat_plus_or_minus, read_margin }
+import ./margin { Margin, NamedShare, eat_plus_or_minus, read_margin, read_tolerance_margin }
 import ./notation { Names, check_formula, read_formula, read_name, read_number, token_start }
 import ./verdict { Range }
 
@@ -20,11 +20,18 @@ import ./verdict { Range }
 pub type Given { pub readonly exact: Range, pub readonly floats: Interval }
   claim @floats.encloses(@exact.low, @exact.high)
 
+// Returns none if an end is too large for a float.
+pub fn Given.new(take exact: Range) -> Given? {
+  claim if result is some(given) { identical(given.exact, exact) }
+
+  floats = try Interval.around(exact)
+  Given { exact, floats }
+}
+
 // Narrows the range to its exact middle.
 pub fn Given.pinned(self) -> Given {
   middle = @exact.low.add(@exact.high).multiply(Exact.of_float(0.5))
-  exact = Range { low: middle, high: middle }
-  Given { exact, floats: Interval.around(exact) else panic("both ends are within the floats") }
+  Given.new(Range { low: middle, high: middle }) else panic("both ends are within the floats")
 }
 
 pub fn Given.can_narrow(self) -> Bool { @exact.low != @exact.high }
@@ -39,7 +46,7 @@ fn Given.widened(self, amount: Exact?) -> Given {
 
   margin = amount else fail NumberError.too_fine
   exact = Range { low: @exact.low.subtract(margin), high: @exact.high.add(margin) }
-  Given { exact, floats: Interval.around(exact) else fail NumberError.too_large }
+  Given.new(exact) else fail NumberError.too_large
 }
 
 pub data Measurement { name: Text, range: Given }
@@ -337,7 +344,7 @@ fn Draft.read_line(edit self, index: Size, line: Str) {
 fn Section.read_line(edit self, index: Size, start: Size, name: Str, edit input: Scanner) {
   if name == "tolerance" and input.eat_token(":") {
     if @tolerance is not none { fail input.error_at(start, "there's already a tolerance") }
-    (range, shares) = read_given(edit input, is_tolerance: true)
+    (range, shares) = read_tolerance(edit input)
     @tolerance = Tolerance { line: index, range, shares }
   } else if name == "accuracy" and input.eat_token(":") {
     (measured, margin) = read_accuracy(edit input)
@@ -348,7 +355,7 @@ fn Section.read_line(edit self, index: Size, start: Size, name: Str, edit input:
     @accuracies[measured] = Accuracy { line: index, margin }
   } else if name != "" and input.eat_token("=") {
     if @ranges.has(name) { fail input.error_at(start, "{name} is already given") }
-    @ranges[name] = read_given(edit input, is_tolerance: false).0
+    @ranges[name] = read_measurement(edit input)
   } else {
     fail input.error_at(start, "expected point:, accuracy:, formula:, tolerance: or a name and =")
   }
@@ -360,15 +367,45 @@ const accuracy_expected = "expected an accuracy such as ref +/- 50 ppm + 0.0001"
 fn read_accuracy(edit input: Scanner) -> (Text, Margin) {
   name = read_name(edit input) else fail input.error(accuracy_expected)
   if not eat_plus_or_minus(edit input) { fail input.error(accuracy_expected) }
-  (margin, _) = read_margin(edit input, is_tolerance: false)
+  margin = read_margin(edit input)
   if input.skip_to_token() is not none { fail input.error(accuracy_expected) }
   (name, margin)
 }
 
-// Reads a range that takes up the rest of the line. Only a tolerance has shares left over.
-fn read_given(edit input: Scanner, is_tolerance: Bool) -> (Given, List<NamedShare>) {
+// Reads a range that takes up the rest of the line.
+fn read_measurement(edit input: Scanner) -> Given {
   start = token_start(edit input)
-  (low, high, shares) = read_ends(edit input, is_tolerance)
+  first = read_signed_number(edit input)
+  if not eat_plus_or_minus(edit input) { return read_high_end(edit input, start, first) }
+
+  margin = read_margin(edit input)
+  around_middle(edit input, start, first, margin)
+}
+
+// Reads a range likewise, and the shares of measurements that are still to be added to it.
+fn read_tolerance(edit input: Scanner) -> (Given, List<NamedShare>) {
+  start = token_start(edit input)
+  first = read_signed_number(edit input)
+  if not eat_plus_or_minus(edit input) { return (read_high_end(edit input, start, first), []) }
+
+  (margin, shares) = read_tolerance_margin(edit input, middle: first)
+  (around_middle(edit input, start, first, margin), shares)
+}
+
+// With no "to", the range is one exact number. Here and below, `start` is where the range began.
+fn read_high_end(edit input: Scanner, start: Size, low: Exact) -> Given {
+  high = if input.eat_token("to") { read_signed_number(edit input) } else { low }
+  finish_range(edit input, start, low, high)
+}
+
+fn around_middle(edit input: Scanner, start: Size, middle: Exact, margin: Margin) -> Given {
+  end = input.text_since(0).trim_end().size
+  amount = margin.amount(middle.abs()) else fail input.error_at(end, NumberError.too_fine.message)
+  finish_range(edit input, start, middle.subtract(amount), middle.add(amount))
+}
+
+// Fails unless the line is over, and these ends make a range that floats can hold.
+fn finish_range(edit input: Scanner, start: Size, take low: Exact, take high: Exact) -> Given {
   if input.skip_to_token() is not none {
     fail input.error("expected a range such as 9.9 to 10.1, 10 +/- 0.1 or 10 +/- 1%")
   }
@@ -377,30 +414,7 @@ fn read_given(edit input: Scanner, is_tolerance: Bool) -> (Given, List<NamedShar
     fail input.error_at(start, "the low value is above the high one")
   }
 
-  exact = Range { low, high }
-  floats = Interval.around(exact) else fail input.error_at(start, NumberError.too_large.message)
-  (Given { exact, floats }, shares)
-}
-
-const share_of_zero =
-  `this is a share of zero, so it adds nothing: give it its own "of NAME", as in 0.1% of ref`
-
-fn read_ends(edit input: Scanner, is_tolerance: Bool) -> (Exact, Exact, List<NamedShare>) {
-  first = read_signed_number(edit input)
-  if input.eat_token("to") { return (first, read_signed_number(edit input), []) }
-  if not eat_plus_or_minus(edit input) { return (first, first, []) }
-
-  (margin, shares) = read_margin(edit input, is_tolerance)
-
-  // If there's more on the line, that's the mistake to name, since it may be a misspelt "of".
-  is_whole_line = input.skip_to_token() is none
-  if is_tolerance and is_whole_line and first == Exact.zero() and margin.first_share is some(at) {
-    fail input.error_at(at, share_of_zero)
-  }
-
-  end = input.text_since(0).trim_end().size
-  amount = margin.amount(first.abs()) else fail input.error_at(end, NumberError.too_fine.message)
-  (first.subtract(amount), first.add(amount), shares)
+  Given.new(Range { low, high }) else fail input.error_at(start, NumberError.too_large.message)
 }
 
 fn read_signed_number(edit input: Scanner) -> Exact {

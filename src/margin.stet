@@ -7,7 +7,6 @@ import ./verdict { Range }
 pub data Margin {
   fixed: Exact = Exact.zero(),  // the sum of the plain numbers
   ppm: Exact = Exact.zero(),    // the sum of the shares that have no "of", in parts per million
-  first_share: Size? = none,    // where the first of those starts in its line
 }
 
 // A term such as 0.1% of ref. It's kept apart, since it has to wait for that measurement.
@@ -45,40 +44,63 @@ pub fn eat_plus_or_minus(edit input: Scanner) -> Bool {
   input.eat_token("+/-") or input.eat_token("±")
 }
 
-pub fn read_margin(edit input: Scanner, is_tolerance: Bool) -> (Margin, List<NamedShare>) {
-  var margin = Margin {}, shares = List<NamedShare>()
+// Reads the margin of a measurement or an accuracy.
+pub fn read_margin(edit input: Scanner) -> Margin {
+  var margin = Margin {}
   loop {
-    start = token_start(edit input)
-    number = read_number(edit input)
-    if read_unit(edit input) is some(ppm_each) {
-      ppm = number.times(ppm_each)
-      match read_of(edit input, is_tolerance) {
-        some(name) => shares.push(NamedShare { ppm, name })
-        none => {
-          margin.ppm = margin.ppm.add(ppm)
-          margin.first_share = margin.first_share else start
-        }
-      }
-    } else {
-      margin.fixed = margin.fixed.add(number)
+    term = read_term(edit input)
+    after_term = token_start(edit input)
+    if term is :share(_) and eat_word(edit input, "of") {
+      fail input.error_at(after_term, "only a tolerance can have a share of a measurement")
     }
 
-    if not input.eat_token("+") { return (margin, shares) }
+    margin.add(term)
+    if not input.eat_token("+") { return margin }
   }
 }
 
-// Reads % or ppm, and returns how many parts per million that is.
-fn read_unit(edit input: Scanner) -> Int? {
-  if input.eat_token("%") { ppm_in_percent } else if eat_word(edit input, "ppm") { 1 } else { none }
-}
+const share_of_zero =
+  `this is a share of zero, so it adds nothing: give it its own "of NAME", as in 0.1% of ref`
 
-// Reads "of NAME" if that's next, and returns the name.
-fn read_of(edit input: Scanner, is_tolerance: Bool) -> Text? {
-  start = token_start(edit input)
-  if not eat_word(edit input, "of") { return none }
-  if not is_tolerance {
-    fail input.error_at(start, "only a tolerance can have a share of a measurement")
+// Reads the margin around a tolerance's middle, and its shares of measurements. Any other share is
+// of that middle, so it's a mistake if the middle is zero.
+pub fn read_tolerance_margin(edit input: Scanner, middle: Exact) -> (Margin, List<NamedShare>) {
+  var margin = Margin {}, shares = List<NamedShare>(), first_share_of_middle: Size? = none
+  loop {
+    start = token_start(edit input)
+    term = read_term(edit input)
+    if term is :share(ppm) and eat_word(edit input, "of") {
+      name = read_name(edit input) else fail input.error("expected a measurement's name")
+      shares.push(NamedShare { ppm, name })
+    } else {
+      margin.add(term)
+      if term is :share(_) and first_share_of_middle is none { first_share_of_middle = start }
+    }
+
+    if not input.eat_token("+") { break }
   }
 
-  read_name(edit input) else fail input.error("expected a measurement's name")
+  // If there's more on the line, that's the mistake to name, since it may be a misspelt "of".
+  is_whole_line = input.skip_to_token() is none
+  if is_whole_line and middle == Exact.zero() and first_share_of_middle is some(start) {
+    fail input.error_at(start, share_of_zero)
+  }
+
+  (margin, shares)
+}
+
+// A number and its unit, without any "of NAME" after them.
+type Term = fixed(Exact) | share(ppm: Exact)
+
+fn read_term(edit input: Scanner) -> Term {
+  number = read_number(edit input)
+  if input.eat_token("%") { return :share(number.times(ppm_in_percent)) }
+  if eat_word(edit input, "ppm") { :share(number) } else { :fixed(number) }
+}
+
+fn Margin.add(edit self, term: Term) {
+  match term {
+    :fixed(number) => @fixed = @fixed.add(number)
+    :share(ppm) => @ppm = @ppm.add(ppm)
+  }
 }
