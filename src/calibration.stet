@@ -1,19 +1,9 @@
-// Reads a calibration file, whose lines may come in any order:
-//
-//     formula: volts / amps
-//     tolerance: 100 +/- 0.5%
-//     volts = 9.998 to 10.002
-//     amps = 0.1 +/- 0.00005  # a comment
-//     accuracy: volts +/- 50 ppm + 0.0001
-//
-// A line such as "point: 10 V" begins a test point, whose own lines replace those above the first.
-import scan { ParseError, Scanner }
-import unicode
+// A calibration, and how a file's lines are put together into one for each point.
 import ./exact { Exact, NumberError, one }
 import ./formula { Formula, Truth }
 import ./interval { Interval }
-import ./margin { Margin, NamedShare, eat_plus_or_minus, read_margin, read_tolerance_margin }
-import ./notation { Names, check_formula, read_formula, read_name, read_number, token_start }
+import ./lines { Accuracy, Draft, DraftPoint, Mistake, Ranges, Section, Tolerance, read_lines }
+import ./margin { NamedShare }
 import ./verdict { Range }
 
 // A range as it was typed, and the floats around it.
@@ -95,24 +85,6 @@ pub fn Calibration.as_typed(self, point: [F64]) -> List<Exact> {
   List.filled_by(point.size, i => @measurements[i].range.exact.nearest(Exact.of_float(point[i])))
 }
 
-// A mistake in the file, with its place if it has one.
-pub data Mistake { message: Text }
-
-fn Mistake.on_line(index: Size, error: ParseError) -> Mistake {
-  Mistake { message: "line {index + 1}, column {error.column}: {error.message}" }
-}
-
-// A mistake that only shows once the line is put together with others.
-fn Mistake.about_line(index: Size, message: Str) -> Mistake {
-  Mistake { message: "line {index + 1}: {message}" }
-}
-
-// Each measurement's range by its name, in the order of the file.
-type Ranges = Map<Text, Given>
-
-// A tolerance's line. Its shares of measurements are still to be added to its range.
-data Tolerance { line: Size, range: Given, shares: List<NamedShare> }
-
 // Whether the limits are further out than the range by exactly the sum of these shares.
 spec fn adds_shares(range: Range, shares: [NamedShare], ranges: Ranges, limits: Range) -> Bool {
   added = limits.high.value() - range.high.value()
@@ -123,36 +95,36 @@ spec fn adds_shares(range: Range, shares: [NamedShare], ranges: Ranges, limits: 
     })
 }
 
-fn Tolerance.limits(self, ranges: Ranges) -> Given {
-  claim if succeeds { adds_shares(@range.exact, @shares, ranges, result.exact) }
+fn limits_of(tolerance: Tolerance, ranges: Ranges) -> Given {
+  claim if succeeds {
+    adds_shares(tolerance.range.exact, tolerance.shares, ranges, result.exact)
+  }
 
-  var limits = @range
-  for share in @shares {
-    named = ranges.get(share.name) else fail missing(@line, share.name)
+  var limits = tolerance.range
+  for share in tolerance.shares {
+    named = ranges.get(share.name) else fail missing(tolerance.line, share.name)
     limits = limits.widened(share.amount(named.exact)) catch problem {
-      fail Mistake.about_line(@line, problem.message)
+      fail Mistake.about_line(tolerance.line, problem.message)
     }
   }
 
   limits
 }
 
-data Accuracy { line: Size, margin: Margin }
-
 // Whether both ends have moved out by exactly the margin, with its shares of the larger end.
-spec fn Accuracy.widens(self, typed: Range, wide: Range) -> Bool {
+spec fn widens(accuracy: Accuracy, typed: Range, wide: Range) -> Bool {
   opaque
 
   added = wide.high.value() - typed.high.value()
   size = max(typed.low.value().abs(), typed.high.value().abs())
-  typed.low.value() - wide.low.value() == added and @margin.comes_to(added, size)
+  typed.low.value() - wide.low.value() == added and accuracy.margin.comes_to(added, size)
 }
 
-fn Accuracy.applied_to(self, typed: Given) -> Given {
-  claim if succeeds { @widens(typed.exact, result.exact) }
+fn widened_by(accuracy: Accuracy, typed: Given) -> Given {
+  claim if succeeds { widens(accuracy, typed.exact, result.exact) }
 
-  typed.widened(@margin.amount(typed.exact.magnitude())) catch problem {
-    fail Mistake.about_line(@line, problem.message)
+  typed.widened(accuracy.margin.amount(typed.exact.magnitude())) catch problem {
+    fail Mistake.about_line(accuracy.line, problem.message)
   }
 }
 
@@ -163,7 +135,7 @@ fn with_accuracies(typed: Ranges, accuracies: Map<Text, Accuracy>) -> Ranges {
       if accuracies.get(name) is some(accuracy) {
         typed.get(name) is some(narrow)
           and result.get(name) is some(wide)
-          and accuracy.widens(narrow.exact, wide.exact)
+          and widens(accuracy, narrow.exact, wide.exact)
       } else {
         identical(result.get(name), typed.get(name))
       }
@@ -172,7 +144,7 @@ fn with_accuracies(typed: Ranges, accuracies: Map<Text, Accuracy>) -> Ranges {
 
   var ranges = copy typed
   for name, accuracy in accuracies {
-    ranges[name] = accuracy.applied_to(typed.get(name) else fail missing(accuracy.line, name))
+    ranges[name] = widened_by(accuracy, typed.get(name) else fail missing(accuracy.line, name))
   }
 
   ranges
@@ -182,27 +154,21 @@ fn missing(line: Size, name: Str) -> Mistake {
   Mistake.about_line(line, "no measurement is named {name}")
 }
 
-// The shared lines, or a point's own.
-type Section {
-  tolerance: Tolerance? = none,
-  ranges: Ranges = Map(),
-  accuracies: Map<Text, Accuracy> = Map(),
-}
-
-fn Section.replaced_by(self, own: Section) -> Section {
+// A point's own lines replace the shared ones.
+fn merged(common: Section, own: Section) -> Section {
   Section {
-    tolerance: own.tolerance else @tolerance,
-    ranges: overlaid(@ranges, own.ranges),
-    accuracies: overlaid(@accuracies, own.accuracies),
+    tolerance: own.tolerance else common.tolerance,
+    ranges: overlaid(common.ranges, own.ranges),
+    accuracies: overlaid(common.accuracies, own.accuracies),
   }
 }
 
-// Whether a calibration that was made with these lines uses any of them.
-fn Section.bears_on(self, calibration: Calibration) -> Bool {
-  if @tolerance is not none { return true }
+// Whether a calibration that was made with the section's lines uses any of them.
+fn bears_on(section: Section, calibration: Calibration) -> Bool {
+  if section.tolerance is not none { return true }
   unused = Set.of(calibration.unused_names)
-  @ranges.any((name, _) => not unused.has(name))
-    or @accuracies.any((name, _) => not unused.has(name))
+  section.ranges.any((name, _) => not unused.has(name))
+    or section.accuracies.any((name, _) => not unused.has(name))
 }
 
 // An entry that's replaced keeps its place in the order.
@@ -211,46 +177,30 @@ fn overlaid<T: Copy>(common: Map<Text, T>, own: Map<Text, T>) -> Map<Text, T> {
     identical(result.get(name), own.get(name) else common.get(name))
   }
 
-  var merged = copy common
-  for name, value in own { merged[name] = value }
-  merged
-}
-
-type DraftPoint { label: Text, line: Size, own: Section = Section {} }
-
-// What the lines have given so far. The formula is left unread until every name is known.
-type Draft {
-  formula: (Size, Scanner)? = none,
-  common: Section = Section {},
-  points: List<DraftPoint> = [],
-  labels: Set<Text> = Set(),
+  var both = copy common
+  for name, value in own { both[name] = value }
+  both
 }
 
 pub fn parse(text: Str) -> Plan {
-  // A lone carriage return ends a line too, which `lines` doesn't allow for.
-  with_line_feeds = text.replace("\r\n", "\n").replace("\r", "\n")
-
-  var draft = Draft {}
-  for index, line in with_line_feeds.trim_prefix("\u{feff}").lines() {
-    draft.read_line(index, line) catch e { fail Mistake.on_line(index, e) }
+  draft = read_lines(text)
+  if draft.points.is_empty() {
+    return Plan { single: calibration_from(draft, draft.common) }
   }
 
-  if draft.points.is_empty() { return Plan { single: draft.calibration(draft.common) } }
-
   // A formula that's malformed isn't the fault of any one point.
-  (index, input) = draft.formula_line()
-  check_formula(input) catch e { fail Mistake.on_line(index, e) }
-  Plan { points: draft.points.map(point => draft.test_point(point)) }
+  draft.check_formula()
+  Plan { points: draft.points.map(point => test_point(draft, point)) }
 }
 
-fn Draft.test_point(self, point: DraftPoint) -> TestPoint {
-  calibration = @calibration(@common.replaced_by(point.own)) catch mistake {
+fn test_point(draft: Draft, point: DraftPoint) -> TestPoint {
+  calibration = calibration_from(draft, merged(draft.common, point.own)) catch mistake {
     fail Mistake {
       message: "{mistake.message} (for the point \"{point.label}\" on line {point.line + 1})",
     }
   }
 
-  if not point.own.bears_on(calibration) {
+  if not bears_on(point.own, calibration) {
     fail Mistake.about_line(
       point.line,
       "the point \"{point.label}\" needs its own tolerance, or its own measurement or accuracy for "
@@ -261,7 +211,7 @@ fn Draft.test_point(self, point: DraftPoint) -> TestPoint {
   TestPoint { label: point.label, calibration }
 }
 
-fn Draft.calibration(self, section: Section) -> Calibration {
+fn calibration_from(draft: Draft, section: Section) -> Calibration {
   // What's assessed has this section's accuracies, and all of its tolerance's shares.
   claim if succeeds {
     any with_accuracies(typed, accuracies) returned ranges {
@@ -275,7 +225,7 @@ fn Draft.calibration(self, section: Section) -> Calibration {
     }
   }
 
-  uses = @parsed_formula(section.ranges.keys()).census().uses
+  uses = draft.parsed_formula(section.ranges.keys()).census().uses
   tolerance = section.tolerance else fail Mistake { message: "there's no tolerance: line" }
   ranges = with_accuracies(section.ranges, section.accuracies)
   tolerance_names = Set.of(tolerance.shares.map(share => share.name))
@@ -294,131 +244,6 @@ fn Draft.calibration(self, section: Section) -> Calibration {
     }
   }
 
-  formula = @parsed_formula(measurements.map(measurement => measurement.name))
-  Calibration { formula, tolerance: tolerance.limits(ranges), measurements, unused_names }
-}
-
-fn Draft.formula_line(self) -> (Size, Scanner) {
-  @formula else fail Mistake { message: "there's no formula: line" }
-}
-
-// The formula refers to each measurement by its position in `listed`.
-fn Draft.parsed_formula(self, listed: [Text]) -> Formula {
-  (index, unread) = @formula_line()
-  var input = copy unread, names: Names = Map()
-  for position, name in listed { names[name] = position }
-  read_formula(edit input, names) catch e { fail Mistake.on_line(index, e) }
-}
-
-fn Draft.read_line(edit self, index: Size, line: Str) {
-  from line
-
-  var input = scan.new(line.cut('#').0)
-  start = token_start(edit input)
-  if input.is_at_end() { return }
-
-  name = read_name(edit input) else ""
-  if name == "formula" and input.eat_token(":") {
-    if not @points.is_empty() {
-      fail input.error_at(start, "a formula can't be inside a point")
-    }
-
-    if @formula is not none { fail input.error_at(start, "there's already a formula") }
-    @formula = (index, input)
-  } else if name == "point" and input.eat_token(":") {
-    label = unicode.trim(input.rest)
-    if label.is_empty() { fail input.error("expected the point's label") }
-    if @labels.has(label) {
-      fail input.error_at(start, "there's already a point \"{label}\"")
-    }
-
-    @labels.add(label)
-    @points.push(DraftPoint { label, line: index })
-  } else {
-    edit section = if @points.is_empty() { @common } else { @points[@points.size - 1].own }
-    section.read_line(index, start, name, edit input)
-  }
-}
-
-// Reads the rest of a line that has `name` at `start`.
-fn Section.read_line(edit self, index: Size, start: Size, name: Str, edit input: Scanner) {
-  if name == "tolerance" and input.eat_token(":") {
-    if @tolerance is not none { fail input.error_at(start, "there's already a tolerance") }
-    (range, shares) = read_tolerance(edit input)
-    @tolerance = Tolerance { line: index, range, shares }
-  } else if name == "accuracy" and input.eat_token(":") {
-    (measured, margin) = read_accuracy(edit input)
-    if @accuracies.has(measured) {
-      fail input.error_at(start, "there's already an accuracy for {measured}")
-    }
-
-    @accuracies[measured] = Accuracy { line: index, margin }
-  } else if name != "" and input.eat_token("=") {
-    if @ranges.has(name) { fail input.error_at(start, "{name} is already given") }
-    @ranges[name] = read_measurement(edit input)
-  } else {
-    fail input.error_at(start, "expected point:, accuracy:, formula:, tolerance: or a name and =")
-  }
-}
-
-const accuracy_expected = "expected an accuracy such as ref +/- 50 ppm + 0.0001"
-
-// Reads a measurement's name and a margin, which take up the rest of the line.
-fn read_accuracy(edit input: Scanner) -> (Text, Margin) {
-  name = read_name(edit input) else fail input.error(accuracy_expected)
-  if not eat_plus_or_minus(edit input) { fail input.error(accuracy_expected) }
-  margin = read_margin(edit input)
-  if input.skip_to_token() is not none { fail input.error(accuracy_expected) }
-  (name, margin)
-}
-
-// Reads a range that takes up the rest of the line.
-fn read_measurement(edit input: Scanner) -> Given {
-  start = token_start(edit input)
-  first = read_signed_number(edit input)
-  if not eat_plus_or_minus(edit input) { return read_high_end(edit input, start, first) }
-
-  margin = read_margin(edit input)
-  around_middle(edit input, start, first, margin)
-}
-
-// Reads a range likewise, and the shares of measurements that are still to be added to it.
-fn read_tolerance(edit input: Scanner) -> (Given, List<NamedShare>) {
-  start = token_start(edit input)
-  first = read_signed_number(edit input)
-  if not eat_plus_or_minus(edit input) { return (read_high_end(edit input, start, first), []) }
-
-  (margin, shares) = read_tolerance_margin(edit input, middle: first)
-  (around_middle(edit input, start, first, margin), shares)
-}
-
-// With no "to", the range is one exact number. Here and below, `start` is where the range began.
-fn read_high_end(edit input: Scanner, start: Size, low: Exact) -> Given {
-  high = if input.eat_token("to") { read_signed_number(edit input) } else { low }
-  finish_range(edit input, start, low, high)
-}
-
-fn around_middle(edit input: Scanner, start: Size, middle: Exact, margin: Margin) -> Given {
-  end = input.text_since(0).trim_end().size
-  amount = margin.amount(middle.abs()) else fail input.error_at(end, NumberError.too_fine.message)
-  finish_range(edit input, start, middle.subtract(amount), middle.add(amount))
-}
-
-// Fails unless the line is over, and these ends make a range that floats can hold.
-fn finish_range(edit input: Scanner, start: Size, take low: Exact, take high: Exact) -> Given {
-  if input.skip_to_token() is not none {
-    fail input.error("expected a range such as 9.9 to 10.1, 10 +/- 0.1 or 10 +/- 1%")
-  }
-
-  if not low.is_at_most(high) {
-    fail input.error_at(start, "the low value is above the high one")
-  }
-
-  Given.new(Range { low, high }) else fail input.error_at(start, NumberError.too_large.message)
-}
-
-fn read_signed_number(edit input: Scanner) -> Exact {
-  if input.eat_token("-") { return read_number(edit input).negate() }
-  _ = input.eat_token("+")
-  read_number(edit input)
+  formula = draft.parsed_formula(measurements.map(measurement => measurement.name))
+  Calibration { formula, tolerance: limits_of(tolerance, ranges), measurements, unused_names }
 }

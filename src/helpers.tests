@@ -16,3 +16,9 @@ pub fn formula_in(text: Str) -> Formula {
 pub fn calibration_in(text: Str) -> Calibration {
   calibration.parse(text).single else panic("the file has points")
 }
+
+// The message about a file's first mistake, or "accepted".
+pub fn complaint(text: Str) -> Text {
+  _ = calibration.parse(text) catch mistake { return mistake.message }
+  "accepted"
+}
