@@ -3,6 +3,7 @@ import ./calibration { Calibration }
 import ./formula { Formula }
 import ./interval { Interval }
 import ./notation
+import ./plan
 
 pub fn interval(low: F64, high: F64) -> Interval { Interval { low, high } }
 
@@ -14,11 +15,11 @@ pub fn formula_in(text: Str) -> Formula {
 
 // Reads a file that has no points.
 pub fn calibration_in(text: Str) -> Calibration {
-  calibration.parse(text).single else panic("the file has points")
+  plan.parse(text).single else panic("the file has points")
 }
 
 // The message about a file's first mistake, or "accepted".
 pub fn complaint(text: Str) -> Text {
-  _ = calibration.parse(text) catch mistake { return mistake.message }
+  _ = plan.parse(text) catch mistake { return mistake.message }
   "accepted"
 }

@@ -1,5 +1,6 @@
-import ./calibration { TestPoint, parse }
+import ./calibration { TestPoint }
 import ./helpers { calibration_in, complaint, interval }
+import ./plan { parse }
 
 test "a file may have comments, blank lines and any order" {
   calibration = calibration_in(

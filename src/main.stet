@@ -5,9 +5,10 @@ import cli
 import io
 import system
 import ./assessment { assess }
-import ./calibration { Calibration, Plan, TestPoint }
+import ./calibration { Calibration, TestPoint }
 import ./formula { Undefined }
 import ./outcome { outcome_of, unsettled }
+import ./plan { Plan, parse }
 import ./points { Summary, assess_points }
 import ./verdict { Range, Verdict }
 
@@ -38,7 +39,7 @@ fn read_plan(file: cli.File?) -> Plan {
   }
 
   // Anything that isn't UTF-8 is harmless in a comment or a label, and a mistake anywhere else.
-  calibration.parse(bytes.utf8_lossy()) catch mistake {
+  parse(bytes.utf8_lossy()) catch mistake {
     fail Stop { exit_code: bad_input_or_output, message: mistake.message }
   }
 }
@@ -132,19 +133,19 @@ fn main() -> u8 {
   // Apart from --help, all that it prints is one report, on the file that it read.
   claim never uses Stdout except [io.write_stdout, cli.read, cli.report]
   claim never uses io.write_stdout except [run_single, run_points]
-  claim calibration.parse.calls.size <= 1, io.write_stdout.calls.size <= 1
+  claim parse.calls.size <= 1, io.write_stdout.calls.size <= 1
   claim run_single.calls.size + run_points.calls.size <= 1
   claim before run_single(_) {
-    any calibration.parse returned plan { plan.points.is_empty() }
+    any parse returned plan { plan.points.is_empty() }
   }
 
   claim before assess_points(given) {
-    any calibration.parse returned plan { given.size > 0 and identical(given, plan.points) }
+    any parse returned plan { given.size > 0 and identical(given, plan.points) }
   }
 
   claim if run_points never called { assess.calls.size <= 1 }
   claim before assess(given) {
-    any calibration.parse returned plan {
+    any parse returned plan {
       if plan.single is some(read) { identical(given, read) }
     }
   }
