@@ -7,10 +7,10 @@ import ./exact { Exact }
 import ./formula { Formula }
 import ./interval { Interval }
 import ./peak { Point, blur_at, highest_point }
+import ./range { Range }
 import ./rounding { BadPair, has_refused_a_pair }
 import ./samples { checked_sample }
 import ./search { Bounds }
-import ./verdict { Range }
 
 // `gain` is the share of the result's range that would go if the measurement were known exactly.
 pub data Advice { name: Text, gain: F64 }

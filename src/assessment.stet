@@ -6,10 +6,11 @@ import ./exact { Exact, float_units }
 import ./formula { Truth, Undefined, is_inside }
 import ./fraction
 import ./interval { Interval }
+import ./range { Range }
 import ./rounding { BadPair, Overflow, has_rounded_outward }
 import ./samples { check_samples }
 import ./search { Bounds, tighten }
-import ./verdict { Range, Verdict, judge, shortened, shortened_to_pass }
+import ./verdict { Verdict, judge, shortened, shortened_to_pass }
 
 pub type Assessment {
   pub readonly range: Range,

@@ -1,5 +1,5 @@
 // The interval rules in exact fractions. They round nothing, so if each measurement appears once,
-// they give the very ends of the result.
+// they give the very ends of the result. range.stet compares a Bracket with the other ranges.
 import ./fraction { Ends, Fraction }
 import ./interval { Exponent }
 import ./ratio { Ratio }

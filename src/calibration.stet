@@ -3,7 +3,7 @@
 import ./exact { Exact, NumberError }
 import ./formula { Formula, Truth }
 import ./interval { Interval }
-import ./verdict { Range }
+import ./range { Range }
 
 // A range as it was typed, and the floats around it.
 pub type Given { pub readonly exact: Range, pub readonly floats: Interval }

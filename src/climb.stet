@@ -3,8 +3,8 @@
 import ./calibration { Calibration }
 import ./exact { Exact }
 import ./extremes { Side }
+import ./range { Range }
 import ./samples { checked_sample, exact_step_cost }
-import ./verdict { Range }
 
 // Enough to come within 0.1% of the foot of a square root, which is the steepest that there is.
 const halvings = 24

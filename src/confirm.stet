@@ -7,11 +7,11 @@ import ./formula { Formula }
 import ./interval { Interval }
 import ./peak { Point }
 import ./pieces { Inputs, with_input }
+import ./range { Range }
 import ./rules { Rules }
 import ./samples { checked_sample, exact_step_cost }
 import ./slopes { has_root_near_zero, safe_range, safe_slopes }
 import ./span { Span }
-import ./verdict { Range }
 
 // Returns true only if no result is beyond the limit on this side. It always takes one look at the
 // whole of the ranges, and takes no more once it has spent `work` steps of the formula.

@@ -4,7 +4,7 @@ import ./calibration { Calibration }
 import ./exact { Exact }
 import ./fraction { Fraction }
 import ./formula { Formula, Truth }
-import ./verdict { Range }
+import ./range { Range }
 
 // Multiplying two numbers counts as the product of their sizes in bits. This is about a second's
 // work, and is the same on every machine.

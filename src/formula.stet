@@ -2,8 +2,8 @@
 import ./exact { Exact, is_near_zero }
 import ./fraction { Fraction }
 import ./interval { Exponent, Interval, Places, float_power }
+import ./range { Range }
 import ./rounding { BadPair, has_refused_a_pair, has_rounded_outward }
-import ./verdict { Range }
 
 pub type Formula =
   | number(Number)

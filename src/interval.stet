@@ -1,13 +1,14 @@
 // The interval rules. Each gives a range that holds the operation's exact result for any operands
 // in the given ranges. Each has a claim about that true result, which relies on the C code, and one
-// about the result in ordinary floats, which holds whatever the C code returns.
+// about the result in ordinary floats, which holds whatever the C code returns. range.stet says how
+// an Interval differs from the other kinds of range.
 part proofs/interval
 
 import big
 import ./exact { Exact, float_fraction, float_units, is_near_zero, of_units }
 import ./fraction { Ends, Fraction }
+import ./range { Range }
 import ./rounding { BadPair, Pair, has_refused_a_pair, has_rounded_outward }
-import ./verdict { Range }
 
 pub data Interval { low: F64, high: F64 } where low.is_finite() and high.is_finite() and low <= high
 

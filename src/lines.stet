@@ -15,7 +15,7 @@ import ./exact { Exact, NumberError }
 import ./formula { Formula }
 import ./margin { Margin, NamedShare, eat_plus_or_minus, read_margin, read_tolerance_margin }
 import ./notation { Names, check_formula, read_formula, read_name, read_number, token_start }
-import ./verdict { Range }
+import ./range { Range }
 
 // A mistake in the file, with its place if it has one.
 pub data Mistake { message: Text }

@@ -10,7 +10,8 @@ import ./formula { Undefined }
 import ./outcome { outcome_of, unsettled }
 import ./plan { Plan, parse }
 import ./points { Summary, assess_points }
-import ./verdict { Range, Verdict }
+import ./range { Range }
+import ./verdict { Verdict }
 
 // Bounds a calibration's result. Exits with 0 for a pass, 1 for a fail and 3 if it's too close to
 // call.

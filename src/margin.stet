@@ -2,7 +2,7 @@
 import scan { Scanner }
 import ./exact { Exact, one }
 import ./notation { eat_word, read_name, read_number, token_start }
-import ./verdict { Range }
+import ./range { Range }
 
 pub data Margin {
   fixed: Exact = Exact.zero(),  // the sum of the plain numbers

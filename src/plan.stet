@@ -4,7 +4,7 @@ import ./calibration { Calibration, Given, Measurement, TestPoint }
 import ./exact { one }
 import ./lines { Accuracy, Draft, DraftPoint, Mistake, Ranges, Section, Tolerance, read_lines }
 import ./margin { NamedShare }
-import ./verdict { Range }
+import ./range { Range }
 
 // What a file asks for. Each point is a whole calibration, with nothing left of how it was shared.
 // As a variant, this stalls the proof of any claim about the calls of `parse`.

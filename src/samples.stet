@@ -7,7 +7,7 @@ import ./calibration { Calibration }
 import ./exact { Exact }
 import ./formula { Formula }
 import ./interval { Exponent }
-import ./verdict { Range }
+import ./range { Range }
 
 const sample_count = 128
 

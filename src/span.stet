@@ -1,6 +1,7 @@
 // Rough interval rules, for steering a search. They round to the nearest float, so they can't be
 // trusted with a bound. But they're far quicker than a call to the C code, and they never fail,
-// since an end may be infinite, as the slope of a square root is at zero.
+// since an end may be infinite, as the slope of a square root is at zero. range.stet compares a
+// Span with the other kinds of range.
 import ./interval { Exponent, Interval }
 
 pub data Span { low: F64, high: F64 }
