@@ -2,7 +2,7 @@
 // bounds or the verdict.
 import ./calibration { Calibration }
 import ./climb { furthest_result }
-import ./confirm { never_passes }
+import ./confirm { never_goes_beyond }
 import ./exact { Exact }
 import ./formula { Formula }
 import ./interval { Interval }
@@ -102,15 +102,15 @@ fn first_best(gains: [F64], noise: F64) -> Size? {
 // If that's too much for floats to steer the searches by, it `is_coarse`.
 type Width { found: Range, blur: F64, is_coarse: Bool, spare_work: Size }
 
-fn Width.size(self) -> Exact { @found.size() }
+fn Width.size(self) -> Exact { @found.width() }
 
 // Whether the calibration's true width is confirmed to be no more than `widest`.
 fn Width.is_surely_within(self, widest: Exact, calibration: Calibration, bounds: Bounds) -> Bool {
   if not calibration.measurements.any(measurement => measurement.range.can_narrow()) { return true }
   limits = bounds.range.to_range()
   leeway = widest.subtract(@size()).multiply(Exact.of_float(0.5))
-  never_passes(calibration, limits, :upper, @found.high.add(leeway), @spare_work / 2)
-    and never_passes(calibration, limits, :lower, @found.low.subtract(leeway), @spare_work / 2)
+  never_goes_beyond(calibration, limits, :upper, @found.high.add(leeway), @spare_work / 2)
+    and never_goes_beyond(calibration, limits, :lower, @found.low.subtract(leeway), @spare_work / 2)
 }
 
 // Whether it's confirmed that no more than a share of the true width goes, if this much remains.
@@ -147,7 +147,7 @@ fn width(calibration: Calibration, bounds: Bounds, work: Size, is_coarse: Bool? 
     checked_sample(calibration, bottom, limits),
   )
 
-  if not (is_coarse else (blur > most_noise * rough_size(found.size()))) {
+  if not (is_coarse else (blur > most_noise * rough_size(found.width()))) {
     return Width { found, blur, is_coarse: false, spare_work }
   }
 

@@ -1,8 +1,8 @@
 // Takes a calibration to its verdict.
 import ./advice { Advice, Retake, worth_retaking }
 import ./calibration { Calibration }
-import ./ends { exact_range }
 import ./exact { Exact, float_units }
+import ./exact_range { exact_range }
 import ./formula { Truth, Undefined, is_inside }
 import ./fraction
 import ./interval { Interval }

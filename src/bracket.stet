@@ -12,7 +12,7 @@ pub spec fn Bracket.ends(self) -> Ends { Ends { low: @low.fraction(), high: @hig
 pub spec fn Bracket.holds(self, x: Fraction) -> Bool { @ends().holds(x) }
 
 // How many bits the longer end takes.
-pub fn Bracket.size(self) -> Int { max(@low.size(), @high.size()) }
+pub fn Bracket.bit_count(self) -> Int { max(@low.bit_count(), @high.bit_count()) }
 
 pub fn Bracket.has_zero(self) -> Bool { @low.sign() <= 0 and @high.sign() >= 0 }
 

@@ -15,7 +15,7 @@ import ./span { Span }
 
 // Returns true only if no result is beyond the limit on this side. It always takes one look at the
 // whole of the ranges, and takes no more once it has spent `work` steps of the formula.
-pub fn never_passes(
+pub fn never_goes_beyond(
   calibration: Calibration,
   bounds: Range,
   side: Side,
@@ -30,7 +30,7 @@ pub fn never_passes(
 
   // A limit that's too large for a float is beyond the bounds.
   float_ceiling = ceiling.float_below() else return true
-  ranges = calibration.measurements.map(measurement => Ends.of(measurement.range))
+  ranges = calibration.measurements.map(measurement => EndFloats.of(measurement.range))
   steps = formula.census().steps + ranges.size
 
   var waiting: List<Inputs> = [calibration.inputs()], spent = 0
@@ -76,11 +76,11 @@ fn outward(side: Side, take number: Exact) -> Exact {
 }
 
 // The floats around each end of a typed range.
-type Ends { low: Interval, high: Interval, can_narrow: Bool }
+type EndFloats { low: Interval, high: Interval, can_narrow: Bool }
 
-fn Ends.of(given: Given) -> Ends {
+fn EndFloats.of(given: Given) -> EndFloats {
   (low, high) = (given.exact.low, given.exact.high)
-  Ends {
+  EndFloats {
     low: Interval.around(Range { low, high: low }) else panic("it's within the floats"),
     high: Interval.around(Range { low: high, high }) else panic("it's within the floats"),
     can_narrow: given.can_narrow(),
@@ -91,7 +91,7 @@ fn Ends.of(given: Given) -> Ends {
 // the one at `point`, even once that's moved inside the typed ranges.
 type Summit { inputs: Inputs, point: Point, rise: F64, next_split: Size? }
 
-fn Summit.of(formula: Formula, take inputs: Inputs, ranges: [Ends]) -> Summit {
+fn Summit.of(formula: Formula, take inputs: Inputs, ranges: [EndFloats]) -> Summit {
   var point = inputs.map(input => input.pinned().low), rises = Map<Size, Span>()
   for index, slope in safe_slopes(formula, inputs) {
     Interval { low, high } = inputs[index]

@@ -19,9 +19,9 @@ fn confirms(
   y: Str = "0 to 1",
   work: Size = 100_000,
 ) -> Bool {
-  upper = never_passes(read(formula, x, y), wide_bounds(), :upper, number(limit), work)
+  upper = never_goes_beyond(read(formula, x, y), wide_bounds(), :upper, number(limit), work)
   negative = read("-({formula})", x, y)
-  expect never_passes(negative, wide_bounds(), :lower, number(limit).negate(), work) == upper
+  expect never_goes_beyond(negative, wide_bounds(), :lower, number(limit).negate(), work) == upper
   upper
 }
 
@@ -68,7 +68,7 @@ type Tenths = Int where -9 <= it <= 9
 type Places = Int where 0 <= it <= 30
 data Reading { middle: Tenths, value: Tenths, places: Places }
 
-test "a limit that some result passes is never confirmed" (
+test "a limit that some result goes beyond is never confirmed" (
   terms: [(Tenths, Term); 2],
   readings: [Reading; 2],
   lost_places: Places,
@@ -82,6 +82,6 @@ test "a limit that some result passes is never confirmed" (
 
   reached = checked_sample(drawn, point, wide_bounds())
   hair = number("1e-200")
-  expect not never_passes(drawn, wide_bounds(), :upper, reached.subtract(hair), 20_000)
-  expect not never_passes(drawn, wide_bounds(), :lower, reached.add(hair), 20_000)
+  expect not never_goes_beyond(drawn, wide_bounds(), :upper, reached.subtract(hair), 20_000)
+  expect not never_goes_beyond(drawn, wide_bounds(), :lower, reached.add(hair), 20_000)
 }

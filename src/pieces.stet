@@ -117,9 +117,10 @@ pub fn Piece.halves(self, formula: Formula) -> (Piece, Piece)? {
   (Piece.new(formula, lower), Piece.new(formula, upper))
 }
 
-type Outcome = bounded(Piece) | undefined(Undefined) | overflowed
+// What came of trying to bound one piece.
+type Attempt = bounded(Piece) | undefined(Undefined) | overflowed
 
-fn outcome(formula: Formula, inputs: [Interval]) -> Outcome {
+fn attempt(formula: Formula, inputs: [Interval]) -> Attempt {
   piece = Piece.new(formula, inputs) catch e {
     match e {
       Undefined(undefined) => return :undefined(undefined)
@@ -179,7 +180,7 @@ pub fn defined_pieces(formula: Formula, inputs: [Interval], max_splits: Int) -> 
       pieces.size + waiting.size == 1
     }
 
-    match outcome(formula, next) {
+    match attempt(formula, next) {
       :bounded(piece) => pieces.push(piece)
       :undefined(undefined) => {
         proof formula.risks_include_those_of(undefined.risk, undefined.operand)

@@ -55,7 +55,7 @@ pub fn Range.between(take one: Exact, take other: Exact) -> Range {
 
 pub fn Range.negate(self) -> Range { Range { low: @high.negate(), high: @low.negate() } }
 
-pub fn Range.size(self) -> Exact { @high.subtract(@low) }
+pub fn Range.width(self) -> Exact { @high.subtract(@low) }
 
 // The size of the end that's further from zero.
 pub fn Range.magnitude(self) -> Exact {

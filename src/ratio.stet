@@ -14,7 +14,7 @@ pub fn Ratio.zero() -> Ratio {
 }
 
 // How many bits it takes.
-pub fn Ratio.size(self) -> Int { @top.magnitude.bit_length() + @bottom.magnitude.bit_length() }
+pub fn Ratio.bit_count(self) -> Int { @top.magnitude.bit_length() + @bottom.magnitude.bit_length() }
 
 pub fn Ratio.sign(self) -> Int { @top.sign() }
 

@@ -44,7 +44,7 @@ const float_digits = 17
 // How many of the last digits go, unless the verdict needs them.
 fn spare_digits(range: Range) -> Int {
   longest = max(range.low.digit_count(), range.high.digit_count())
-  max(range.size().digit_count() - width_digits, longest - float_digits)
+  max(range.width().digit_count() - width_digits, longest - float_digits)
 }
 
 // Rounds a range outward so that it's easy to read, but keeps any digits that the verdict rests on.
@@ -72,14 +72,14 @@ pub fn shortened_to_pass(ends: Range, bounds: Range, tolerance: Range) -> Range 
 
   spare = spare_digits(bounds)
   Range {
-    low: passing_low(ends.low, bounds.low, tolerance, spare),
-    high: passing_low(ends.high.negate(), bounds.high.negate(), tolerance.negate(), spare).negate(),
+    low: shown_low_end(ends.low, bounds.low, tolerance, spare),
+    high: shown_high_end(ends.high, bounds.high, tolerance, spare),
   }
 }
 
 // An end that's on a limit is shown as that limit. Any other is shown as its bound would be, or
 // from its own digits if the bound is past the limit.
-fn passing_low(end: Exact, bound: Exact, tolerance: Range, spare: Int) -> Exact {
+fn shown_low_end(end: Exact, bound: Exact, tolerance: Range, spare: Int) -> Exact {
   proved require tolerance.includes(end)
   claim tolerance.low.value() <= result.value() <= end.value()
   claim if tolerance.has_end(end) { result.value() == end.value() }
@@ -93,4 +93,13 @@ fn passing_low(end: Exact, bound: Exact, tolerance: Range, spare: Int) -> Exact 
   }
 
   low
+}
+
+// The same rule, in a mirror.
+fn shown_high_end(end: Exact, bound: Exact, tolerance: Range, spare: Int) -> Exact {
+  proved require tolerance.includes(end)
+  claim end.value() <= result.value() <= tolerance.high.value()
+  claim if tolerance.has_end(end) { result.value() == end.value() }
+
+  shown_low_end(end.negate(), bound.negate(), tolerance.negate(), spare).negate()
 }

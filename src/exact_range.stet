@@ -67,13 +67,13 @@ fn Walk.bracket(edit self, formula: Formula, calibration: Calibration) -> Bracke
     :negate(inner) => (try @bracket(inner, calibration)).negate()
     :abs(inner) => {
       x = try @bracket(inner, calibration)
-      if @spend(x.size(), x.size()) { x.abs() } else { none }
+      if @spend(x.bit_count(), x.bit_count()) { x.abs() } else { none }
     }
     :square_root(_) => none
     :power(base, exponent) => {
       x = try @bracket(base, calibration)
-      size = try x.size().checked_mul(exponent)
-      if @spend(size, size) { x.power(exponent) } else { none }
+      bits = try x.bit_count().checked_mul(exponent)
+      if @spend(bits, bits) { x.power(exponent) } else { none }
     }
     :add(a, b) => @sum(try @bracket(a, calibration), try @bracket(b, calibration))
     :subtract(a, b) => @sum(try @bracket(a, calibration), (try @bracket(b, calibration)).negate())
@@ -86,18 +86,18 @@ fn Walk.bracket(edit self, formula: Formula, calibration: Calibration) -> Bracke
 }
 
 fn Walk.sum(edit self, x: Bracket, y: Bracket) -> Bracket? {
-  if @spend(x.size(), y.size()) { x.add(y) } else { none }
+  if @spend(x.bit_count(), y.bit_count()) { x.add(y) } else { none }
 }
 
 // Most of the work is in comparing the corners, each of which is as long as both operands.
 fn Walk.product(edit self, x: Bracket, y: Bracket) -> Bracket? {
-  size = x.size() + y.size()
-  if @spend(size, size) { x.multiply(y) } else { none }
+  bits = x.bit_count() + y.bit_count()
+  if @spend(bits, bits) { x.multiply(y) } else { none }
 }
 
-// Returns false if there isn't enough work left to multiply numbers of these sizes.
-fn Walk.spend(edit self, size: Int, other_size: Int) -> Bool {
-  if i128(size) * other_size > @work { return false }
-  @work -= size * other_size
+// Returns false if there isn't enough work left to multiply numbers with this many bits.
+fn Walk.spend(edit self, bits: Int, other_bits: Int) -> Bool {
+  if i128(bits) * other_bits > @work { return false }
+  @work -= bits * other_bits
   true
 }

@@ -29,7 +29,7 @@ test ends_of {
 
 test "an end that no decimal holds is rounded outward" {
   range = exact_range(with_formula(each("1 / ref", "-1 / ref"))) else panic("it has a range")
-  expect range.size() == Exact.parse("1e-1074")
+  expect range.width() == Exact.parse("1e-1074")
 }
 
 test "every kind of step counts toward the work" {
