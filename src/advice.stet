@@ -6,7 +6,7 @@ import ./confirm { never_goes_beyond }
 import ./exact { Exact }
 import ./formula { Formula }
 import ./interval { Interval }
-import ./peak { Point, blur_at, highest_point }
+import ./peak { Values, blur_at, highest_peak }
 import ./range { Range }
 import ./rounding { BadPair, has_refused_a_pair }
 import ./samples { checked_sample }
@@ -131,9 +131,9 @@ fn width(calibration: Calibration, bounds: Bounds, work: Size, is_coarse: Bool? 
   formula = calibration.formula
   inputs = calibration.inputs()
   radius = bounds.seen.range().radius()
-  peak = highest_point(formula, inputs, radius, work / 2)
-  valley = highest_point(:negate(formula), inputs, radius, work / 2)
-  (highest, lowest) = (peak.point, valley.point)
+  peak = highest_peak(formula, inputs, radius, work / 2)
+  valley = highest_peak(:negate(formula), inputs, radius, work / 2)
+  (highest, lowest) = (peak.values, valley.values)
   spare_work = peak.spare_work + valley.spare_work
   var blur = blur_at(formula, inputs, highest) + blur_at(formula, inputs, lowest)
   if is_coarse is none {
@@ -156,9 +156,9 @@ fn width(calibration: Calibration, bounds: Bounds, work: Size, is_coarse: Bool? 
   Width { found: Range.between(low, high), blur, is_coarse: true, spare_work }
 }
 
-// How much the rounding inside the formula could move its result at one point.
-fn rounding_at(formula: Formula, point: Point) -> F64 {
-  range = formula.range_over(point.map(Interval.at))
+// How much the rounding inside the formula could move its result at these values.
+fn rounding_at(formula: Formula, values: Values) -> F64 {
+  range = formula.range_over(values.map(Interval.at))
   range.high - range.low
 }
 

@@ -57,9 +57,9 @@ pub fn assess(calibration: Calibration) -> Assessment {
 
   // The bounds hold the formula's result in floats, wherever the measurements are in their ranges.
   claim if succeeds {
-    every point: List<F64> {
-      if is_inside(point, calibration.inputs()) {
-        result.bounds.range.includes(calibration.formula.float_value(point))
+    every values: List<F64> {
+      if is_inside(values, calibration.inputs()) {
+        result.bounds.range.includes(calibration.formula.float_value(values))
       }
     }
   }

@@ -36,13 +36,13 @@ pub fn furthest_result(
   }
 
   for corner in 0..corners {
-    var point = copy start, choices = corner
+    var values = copy start, choices = corner
     for index in movable {
-      point[index] = if choices % 2 == 0 { ranges[index].low } else { ranges[index].high }
+      values[index] = if choices % 2 == 0 { ranges[index].low } else { ranges[index].high }
       choices /= 2
     }
 
-    climb.visit(point)
+    climb.visit(values)
   }
 
   for turn in 0..min(halvings * movable.size, (tries - corners) / 2) {
@@ -53,7 +53,7 @@ pub fn furthest_result(
   climb.reached
 }
 
-// `best` is the furthest point so far, and `reached` is the result there.
+// `best` has the values with the furthest result so far, and `reached` is that result.
 type Climb {
   calibration: read Calibration,
   bounds: read Range,
@@ -67,21 +67,21 @@ fn Climb.try_both_ways(edit self, index: Size, share: F64) {
   range = @calibration.measurements[index].range.exact
   stride = range.high.subtract(range.low).multiply(Exact.of_float(share))
   for moved in [@best[index].subtract(stride), @best[index].add(stride)] {
-    var point = copy @best
-    point[index] = range.nearest(moved)
-    @visit(point)
+    var values = copy @best
+    values[index] = range.nearest(moved)
+    @visit(values)
   }
 }
 
-fn Climb.visit(edit self, take point: List<Exact>) {
-  value = checked_sample(@calibration, point, @bounds)
+fn Climb.visit(edit self, take values: List<Exact>) {
+  value = checked_sample(@calibration, values, @bounds)
   is_further = match @side {
     :lower => not @reached.is_at_most(value)
     :upper => not value.is_at_most(@reached)
   }
 
   if is_further {
-    @best = point
+    @best = values
     @reached = value
   }
 }

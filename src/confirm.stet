@@ -5,7 +5,7 @@ import ./exact { Exact }
 import ./extremes { Side }
 import ./formula { Formula }
 import ./interval { Interval }
-import ./peak { Point }
+import ./peak { Values }
 import ./pieces { Inputs, with_input }
 import ./range { Range }
 import ./rules { Rules }
@@ -42,17 +42,17 @@ pub fn never_goes_beyond(
 
     summit = Summit.of(formula, next, ranges)
     if safe_range(formula, summit.inputs).high <= float_ceiling { continue }
-    around_point = summit.inputs.map(input => input.pinned())
-    top = Rules.safe.add(safe_range(formula, around_point), Span.at(summit.rise))
+    around_values = summit.inputs.map(input => input.pinned())
+    top = Rules.safe.add(safe_range(formula, around_values), Span.at(summit.rise))
     if top.high <= float_ceiling { continue }
 
     // If only rounding is in the way, a sample can settle it, unless a root near zero could magnify
     // even the sample's rounding.
     if summit.rise.is_finite()
         and top.low <= float_ceiling
-        and not has_root_near_zero(formula, around_point) {
+        and not has_root_near_zero(formula, around_values) {
       spent += steps * exact_step_cost
-      sample = checked_sample(calibration, calibration.as_typed(summit.point), bounds)
+      sample = checked_sample(calibration, calibration.as_typed(summit.values), bounds)
       if outward(side, sample).add(Exact.of_float(summit.rise)).is_at_most(ceiling) { continue }
     }
 
@@ -88,21 +88,21 @@ fn EndFloats.of(given: Given) -> EndFloats {
 }
 
 // The part of some inputs where the formula is highest. No result there is more than `rise` above
-// the one at `point`, even once that's moved inside the typed ranges.
-type Summit { inputs: Inputs, point: Point, rise: F64, next_split: Size? }
+// the one at `values`, even once those are moved inside the typed ranges.
+type Summit { inputs: Inputs, values: Values, rise: F64, next_split: Size? }
 
 fn Summit.of(formula: Formula, take inputs: Inputs, ranges: [EndFloats]) -> Summit {
-  var point = inputs.map(input => input.pinned().low), rises = Map<Size, Span>()
+  var values = inputs.map(input => input.pinned().low), rises = Map<Size, Span>()
   for index, slope in safe_slopes(formula, inputs) {
     Interval { low, high } = inputs[index]
     if slope.low >= 0.0 {
-      point[index] = high
+      values[index] = high
       inputs[index] = Interval { low: min(high, ranges[index].high.low), high }
     } else if slope.high <= 0.0 {
-      point[index] = low
+      values[index] = low
       inputs[index] = Interval { low, high: max(low, ranges[index].low.high) }
     } else if ranges[index].can_narrow {
-      move = Rules.safe.subtract(Span { low, high }, Span.at(point[index]))
+      move = Rules.safe.subtract(Span { low, high }, Span.at(values[index]))
       rises[index] = Rules.safe.multiply(slope, move)
     }
   }
@@ -116,5 +116,5 @@ fn Summit.of(formula: Formula, take inputs: Inputs, ranges: [EndFloats]) -> Summ
     if rise.high.is_finite() { rises[index].high } else { inputs[index].radius() / whole.radius() }
   })
 
-  Summit { inputs, point, rise: rise.high, next_split }
+  Summit { inputs, values, rise: rise.high, next_split }
 }

@@ -76,11 +76,11 @@ test "a limit that some result goes beyond is never confirmed" (
   sum = terms.map(((factor, term)) => "{factor} * {term.text}").join(" + ")
   ranges = readings.map(reading => "{reading.middle}e-1 +/- 9e-{reading.places + 1}")
   drawn = read("(1e{lost_places} + {sum}) - 1e{lost_places} + 0 * x * y", ranges[0], ranges[1])
-  point = readings.map(reading => {
+  values = readings.map(reading => {
     number("{reading.middle}e-1").add(number("{reading.value}e-{reading.places + 1}"))
   })
 
-  reached = checked_sample(drawn, point, wide_bounds())
+  reached = checked_sample(drawn, values, wide_bounds())
   hair = number("1e-200")
   expect not never_goes_beyond(drawn, wide_bounds(), :upper, reached.subtract(hair), 20_000)
   expect not never_goes_beyond(drawn, wide_bounds(), :lower, reached.add(hair), 20_000)

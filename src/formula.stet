@@ -39,24 +39,24 @@ pub type Risk = zero_divisor | negative_root
 pub data Undefined { risk: Risk, operand: Operand, ran_out_of_work: Bool = false }
 
 // The formula's result in ordinary floats, for one value of each measurement.
-pub spec fn Formula.float_value(self, point: [F64]) -> F64 {
+pub spec fn Formula.float_value(self, values: [F64]) -> F64 {
   match self {
     :number(number) => number.floats.low
-    :measurement(index) => point.get(index) else F64.nan()
-    :negate(inner) => -inner.float_value(point)
-    :abs(inner) => inner.float_value(point).abs()
-    :square_root(operand) => operand.formula.float_value(point).sqrt()
-    :power(base, exponent) => float_power(base.float_value(point), exponent)
-    :add(left, right) => left.float_value(point) + right.float_value(point)
-    :subtract(left, right) => left.float_value(point) - right.float_value(point)
-    :multiply(left, right) => left.float_value(point) * right.float_value(point)
-    :divide(left, divisor) => left.float_value(point) / divisor.formula.float_value(point)
+    :measurement(index) => values.get(index) else F64.nan()
+    :negate(inner) => -inner.float_value(values)
+    :abs(inner) => inner.float_value(values).abs()
+    :square_root(operand) => operand.formula.float_value(values).sqrt()
+    :power(base, exponent) => float_power(base.float_value(values), exponent)
+    :add(left, right) => left.float_value(values) + right.float_value(values)
+    :subtract(left, right) => left.float_value(values) - right.float_value(values)
+    :multiply(left, right) => left.float_value(values) * right.float_value(values)
+    :divide(left, divisor) => left.float_value(values) / divisor.formula.float_value(values)
   }
 }
 
-// Whether each of the point's values is in its measurement's interval.
-pub spec fn is_inside(point: [F64], inputs: [Interval]) -> Bool {
-  point.size == inputs.size and every i in 0..inputs.size { inputs[i].includes(point[i]) }
+// Whether each of the values is in its measurement's interval.
+pub spec fn is_inside(values: [F64], inputs: [Interval]) -> Bool {
+  values.size == inputs.size and every i in 0..inputs.size { inputs[i].includes(values[i]) }
 }
 
 // What the measurements really are, and how far square roots are worked out. Claims are about every
@@ -128,8 +128,8 @@ pub proof fn Formula.risks_include_those_of(self, risk: Risk, outer: Operand) {
 // since the rules treat each use as if it could have a different value.
 pub fn Formula.range_over(self, inputs: [Interval]) -> Interval {
   claim if succeeds {
-    every point: List<F64> {
-      if is_inside(point, inputs) { result.includes(@float_value(point)) }
+    every values: List<F64> {
+      if is_inside(values, inputs) { result.includes(@float_value(values)) }
     }
   }
 

@@ -6,7 +6,7 @@ import ./pieces { Inputs, with_input }
 import ./slopes { rough_range, swings }
 
 // A value for each measurement.
-pub type Point = List<F64>
+pub type Values = List<F64>
 
 // How far short of the peak a search may stop, as a share of the result's radius. It first tries to
 // get close enough to tell a tie. That's slow along a ridge, so it then settles for less.
@@ -19,11 +19,11 @@ const line_splits = 50
 const line_turns = 4
 
 // `spare_work` is what the search had left when it stopped.
-pub data Peak { point: Point, spare_work: Size }
+pub data Peak { values: Values, spare_work: Size }
 
-// Returns the highest point that it finds in `work` steps of the formula. `radius` is roughly half
+// Returns the highest peak that it finds in `work` steps of the formula. `radius` is roughly half
 // the width of the result's range.
-pub fn highest_point(formula: Formula, inputs: [Interval], radius: F64, work: Size) -> Peak {
+pub fn highest_peak(formula: Formula, inputs: [Interval], radius: F64, work: Size) -> Peak {
   steps = formula.census().steps + inputs.size
   max_splits = work / steps
   var search = Search { formula, inputs, radius, best: inputs.map(input => input.low) }
@@ -35,16 +35,16 @@ pub fn highest_point(formula: Formula, inputs: [Interval], radius: F64, work: Si
     search.explore(with_input(search.best.map(Interval.at), index, inputs[index]), line_splits)
   }
 
-  Peak { point: search.best, spare_work: work - search.splits * steps }
+  Peak { values: search.best, spare_work: work - search.splits * steps }
 }
 
-// How much the result changes within a few floats of a point. No search can get closer than that.
-pub fn blur_at(formula: Formula, inputs: [Interval], point: Point) -> F64 {
-  nearby = List.filled_by(point.size, i => {
-    step = 4.0 * F64.epsilon() * point[i].abs()
+// How much the result changes within a few floats of these values. No search can get any closer.
+pub fn blur_at(formula: Formula, inputs: [Interval], values: Values) -> F64 {
+  nearby = List.filled_by(values.size, i => {
+    step = 4.0 * F64.epsilon() * values[i].abs()
     Interval {
-      low: max(point[i] - step, inputs[i].low),
-      high: min(point[i] + step, inputs[i].high),
+      low: max(values[i] - step, inputs[i].low),
+      high: min(values[i] + step, inputs[i].high),
     }
   })
 
@@ -58,17 +58,17 @@ type Region { inputs: Inputs, middle: F64, bound: F64, next_split: Size? }
 
 fn is_more_promising(a: Region, b: Region) -> Bool { (a.bound, a.middle) > (b.bound, b.middle) }
 
-// `best` is the highest point so far, and `height` is the result there.
+// `best` has the values with the highest result so far, and `height` is that result.
 type Search {
   formula: read Formula,
   inputs: [Interval],
   radius: F64,
-  best: Point,
+  best: Values,
   height: F64 = -F64.infinity(),
   splits: Int = 0,
 }
 
-// Splits these inputs until no part of them could be much higher than the best point.
+// Splits these inputs until no part of them could be much higher than the best so far.
 fn Search.explore(edit self, inputs: [Interval], max_splits: Int) {
   var region = @examine(inputs), queue = Heap<Region>()
   for splits in 0..max_splits {
@@ -77,7 +77,7 @@ fn Search.explore(edit self, inputs: [Interval], max_splits: Int) {
     if region.bound <= enough { return }
 
     // It follows the higher half all the way down, so it has a good answer long before it's sure.
-    index = region.next_split else panic("a single point is no higher than the best")
+    index = region.next_split else panic("what can't be split is no higher than the best")
     (lower, upper) = region.inputs[index].halves() else panic("this input was chosen to be split")
     var other = @examine(with_input(region.inputs, index, lower))
     region = @examine(with_input(region.inputs, index, upper))
@@ -120,7 +120,7 @@ fn Search.examine(edit self, take inputs: Inputs) -> Region {
   Region { inputs, middle, bound, next_split }
 }
 
-// Returns the result at a point, and keeps the point if it's the highest so far.
+// Returns the result at these values, and keeps them if it's the highest so far.
 fn Search.visit(edit self, pinned: [Interval]) -> F64 {
   height = rough_range(@formula, pinned).low
   if height > @height {

@@ -1,7 +1,7 @@
 import ./helpers { formula_in, interval }
 
 fn peak(formula: Str, inputs: [Interval], work: Size = 100_000) -> Text {
-  highest_point(formula_in(formula), inputs, 1.0, work).point
+  highest_peak(formula_in(formula), inputs, 1.0, work).values
     .map(value => value.to_fixed(3))
     .join(" ")
 }

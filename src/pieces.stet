@@ -9,13 +9,13 @@ pub type Inputs = List<Interval>
 // Some of the measurements' values, and the formula's range over them.
 pub data Piece { inputs: Inputs, range: Interval }
 
-// Whether the point is among the piece's values, and its result is in the piece's range.
-pub spec fn Piece.covers(self, formula: Formula, point: [F64]) -> Bool {
-  is_inside(point, @inputs) and @range.includes(formula.float_value(point))
+// Whether the values are among the piece's, and their result is in the piece's range.
+pub spec fn Piece.covers(self, formula: Formula, values: [F64]) -> Bool {
+  is_inside(values, @inputs) and @range.includes(formula.float_value(values))
 }
 
-pub spec fn is_covered(pieces: [Piece], formula: Formula, point: [F64]) -> Bool {
-  any piece in pieces { piece.covers(formula, point) }
+pub spec fn is_covered(pieces: [Piece], formula: Formula, values: [F64]) -> Bool {
+  any piece in pieces { piece.covers(formula, values) }
 }
 
 // The same two, for the true values and the true answer.
@@ -29,8 +29,8 @@ pub spec fn is_held(pieces: [Piece], formula: Formula, truth: Truth) -> Bool {
 
 pub fn Piece.new(formula: Formula, inputs: [Interval]) -> Piece {
   claim if succeeds {
-    every point: List<F64> {
-      if is_inside(point, inputs) { result.covers(formula, point) }
+    every values: List<F64> {
+      if is_inside(values, inputs) { result.covers(formula, values) }
     }
   }
 
@@ -73,8 +73,8 @@ fn widest_input(formula: Formula, inputs: [Interval]) -> Size? {
 // Halves the input that widens the formula's range most. Returns none if no split can narrow it.
 fn split(formula: Formula, inputs: [Interval]) -> (Inputs, Inputs)? {
   claim if succeeds and result is some((first, second)) {
-    every point: List<F64> {
-      if is_inside(point, inputs) { is_inside(point, first) or is_inside(point, second) }
+    every values: List<F64> {
+      if is_inside(values, inputs) { is_inside(values, first) or is_inside(values, second) }
     }
   }
 
@@ -95,9 +95,9 @@ fn split(formula: Formula, inputs: [Interval]) -> (Inputs, Inputs)? {
 // Returns none if no split can narrow the piece's range.
 pub fn Piece.halves(self, formula: Formula) -> (Piece, Piece)? {
   claim if succeeds and result is some((first, second)) {
-    every point: List<F64> {
-      if @covers(formula, point) {
-        first.covers(formula, point) or second.covers(formula, point)
+    every values: List<F64> {
+      if @covers(formula, values) {
+        first.covers(formula, values) or second.covers(formula, values)
       }
     }
   }
@@ -144,8 +144,8 @@ fn is_all_unsafe(risk: Risk, range: Interval) -> Bool {
 // interval rules can make one look so when it isn't. Fails if that takes more than `max_splits`.
 pub fn defined_pieces(formula: Formula, inputs: [Interval], max_splits: Int) -> List<Piece> {
   claim if succeeds {
-    every point: List<F64> {
-      if is_inside(point, inputs) { is_covered(result, formula, point) }
+    every values: List<F64> {
+      if is_inside(values, inputs) { is_covered(result, formula, values) }
     }
   }
 
@@ -162,9 +162,9 @@ pub fn defined_pieces(formula: Formula, inputs: [Interval], max_splits: Int) -> 
 
   var waiting: List<Inputs> = [inputs], pieces = List<Piece>(), splits = 0, has_overflowed = false
   while waiting.pop() is some(next) {
-    invariant has_overflowed or every point: List<F64> {
-      if is_inside(point, inputs) {
-        is_covered(pieces, formula, point) or any part in waiting { is_inside(point, part) }
+    invariant has_overflowed or every values: List<F64> {
+      if is_inside(values, inputs) {
+        is_covered(pieces, formula, values) or any part in waiting { is_inside(values, part) }
       }
     }
 

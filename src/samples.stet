@@ -30,48 +30,48 @@ pub fn check_samples(calibration: Calibration, bounds: Range) {
   var rng = random.new(1)
   for number in 0..sample_count {
     // Half of the samples are at corners, where the extremes usually are.
-    point = calibration.measurements.map(measurement => {
+    values = calibration.measurements.map(measurement => {
       range = measurement.range.exact
       share = if number % 2 == 0 { F64(rng.below(2)) } else { rng.float() }
       range.low.add(range.high.subtract(range.low).multiply(Exact.of_float(share)))
     })
 
-    _ = checked_sample(calibration, point, bounds)
+    _ = checked_sample(calibration, values, bounds)
   }
 }
 
 // Returns the result for one value of each measurement, or fails if it isn't within the bounds.
-pub fn checked_sample(calibration: Calibration, point: [Exact], bounds: Range) -> Exact {
-  claim if exact_value(calibration.formula, point) returns sample {
+pub fn checked_sample(calibration: Calibration, values: [Exact], bounds: Range) -> Exact {
+  claim if exact_value(calibration.formula, values) returns sample {
     succeeds == (sample is some(value) and bounds.includes(value))
   }
 
-  if exact_value(calibration.formula, point) is some(value)
+  if exact_value(calibration.formula, values) is some(value)
       and bounds.low.is_at_most(value)
       and value.is_at_most(bounds.high) {
     return value
   }
 
-  fail StraySample { values: describe(calibration, point) }
+  fail StraySample { values: describe(calibration, values) }
 }
 
-fn describe(calibration: Calibration, point: [Exact]) -> Text {
-  List.filled_by(point.size, i => "{calibration.measurements[i].name} = {point[i]}").join(", ")
+fn describe(calibration: Calibration, values: [Exact]) -> Text {
+  List.filled_by(values.size, i => "{calibration.measurements[i].name} = {values[i]}").join(", ")
 }
 
 // Returns none if a divisor is zero, or a square root's operand is negative.
-fn exact_value(formula: Formula, point: [Exact]) -> Exact? {
+fn exact_value(formula: Formula, values: [Exact]) -> Exact? {
   match formula {
     :number(number) => number.exact
-    :measurement(index) => point[index]
-    :negate(inner) => (try exact_value(inner, point)).negate()
-    :abs(inner) => (try exact_value(inner, point)).abs()
-    :square_root(operand) => (try exact_value(operand.formula, point)).square_root()
-    :power(base, exponent) => exact_power(try exact_value(base, point), exponent)
-    :add(a, b) => (try exact_value(a, point)).add(try exact_value(b, point))
-    :subtract(a, b) => (try exact_value(a, point)).subtract(try exact_value(b, point))
-    :multiply(a, b) => (try exact_value(a, point)).multiply(try exact_value(b, point))
-    :divide(a, b) => (try exact_value(a, point)).divide(try exact_value(b.formula, point))
+    :measurement(index) => values[index]
+    :negate(inner) => (try exact_value(inner, values)).negate()
+    :abs(inner) => (try exact_value(inner, values)).abs()
+    :square_root(operand) => (try exact_value(operand.formula, values)).square_root()
+    :power(base, exponent) => exact_power(try exact_value(base, values), exponent)
+    :add(a, b) => (try exact_value(a, values)).add(try exact_value(b, values))
+    :subtract(a, b) => (try exact_value(a, values)).subtract(try exact_value(b, values))
+    :multiply(a, b) => (try exact_value(a, values)).multiply(try exact_value(b, values))
+    :divide(a, b) => (try exact_value(a, values)).divide(try exact_value(b.formula, values))
   }
 }
 

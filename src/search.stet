@@ -35,8 +35,8 @@ pub fn tighten(
   work: Size = default_work,
 ) -> Bounds {
   claim if succeeds {
-    every point: List<F64> {
-      if is_inside(point, inputs) { result.range.includes(formula.float_value(point)) }
+    every values: List<F64> {
+      if is_inside(values, inputs) { result.range.includes(formula.float_value(values)) }
     }
   }
 
@@ -61,8 +61,8 @@ pub fn tighten(
   var pieces = safe_pieces(formula, inputs, max_splits)
   var seen = Extremes.find(formula, inputs, work)
   for side in Side.all {
-    invariant every point: List<F64> {
-      if is_inside(point, inputs) { is_covered(pieces, formula, point) }
+    invariant every values: List<F64> {
+      if is_inside(values, inputs) { is_covered(pieces, formula, values) }
     }
 
     invariant if has_rounded_outward() {
@@ -90,8 +90,8 @@ fn refined(
   edit seen: Extremes,
 ) -> List<Piece> {
   claim if succeeds {
-    every point: List<F64> {
-      if is_covered(old pieces, formula, point) { is_covered(result, formula, point) }
+    every values: List<F64> {
+      if is_covered(old pieces, formula, values) { is_covered(result, formula, values) }
     }
   }
 
@@ -108,8 +108,8 @@ fn refined(
 
   var queue = Heap.of(pieces, (a, b) => reaches_further(side, a, b))
   for _ in 0..max_splits {
-    invariant every point: List<F64> {
-      if is_covered(old pieces, formula, point) { is_covered(queue.items(), formula, point) }
+    invariant every values: List<F64> {
+      if is_covered(old pieces, formula, values) { is_covered(queue.items(), formula, values) }
     }
 
     invariant if has_rounded_outward() {
@@ -130,13 +130,13 @@ fn refined(
 }
 
 fn replace_furthest(edit queue: Heap<Piece>, side: Side, first: Piece, second: Piece) {
-  claim every formula: Formula, point: List<F64> {
-    if is_covered((old queue).items(), formula, point)
+  claim every formula: Formula, values: List<F64> {
+    if is_covered((old queue).items(), formula, values)
         and (old queue).peek() is some(furthest)
-        and (if furthest.covers(formula, point) {
-          first.covers(formula, point) or second.covers(formula, point)
+        and (if furthest.covers(formula, values) {
+          first.covers(formula, values) or second.covers(formula, values)
         }) {
-      is_covered(queue.items(), formula, point)
+      is_covered(queue.items(), formula, values)
     }
   }
 
