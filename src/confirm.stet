@@ -4,9 +4,9 @@ import ./calibration { Calibration, Given }
 import ./exact { Exact }
 import ./extremes { Side }
 import ./formula { Formula }
+import ./inputs { Inputs, halved, next_in_turn }
 import ./interval { Interval }
 import ./peak { Values }
-import ./pieces { Inputs, with_input }
 import ./range { Range }
 import ./rules { Rules }
 import ./samples { checked_sample, exact_step_cost }
@@ -33,14 +33,15 @@ pub fn never_goes_beyond(
   ranges = calibration.measurements.map(measurement => EndFloats.of(measurement.range))
   steps = formula.census().steps + ranges.size
 
-  var waiting: List<Inputs> = [calibration.inputs()], spent = 0
+  whole = calibration.inputs()
+  var waiting: List<Inputs> = [whole], spent = 0
   while waiting.pop() is some(next) {
     if spent > work { return false }
 
     // The searches count the steps once for each split, which looks at two parts.
     spent += steps.ceil_div(2)
 
-    summit = Summit.of(formula, next, ranges)
+    summit = Summit.of(formula, next, whole, ranges)
     if safe_range(formula, summit.inputs).high <= float_ceiling { continue }
     around_values = summit.inputs.map(input => input.pinned())
     top = Rules.safe.add(safe_range(formula, around_values), Span.at(summit.rise))
@@ -63,9 +64,9 @@ pub fn never_goes_beyond(
     }
 
     index = summit.next_split else return false
-    (lower, upper) = next[index].halves() else panic("this input was chosen to be split")
-    waiting.push(with_input(next, index, lower))
-    waiting.push(with_input(next, index, upper))
+    (lower, upper) = halved(next, index)
+    waiting.push(lower)
+    waiting.push(upper)
   }
 
   true
@@ -91,7 +92,12 @@ fn EndFloats.of(given: Given) -> EndFloats {
 // the one at `values`, even once those are moved inside the typed ranges.
 type Summit { inputs: Inputs, values: Values, rise: F64, next_split: Size? }
 
-fn Summit.of(formula: Formula, take inputs: Inputs, ranges: [EndFloats]) -> Summit {
+fn Summit.of(
+  formula: Formula,
+  take inputs: Inputs,
+  whole: [Interval],
+  ranges: [EndFloats],
+) -> Summit {
   var values = inputs.map(input => input.pinned().low), rises = Map<Size, Span>()
   for index, slope in safe_slopes(formula, inputs) {
     Interval { low, high } = inputs[index]
@@ -110,11 +116,12 @@ fn Summit.of(formula: Formula, take inputs: Inputs, ranges: [EndFloats]) -> Summ
   var rise = Span.at(0.0)
   for _, part in rises { rise = Rules.safe.add(rise, part) }
 
-  // An infinite rise may stay so however often it's split, so then the measurements take turns.
-  next_split = rises.keys().filter(index => inputs[index].halves() is not none).max_by(index => {
-    whole = Interval { low: ranges[index].low.low, high: ranges[index].high.high }
-    if rise.high.is_finite() { rises[index].high } else { inputs[index].radius() / whole.radius() }
-  })
+  open = rises.keys().filter(index => inputs[index].halves() is not none)
+  next_split = if rise.high.is_finite() {
+    open.max_by(index => rises[index].high)
+  } else {
+    next_in_turn(open, inputs, whole)
+  }
 
   Summit { inputs, values, rise: rise.high, next_split }
 }

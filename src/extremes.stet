@@ -4,8 +4,9 @@
 // A *probe* is a piece whose repeated measurements are each pinned to one value. Apart from
 // rounding, the interval rules give its range exactly.
 import ./formula { Formula, Undefined }
+import ./inputs { with_input }
 import ./interval { Interval }
-import ./pieces { Piece, with_input }
+import ./pieces { Piece }
 import ./rounding { BadPair, has_refused_a_pair }
 
 pub type Side = lower | upper

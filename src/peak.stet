@@ -1,8 +1,8 @@
 // Looks for the values of the measurements at which a formula is highest. This is only for the
 // advice, so it works in plain floats, and has no part in the bounds.
 import ./formula { Formula }
+import ./inputs { Inputs, halved, next_in_turn, with_input }
 import ./interval { Interval }
-import ./pieces { Inputs, with_input }
 import ./slopes { rough_range, swings }
 
 // A value for each measurement.
@@ -78,9 +78,9 @@ fn Search.explore(edit self, inputs: [Interval], max_splits: Int) {
 
     // It follows the higher half all the way down, so it has a good answer long before it's sure.
     index = region.next_split else panic("what can't be split is no higher than the best")
-    (lower, upper) = region.inputs[index].halves() else panic("this input was chosen to be split")
-    var other = @examine(with_input(region.inputs, index, lower))
-    region = @examine(with_input(region.inputs, index, upper))
+    (lower, upper) = halved(region.inputs, index)
+    var other = @examine(lower)
+    region = @examine(upper)
     if other.middle > region.middle { swap(edit region, edit other) }
     if other.bound > enough { queue.push(other, is_more_promising) }
     @splits += 1
@@ -108,14 +108,11 @@ fn Search.examine(edit self, take inputs: Inputs) -> Region {
   rise = open.sum(index => moves[index].magnitude())
   bound = min(middle + rise, rough_range(@formula, inputs).high)
 
-  // An infinite swing may stay so however often it's split, so then the measurements take turns.
-  next_split = open.max_by(index => {
-    if rise.is_finite() {
-      moves[index].magnitude()
-    } else {
-      inputs[index].radius() / @inputs[index].radius()
-    }
-  })
+  next_split = if rise.is_finite() {
+    open.max_by(index => moves[index].magnitude())
+  } else {
+    next_in_turn(open, inputs, whole: @inputs)
+  }
 
   Region { inputs, middle, bound, next_split }
 }

@@ -1,10 +1,8 @@
 // Splits the measurements' ranges into pieces that together hold every combination of values.
 import ./formula { Formula, Risk, Truth, Undefined, is_inside }
+import ./inputs { Inputs, halved, with_input }
 import ./interval { Interval }
 import ./rounding { BadPair, Overflow, has_refused_a_pair, has_rounded_outward }
-
-// An interval for each measurement.
-pub type Inputs = List<Interval>
 
 // Some of the measurements' values, and the formula's range over them.
 pub data Piece { inputs: Inputs, range: Interval }
@@ -41,12 +39,6 @@ pub fn Piece.new(formula: Formula, inputs: [Interval]) -> Piece {
   }
 
   Piece { inputs, range: formula.range_over(inputs) }
-}
-
-pub fn with_input(inputs: [Interval], index: Size, input: Interval) -> Inputs {
-  var changed = copy inputs
-  changed[index] = input
-  changed
 }
 
 // The inputs whose halves might give the formula a narrower range.
@@ -87,9 +79,7 @@ fn split(formula: Formula, inputs: [Interval]) -> (Inputs, Inputs)? {
 
   claim if succeeds and formula.has_each_name_once() { result is none }
 
-  index = try widest_input(formula, inputs)
-  (lower, upper) = try inputs[index].halves()
-  (with_input(inputs, index, lower), with_input(inputs, index, upper))
+  halved(inputs, try widest_input(formula, inputs))
 }
 
 // Returns none if no split can narrow the piece's range.

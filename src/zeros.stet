@@ -1,8 +1,9 @@
 // Looks for a zero of a formula that the interval rules give up on, because of a root that might be
 // negative or a value that might be too large. This only decides which trouble is named.
 import ./formula { Formula }
+import ./inputs { Inputs, halved, next_in_turn }
 import ./interval { Interval }
-import ./pieces { Inputs, splittable, with_input }
+import ./pieces { splittable }
 import ./rules { Rules }
 import ./span { Span }
 
@@ -16,14 +17,13 @@ pub fn look_for_zero(formula: Formula, inputs: [Interval], max_splits: Int) -> F
     range = range_where_defined(formula, next) else continue
     if not (range.low <= 0.0 <= range.high) { continue }
 
-    // The range may be infinite, so no input widens it most, and they take turns.
-    index = splittable(formula, next).max_by(i => next[i].radius() / inputs[i].radius())
-      else return :reaches_zero
-
+    // The range may be infinite, so there's no telling which input widens it most.
+    index = next_in_turn(splittable(formula, next), next, inputs) else return :reaches_zero
     if splits >= max_splits { return :ran_out_of_work }
-    (lower, upper) = next[index].halves() else panic("this input was chosen to be split")
-    waiting.push(with_input(next, index, lower))
-    waiting.push(with_input(next, index, upper))
+
+    (lower, upper) = halved(next, index)
+    waiting.push(lower)
+    waiting.push(upper)
     splits += 1
   }
 
