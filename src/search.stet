@@ -14,8 +14,16 @@ const tight_share = 0.001
 // that a file gets the same answer on every machine.
 const default_work = 300_000
 
-// The search only leaves a bound unsettled when its work runs out. Tight bounds can be so too.
-pub data Bounds { range: Interval, seen: Extremes, splits: Int, is_tight: Bool, is_settled: Bool }
+// There's a gap between each bound and the furthest result that was seen, which more splitting
+// might close. Settled bounds are always tight, but tight ones may still hide a pass or a fail. The
+// search only leaves a bound unsettled when its work runs out.
+pub data Bounds {
+  range: Interval,
+  seen: Extremes,
+  splits: Int,
+  is_tight: Bool,    // both gaps are small, by `tight_share`
+  is_settled: Bool,  // they're small, and neither has a limit of the tolerance in it
+}
 
 // Whether the results that were seen are all within the limits, or all past one of them, though the
 // bounds aren't. More splitting might then have given a pass or a fail.

@@ -31,6 +31,10 @@ pub fn look_for_zero(formula: Formula, inputs: [Interval], max_splits: Int) -> F
 }
 
 // Holds every value that the formula has. Returns none if it can tell that there aren't any.
+//
+// It allows for rounding by widening every step by one float, even a step that's exact. So a
+// divisor that comes within a few floats of zero counts as reaching it. `Rules.safe` keeps exact
+// sums and signs, and would clear some of those, which changes the trouble that's named.
 fn range_where_defined(formula: Formula, inputs: [Interval]) -> Span? {
   range = match formula {
     :number(number) => Span.over(number.floats)
@@ -42,6 +46,7 @@ fn range_where_defined(formula: Formula, inputs: [Interval]) -> Span? {
       if square.high < 0.0 { return none }
       square.square_root()
     }
+    // A power is rounded many times, which the one float below wouldn't make up for.
     :power(base, exponent) => Rules.safe.power(try range_where_defined(base, inputs), exponent)
     :add(a, b) => (try range_where_defined(a, inputs)).add(try range_where_defined(b, inputs))
     :subtract(a, b) =>

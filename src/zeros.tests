@@ -19,3 +19,8 @@ test "there's no zero where the formula has no value" {
 test "rounding doesn't hide a zero at the end of a range" {
   expect finding("sqrt(x)^2 - 3") == :reaches_zero
 }
+
+test "a value within a few floats of zero counts as one, even if every step is exact" {
+  inputs = [interval(1.0000000000000002, 2.0)]
+  expect look_for_zero(formula_in("x - 1"), inputs, 300) == :reaches_zero
+}
