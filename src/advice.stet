@@ -11,6 +11,7 @@ import ./range { Range }
 import ./rounding { BadPair, has_refused_a_pair }
 import ./samples { checked_sample }
 import ./search { Bounds }
+import ./what_if { WhatIf }
 
 // `gain` is the share of the result's range that would go if the measurement were known exactly.
 pub data Advice { name: Text, gain: F64 }
@@ -46,12 +47,13 @@ pub fn worth_retaking(
   claim if has_refused_a_pair() { fails BadPair }
 
   // Every gain depends on the whole width, so that gets a quarter of the work.
-  whole = width(calibration, bounds, work / 4)
+  unchanged = WhatIf.unchanged(calibration)
+  whole = width(unchanged, bounds, work / 4)
 
   // A width that's below every float may be just the rounding of the last decimal places.
   whole_size = rough_size(whole.size())
   if whole_size == 0.0 {
-    is_sure = whole.is_surely_within(Exact.of_float(smallest_float), calibration, bounds)
+    is_sure = whole.is_surely_within(Exact.of_float(smallest_float), unchanged, bounds)
     return Retake { advice: none, is_sure }
   }
 
@@ -59,12 +61,10 @@ pub fn worth_retaking(
   positions = List.filled_by(measurements.size, index => index)
   candidates = positions.filter(index => measurements[index].range.can_narrow())
 
-  var widths = List<Width>(), blur = whole.blur, retaken = copy calibration
+  var widths = List<Width>(), blur = whole.blur
   for index in candidates {
-    retaken.measurements[index].range = measurements[index].range.pinned()
+    retaken = WhatIf.pinned(calibration, index)
     remaining = width(retaken, bounds, work / 4 * 3 / candidates.size, whole.is_coarse)
-    retaken.measurements[index].range = measurements[index].range
-
     blur = max(blur, remaining.blur)
     widths.push(remaining)
   }
@@ -75,19 +75,19 @@ pub fn worth_retaking(
   // Each width is between real results, so it can only be too small. That makes a gain more than it
   // seems only if the whole is wider, and less only if what remains is.
   best = first_best(gains, noise: (blur / whole_size).clamp(least_noise, most_noise)) else {
-    is_sure = whole.surely_loses_at_most(max_error, widths[top], calibration, bounds)
+    is_sure = whole.surely_loses_at_most(max_error, widths[top], unchanged, bounds)
     return Retake { advice: none, is_sure }
   }
 
   named = measurements[candidates[best]]
   advice = Advice { name: named.name, gain: gains[best] }
-  retaken.measurements[candidates[best]].range = named.range.pinned()
+  retaken = WhatIf.pinned(calibration, candidates[best])
 
   // Its true gain has to be near the percentage that's shown, and not far below any other's.
   shown = advice.percent() / 100.0
   least_gain = max(shown, gains[top]) - max_error
   most_remaining = whole.size().multiply(Exact.of_float(1.0 - least_gain))
-  is_sure = whole.surely_loses_at_most(shown + max_error, widths[best], calibration, bounds)
+  is_sure = whole.surely_loses_at_most(shown + max_error, widths[best], unchanged, bounds)
     and widths[best].is_surely_within(most_remaining, retaken, bounds)
   Retake { advice, is_sure }
 }
@@ -105,12 +105,12 @@ type Width { found: Range, blur: F64, is_coarse: Bool, spare_work: Size }
 fn Width.size(self) -> Exact { @found.width() }
 
 // Whether the calibration's true width is confirmed to be no more than `widest`.
-fn Width.is_surely_within(self, widest: Exact, calibration: Calibration, bounds: Bounds) -> Bool {
-  if not calibration.measurements.any(measurement => measurement.range.can_narrow()) { return true }
+fn Width.is_surely_within(self, widest: Exact, what_if: WhatIf, bounds: Bounds) -> Bool {
+  if not what_if.ranges().any(range => range.can_narrow()) { return true }
   limits = bounds.range.to_range()
   leeway = widest.subtract(@size()).multiply(Exact.of_float(0.5))
-  never_goes_beyond(calibration, limits, :upper, @found.high.add(leeway), @spare_work / 2)
-    and never_goes_beyond(calibration, limits, :lower, @found.low.subtract(leeway), @spare_work / 2)
+  never_goes_beyond(what_if, limits, :upper, @found.high.add(leeway), @spare_work / 2)
+    and never_goes_beyond(what_if, limits, :lower, @found.low.subtract(leeway), @spare_work / 2)
 }
 
 // Whether it's confirmed that no more than a share of the true width goes, if this much remains.
@@ -118,18 +118,18 @@ fn Width.surely_loses_at_most(
   self,
   share: F64,
   remaining: Width,
-  calibration: Calibration,
+  what_if: WhatIf,
   bounds: Bounds,
 ) -> Bool {
   if share >= 1.0 { return true }
   widest = remaining.size().multiply(Exact.of_float(1.0 / (1.0 - share)))
-  @is_surely_within(widest, calibration, bounds)
+  @is_surely_within(widest, what_if, bounds)
 }
 
 // Finds out whether floats are too coarse, unless it's told, since that takes calls to the C code.
-fn width(calibration: Calibration, bounds: Bounds, work: Size, is_coarse: Bool? = none) -> Width {
-  formula = calibration.formula
-  inputs = calibration.inputs()
+fn width(what_if: WhatIf, bounds: Bounds, work: Size, is_coarse: Bool? = none) -> Width {
+  formula = what_if.calibration.formula
+  inputs = what_if.inputs()
   radius = bounds.seen.range().radius()
   peak = highest_peak(formula, inputs, radius, work / 2)
   valley = highest_peak(:negate(formula), inputs, radius, work / 2)
@@ -141,18 +141,18 @@ fn width(calibration: Calibration, bounds: Bounds, work: Size, is_coarse: Bool? 
   }
 
   limits = bounds.range.to_range()
-  (top, bottom) = (calibration.as_typed(highest), calibration.as_typed(lowest))
+  (top, bottom) = (what_if.as_typed(highest), what_if.as_typed(lowest))
   found = Range.between(
-    checked_sample(calibration, top, limits),
-    checked_sample(calibration, bottom, limits),
+    checked_sample(what_if.calibration, top, limits),
+    checked_sample(what_if.calibration, bottom, limits),
   )
 
   if not (is_coarse else (blur > most_noise * rough_size(found.width()))) {
     return Width { found, blur, is_coarse: false, spare_work }
   }
 
-  high = furthest_result(calibration, limits, :upper, top, work / 2)
-  low = furthest_result(calibration, limits, :lower, bottom, work / 2)
+  high = furthest_result(what_if, limits, :upper, top, work / 2)
+  low = furthest_result(what_if, limits, :lower, bottom, work / 2)
   Width { found: Range.between(low, high), blur, is_coarse: true, spare_work }
 }
 

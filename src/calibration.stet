@@ -69,8 +69,3 @@ pub fn Calibration.inputs(self) -> List<Interval> {
 
   @measurements.map(measurement => measurement.range.floats)
 }
-
-// The values without floats, and with a typed end or middle in place of a float beside it.
-pub fn Calibration.as_typed(self, values: [F64]) -> List<Exact> {
-  List.filled_by(values.size, i => @measurements[i].range.exact.nearest(Exact.of_float(values[i])))
-}

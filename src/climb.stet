@@ -1,10 +1,10 @@
 // Looks for a formula's lowest or highest result without floats. That's slow, so the advice only
 // does it when floats are too coarse to tell the results apart, as in (1 + tiny) - 1.
-import ./calibration { Calibration }
 import ./exact { Exact }
 import ./extremes { Side }
 import ./range { Range }
 import ./samples { checked_sample, exact_step_cost }
+import ./what_if { WhatIf }
 
 // Enough to come within 0.1% of the foot of a square root, which is the steepest that there is.
 const halvings = 24
@@ -13,7 +13,7 @@ const halvings = 24
 // `start` and the corners, and then moves one measurement at a time, by shorter and shorter
 // strides.
 pub fn furthest_result(
-  calibration: Calibration,
+  what_if: WhatIf,
   bounds: Range,
   side: Side,
   start: [Exact],
@@ -21,12 +21,13 @@ pub fn furthest_result(
 ) -> Exact {
   claim if succeeds { checked_sample never failed }
 
+  calibration = what_if.calibration
   census = calibration.formula.census()
-  ranges = calibration.measurements.map(measurement => measurement.range.exact)
+  ranges = what_if.ranges().map(range => range.exact)
   movable = census.uses.keys().filter(index => ranges[index].low != ranges[index].high)
   tries = work / exact_step_cost / (census.steps + ranges.size)
   reached = checked_sample(calibration, start, bounds)
-  var climb = Climb { calibration, bounds, side, best: start, reached }
+  var climb = Climb { what_if, bounds, side, best: start, reached }
 
   // If there are too many corners to try them all, the work is better spent on moves.
   corners = if Int(2).checked_pow(movable.size) is some(count) and count <= tries / 2 {
@@ -55,7 +56,7 @@ pub fn furthest_result(
 
 // `best` has the values with the furthest result so far, and `reached` is that result.
 type Climb {
-  calibration: read Calibration,
+  what_if: read WhatIf,
   bounds: read Range,
   side: Side,
   best: List<Exact>,
@@ -64,7 +65,7 @@ type Climb {
 
 // Moves a measurement down and up by a share of its range, but not past its ends.
 fn Climb.try_both_ways(edit self, index: Size, share: F64) {
-  range = @calibration.measurements[index].range.exact
+  range = @what_if.range(index).exact
   stride = range.high.subtract(range.low).multiply(Exact.of_float(share))
   for moved in [@best[index].subtract(stride), @best[index].add(stride)] {
     var values = copy @best
@@ -74,7 +75,7 @@ fn Climb.try_both_ways(edit self, index: Size, share: F64) {
 }
 
 fn Climb.visit(edit self, take values: List<Exact>) {
-  value = checked_sample(@calibration, values, @bounds)
+  value = checked_sample(@what_if.calibration, values, @bounds)
   is_further = match @side {
     :lower => not @reached.is_at_most(value)
     :upper => not value.is_at_most(@reached)

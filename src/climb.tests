@@ -5,7 +5,8 @@ fn found(formula: Str, work: Size = 1_000_000) -> Text {
   read = calibration_in("formula: {formula}\ntolerance: 0\nx = -1 to 2\ny = -3 to 1")
   bounds = Range { low: Exact.parse("99").negate(), high: Exact.parse("99") }
   results = Side.all.map(side => {
-    furthest = furthest_result(read, bounds, side, [Exact.zero(), Exact.zero()], work)
+    furthest =
+      furthest_result(WhatIf.unchanged(read), bounds, side, [Exact.zero(), Exact.zero()], work)
     (furthest.float_below() else panic("it's within the bounds")).to_fixed(2)
   })
 

@@ -1,6 +1,6 @@
 // Confirms that a formula never goes past a limit. The searches for the advice can miss a peak, but
 // this allows for rounding and looks at every part of the ranges, so it only errs by giving up.
-import ./calibration { Calibration, Given }
+import ./calibration { Given }
 import ./exact { Exact }
 import ./extremes { Side }
 import ./formula { Formula }
@@ -12,11 +12,12 @@ import ./rules { Rules }
 import ./samples { checked_sample, exact_step_cost }
 import ./slopes { has_root_near_zero, safe_range, safe_slopes }
 import ./span { Span }
+import ./what_if { WhatIf }
 
 // Returns true only if no result is beyond the limit on this side. It always takes one look at the
 // whole of the ranges, and takes no more once it has spent `work` steps of the formula.
 pub fn never_goes_beyond(
-  calibration: Calibration,
+  what_if: WhatIf,
   bounds: Range,
   side: Side,
   limit: Exact,
@@ -25,15 +26,16 @@ pub fn never_goes_beyond(
   claim if succeeds { checked_sample never failed }
 
   // The lower side is turned over, so that the limit is a ceiling on either.
+  calibration = what_if.calibration
   formula: Formula = if side == :upper { calibration.formula } else { :negate(calibration.formula) }
   ceiling = outward(side, limit)
 
   // A limit that's too large for a float is beyond the bounds.
   float_ceiling = ceiling.float_below() else return true
-  ranges = calibration.measurements.map(measurement => EndFloats.of(measurement.range))
+  ranges = what_if.ranges().map(range => EndFloats.of(range))
   steps = formula.census().steps + ranges.size
 
-  whole = calibration.inputs()
+  whole = what_if.inputs()
   var waiting: List<Inputs> = [whole], spent = 0
   while waiting.pop() is some(next) {
     if spent > work { return false }
@@ -53,7 +55,7 @@ pub fn never_goes_beyond(
         and top.low <= float_ceiling
         and not has_root_near_zero(formula, around_values) {
       spent += steps * exact_step_cost
-      sample = checked_sample(calibration, calibration.as_typed(summit.values), bounds)
+      sample = checked_sample(calibration, what_if.as_typed(summit.values), bounds)
       if outward(side, sample).add(Exact.of_float(summit.rise)).is_at_most(ceiling) { continue }
     }
 

@@ -1,3 +1,4 @@
+import ./calibration { Calibration }
 import ./helpers { calibration_in }
 
 fn number(text: Str) -> Exact {
@@ -10,6 +11,10 @@ fn read(formula: Str, x: Str, y: Str) -> Calibration {
 
 fn wide_bounds() -> Range { Range { low: number("-1e300"), high: number("1e300") } }
 
+fn confirms_on(side: Side, calibration: Calibration, limit: Exact, work: Size) -> Bool {
+  never_goes_beyond(WhatIf.unchanged(calibration), wide_bounds(), side, limit, work)
+}
+
 // Whether it confirms that the formula is at most the limit. Its negative has to get the same
 // answer.
 fn confirms(
@@ -19,9 +24,8 @@ fn confirms(
   y: Str = "0 to 1",
   work: Size = 100_000,
 ) -> Bool {
-  upper = never_goes_beyond(read(formula, x, y), wide_bounds(), :upper, number(limit), work)
-  negative = read("-({formula})", x, y)
-  expect never_goes_beyond(negative, wide_bounds(), :lower, number(limit).negate(), work) == upper
+  upper = confirms_on(:upper, read(formula, x, y), number(limit), work)
+  expect confirms_on(:lower, read("-({formula})", x, y), number(limit).negate(), work) == upper
   upper
 }
 
@@ -82,6 +86,6 @@ test "a limit that some result goes beyond is never confirmed" (
 
   reached = checked_sample(drawn, values, wide_bounds())
   hair = number("1e-200")
-  expect not never_goes_beyond(drawn, wide_bounds(), :upper, reached.subtract(hair), 20_000)
-  expect not never_goes_beyond(drawn, wide_bounds(), :lower, reached.add(hair), 20_000)
+  expect not confirms_on(:upper, drawn, reached.subtract(hair), 20_000)
+  expect not confirms_on(:lower, drawn, reached.add(hair), 20_000)
 }
