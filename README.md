@@ -24,7 +24,7 @@ Build it with `stet release -o out/bounds`, which needs a C compiler. Keep the o
     $ out/bounds samples/gain.txt
     bounds: no verdict: the divisor (in_high - in_low) might be zero
 
-With no file, it reads standard input. samples/ has four more calibrations, one with test points.
+With no file, it reads standard input. samples/ has more calibrations to try.
 
 | Exit code | Meaning |
 |-|-|
@@ -63,13 +63,15 @@ With no file, it reads standard input. samples/ has four more calibrations, one 
 ## A result on a limit
 The limits belong to the tolerance, so a result passes even if one or both of its ends are on them.
 
-    $ cat meter.txt
+    $ cat samples/meter.txt
+    # A meter that may be off by just as much as it's allowed to be. It passes.
     formula: shown - ref
     tolerance: 0 +/- 0.05
+
     shown = 10.04
     ref = 10 +/- 0.01
 
-    $ out/bounds meter.txt
+    $ out/bounds samples/meter.txt
     PASS
     Result:     0.029999 to 0.05
     Tolerance:  -0.05 to 0.05
@@ -95,7 +97,9 @@ limit. It's too close to call then.
 `point: LABEL` begins a point, which runs to the next one. The label is the rest of the line before
 any comment, and each point needs a different one.
 
-    $ cat voltmeter.txt
+    $ cat samples/voltmeter.txt
+    # A voltmeter against a reference, with both accuracies from their data sheets. Two points pass, and
+    # one is too close to call.
     formula: shown - ref
     tolerance: 0 +/- 0.1% of ref + 0.002
     accuracy: ref +/- 50 ppm + 0.0001
@@ -105,13 +109,19 @@ any comment, and each point needs a different one.
     ref = 1
     shown = 1.001
 
-    point: 10 V
-    ref = 10
-    shown = 10.006
+    point: -10 V
+    ref = -10
+    shown = -10.011 +/- 0.001
 
-    $ out/bounds voltmeter.txt
-    PASS
-    Points:     2 pass, 0 fail, 0 too close to call, 0 no verdict
+    point: 100 V  # The high range has its own tolerance, and a coarser display.
+    tolerance: 0 +/- 0.2% of ref + 0.02
+    accuracy: shown +/- 0.005
+    ref = 100
+    shown = 100.15
+
+    $ out/bounds samples/voltmeter.txt
+    TOO CLOSE TO CALL
+    Points:     2 pass, 0 fail, 1 too close to call, 0 no verdict
 
     Point:      1 V
     PASS
@@ -120,16 +130,23 @@ any comment, and each point needs a different one.
     Retake:     shown (knowing it exactly would narrow the result by about 77%)
     Splits:     0
 
-    Point:      10 V
-    PASS
-    Result:     0.0048999 to 0.0071001
+    Point:      -10 V
+    TOO CLOSE TO CALL
+    Result:     -0.0131001 to -0.0088999
     Tolerance:  -0.012 to 0.012
-    Retake:     ref (knowing it exactly would narrow the result by about 55%)
+    Retake:     shown (knowing it exactly would narrow the result by about 71%)
+    Splits:     0
+
+    Point:      100 V
+    PASS
+    Result:     0.139899 to 0.160101
+    Tolerance:  -0.22 to 0.22
+    Retake:     ref (knowing it exactly would narrow the result by about 50%)
     Splits:     0
 
 - The lines above the first point are shared by all, and the formula has to be among them.
 - A point's own tolerance, measurement or accuracy replaces the shared one, for that point alone.
-  Replacing a measurement keeps its accuracy. samples/voltmeter.txt has a point with its own range.
+  Replacing a measurement keeps its accuracy.
 - **A line at the foot of the file belongs to the last point alone.** To share an accuracy or a
   tolerance, put it above the first point.
 - Each point must have its own tolerance, or its own measurement or accuracy for a name that the

@@ -14,6 +14,7 @@ expect() {
 }
 
 expect shunt 0 'Result:     99.93003 to 100.07004'
+expect meter 0 'Result:     0.029999 to 0.05'
 expect divider 0 'Result:     0.09981983 to 0.10018046'
 expect pressure_gauge 1 'Result:     0.54269 to 0.66959'
 expect thermometer 3 'Retake:     ohms'
