@@ -1,10 +1,16 @@
 # Measurement Bounds Calculator
 
-Give it a calibration formula, a range for each measurement and a tolerance. It bounds the result,
-says whether the instrument passes, fails or is too close to call, and names the measurement that's
-most worth taking again.
+This command tells a calibration technician whether an instrument is within tolerance, when each
+measurement is only known to be somewhere in a range. You give it a formula, those ranges and the
+tolerance. It works out bounds on the result, says whether the instrument passes, fails or is too
+close to call, and names the measurement that's most worth taking again.
 
-Build it with `stet release -o out/bounds`, which needs a C compiler. Keep the out folder together.
+## Running it
+Build it by running `stet release -o out/bounds` in this folder. That needs a C compiler, since a
+little C code does the rounding. If you move the program, keep the out folder together.
+
+Then write the calibration in a text file, and give the program that file's name. With no name, it
+reads standard input. This example is in samples/, which has more to try.
 
     $ cat samples/shunt.txt
     # A 100 ohm standard resistor, checked by Ohm's law. It passes.
@@ -21,19 +27,38 @@ Build it with `stet release -o out/bounds`, which needs a C compiler. Keep the o
     Retake:     amps (knowing it exactly would narrow the result by about 71%)
     Splits:     0
 
+The first line is the verdict. The true result is somewhere in the range on the Result line. The
+Retake line says which measurement to improve, and the Splits line says how many times the program
+cut up the ranges to tighten its bounds.
+
+If a divisor might be zero, you get a message in place of a verdict.
+
     $ out/bounds samples/gain.txt
     bounds: no verdict: the divisor (in_high - in_low) might be zero
 
-With no file, it reads standard input. samples/ has more calibrations to try.
-
 | Exit code | Meaning |
 |-|-|
-| 0 | Pass: the whole range is within tolerance. |
-| 1 | Fail: all of it is outside. |
-| 3 | Too close to call. |
-| 4 | No verdict: a divisor might be zero, a square root's operand might be negative, or a value might be too large. |
-| 5 | No verdict: one of the program's checks on itself failed. |
-| 2 | There's a mistake in the file or the command, or it couldn't read or write. |
+| 0 | The instrument passes, since the whole range is within tolerance. |
+| 1 | It fails, since the whole range is outside. |
+| 2 | There's a mistake in the file or the command, or the program couldn't read or write. |
+| 3 | It's too close to call. |
+| 4 | There's no verdict, since a divisor might be zero, a square root's operand might be negative, or a value might be too large. |
+| 5 | There's no verdict, since one of the program's checks on itself failed. |
+| 101 | The program crashed. The C code runs in a process of its own, and if that's killed, there's no report and you get this code. |
+
+## What you can rely on
+These three things are **proved** for every calibration and every test point, provided that your
+file was read correctly and that the C code rounds correctly. Both of those are only tested.
+
+1. **The true answer is in the range that's shown,** wherever the measurements are in their ranges,
+   and even if you type a decimal that the machine can't hold. The true answer is the one in exact
+   fractions, with square roots taken to 1,074 decimal places or any number more.
+2. **It never says pass if the true answer could be out of tolerance,** and it never says fail if
+   the true answer could be within it.
+3. **You get no verdict if a divisor can be zero,** or if a square root's operand can be negative.
+
+The advice on what to retake is only tested, and has no part in the verdict. The proofs say nothing
+of a run that crashes or never ends. The last section has the rest of what's proved and tested.
 
 ## Writing a calibration
 - Apart from test points, the lines may come in any order. `#` starts a comment.
@@ -206,7 +231,7 @@ nothing is named only if no one measurement is found to help.
 To find that, it searches for the lowest and highest results, and then again with each measurement
 pinned. It follows the formula's slopes, and splits a range only where they could change sign. If
 rounding could hide over 0.1% of the width, it then tries the corners without floats, and moves one
-measurement at a time from the best point.
+measurement at a time from the best values that it has found.
 
 **The work is limited.** The searches in floats share 8 million steps of the formula, a second or
 two, and those without floats get about as long. That can run out when the result peaks inside many
@@ -228,89 +253,46 @@ than about 5e-324, for which nothing is named, with or without the caution. Boun
 early" don't call for the caution by themselves, and nor does a search that ran out of work or went
 without floats, if its answer is confirmed. A file of exact measurements never gets the caution.
 
-## What's proved, checked and tested
-The proofs start from the calibration as it was read, so reading your file is only tested. So is
-writing out a number's digits. They say nothing of a run that crashes or never ends.
+## What else is proved, and what is only tested
+`stet prove` proves the claims in src/, and `stet prove --list-claims` lists them in full.
+`stet test --scripts` runs the tests in src/ and the scripts in test/.
 
-Below, "the bounds" are the result's range in floats, before it's shortened for the report. The first
-two lists go for each test point too, apart from their exit codes and messages.
+These are **proved,** whatever the C code returns:
+- The title is PASS exactly when the range that's shown is all within tolerance, and FAIL exactly
+  when it's all outside. With points, the overall title is PASS exactly when every point passes, and
+  FAIL exactly when one fails. Once the report is printed, the exit code is the one for its title.
+- Each point that was read is assessed by its own calibration, unless one of the program's checks on
+  itself fails.
+- Once a margin's terms are read and added up, its shares are worked out with no rounding. Each
+  accuracy that a calibration has moves both ends of its measurement by exactly its margin, and the
+  tolerance gets exactly its shares of measurements, or else the file is refused.
+- When the bounds are too close to call, the result passes if exact ends are found for it and they're
+  within tolerance. An end that's on a limit is then shown as that limit.
+- A divisor or a root that's blamed is one of the formula's own. The message says that the work ran
+  out exactly when the search reports that it did, which it never does if each name appears once.
+  The bounds of such a formula take no splits.
+- If a result is too close to call, though every result that the search saw is within tolerance or
+  past the same limit and its bounds aren't, the report says that it stopped early. This compares
+  floats, with the limits rounded outward.
 
-**Proved, provided that the C code rounds correctly:**
-- Wherever the measurements are in their ranges, the *true* answer is in the range that's shown.
-  That's the answer in exact fractions, from the decimals of the ranges and of the formula's own
-  numbers, with square roots taken to 1,074 decimal places or any number more. So splitting loses no
-  value, even one that falls between two floats.
-- It never says pass if the true answer could be out of tolerance, or fail if it could be within.
-- If a divisor is zero for any values in the ranges, or a square root's operand is negative, there's
-  no verdict.
+The program also **checks itself on every run,** and it's proved that there's no verdict unless these
+checks pass. Each pair of numbers from the C code has to be in order, with the ordinary float result
+between them. And 128 sampled results, worked out to 1,074 decimal places with no floats, have to be
+within the bounds in floats. The samples aren't checked against exact ends.
 
-**Proved, whatever the C code returns:**
-- The report's title is PASS exactly when all of the range that it shows is within the tolerance,
-  and FAIL exactly when all of it is outside. These are exact comparisons of decimals. Once the
-  report is printed, the exit code is the one for that title.
-- The formula's result *in ordinary floats*, with its own numbers rounded down, is within the bounds.
-- When the bounds are too close to call, it passes if the ends that it works out in exact fractions
-  are within tolerance, and one that's on a limit is shown as that limit. Those ends always hold the
-  true answer. That it finds them, and no wider than they really are, is only tested.
-- Any other report shows the bounds, shortened. That never narrows them, or changes the verdict.
-- It never divides by a range that includes zero. When it stops because of a divisor, it names one
-  of the formula's own divisors, says that it might be zero, and exits with 4.
-- The message about a divisor or a root says that the work ran out exactly when the search reports
-  that it did.
-- If each name appears once, the search for the bounds makes no splits, and never reports that its
-  work ran out on a divisor or a root. That those bounds are the true range is only tested, by
-  test/each_name_once.py.
-- The caution comes directly after the Retake line, exactly when the advice is marked as not
-  confirmed.
-- If it's too close to call, though the results that it saw are all within tolerance or all past one
-  limit, and its bounds aren't, the Splits line says that it stopped early. This compares floats,
-  with the limits rounded outward. That the words are left out of other reports is only tested.
-- There's no verdict unless 128 samples of this calibration were checked against the bounds, and no
-  sample was outside them. They aren't checked against the exact ends.
-- There's no verdict if the check on a pair from the C code finds it out of order, whichever stage
-  asked for it.
-
-**Proved of points, margins and accuracies:**
-- The overall title is PASS exactly when every point's range is all within its tolerance, and FAIL
-  exactly when some point's is all outside. Once the report is printed, the exit code is the first
-  of 1, 4, 3 and 0 that any point has.
-- Every point that was read is assessed by its own calibration, unless one of the program's checks
-  on itself fails. That the report then lists them all is only tested.
-- Once a margin's terms are read and added up, its shares are worked out with no rounding.
-- Each accuracy that a calibration has moves both ends of its measurement by exactly its margin, or
-  the file is refused. Likewise, the tolerance gets all of its shares of measurements, exactly. That
-  a point has the right accuracies, measurements and tolerance, shared or its own, is only tested.
-
-**Checked on every run:**
-- The floats that stand for a typed number or range are at or outside its ends.
-- Each pair from the C code is in order, with the ordinary float result between its ends.
-- Those 128 sampled results, worked out to 1,074 decimal places with no floats, are within the
-  bounds. So is each result that the advice works out in that way.
-
-**Only tested:**
-- That the C code rounds correctly, and restores the rounding mode. src/rounding.tests runs the very
-  condition that the proofs assume, on floats of every size. test/against_fractions.py checks the
-  whole program against Python's fractions.
-- Reading the file. That includes its line endings, each divisor's text, adding up a margin's terms,
-  putting it around a typed number, and which lines belong to a point.
-- That a point gets just the report that it would in a file of its own, and the count of points.
-  test/points_alone.py runs drawn files both ways, and works out their margins with fractions.
-- That a point is refused unless a line of its own counts. src/calibration.tests draws such files.
-- Putting the points' reports together, and printing a point's reason.
-- That a sound margin or accuracy is accepted, and that a tolerance with a share of zero isn't.
-- Which trouble is named: that it's a divisor that might be zero and not a safe one, and that a
-  square root or an overflow beside it or inside it doesn't hide it.
-- That the search is right about whether its work ran out on that divisor or root.
-- The message when a check fails, and that its exit code is 5.
-- Where the samples fall, and their arithmetic.
-- That a result on a limit passes for every formula that it's promised for, and how its other end is
-  shown. test/on_the_limit.py draws results on and beside a limit, and works out their ends with
-  fractions.
-- That a sound calibration gets a verdict at all, and how tight its bounds get.
-- Which measurement is named, and its percentage. src/advice.tests compares them with the true
-  narrowing, on drawn formulas whose ranges can be worked out directly. test/bench_readings.py does
-  so for up to eight narrow readings, such as `9.998 +/- 0.003`.
-- That advice with no caution is right to one point, and that ordinary files don't get the caution.
-  src/advice.tests cuts the work short on drawn formulas, src/confirm.tests draws results that
-  mustn't be ruled out, and test/hidden_peaks.py draws peaks that floats hide. Confirming takes a
-  result that was worked out to 1,074 decimal places as true.
+Everything else is **only tested.** These are the parts that matter most:
+- The C code rounds correctly, and restores the rounding mode. src/rounding.tests tries the very
+  condition that the proofs assume, and test/against_fractions.py checks the whole program against
+  Python's fractions.
+- Your file is read as you wrote it, a sound file is accepted, and one with a mistake is refused.
+  That includes which lines belong to each point. test/points_alone.py checks that a point gets just
+  the report that it would in a file of its own.
+- A number's digits are written out correctly, and the report lists and counts every point.
+- A sound calibration gets a verdict, with bounds as tight as this page says. test/each_name_once.py
+  checks that the bounds are the true range if each name appears once, and test/on_the_limit.py that
+  exact ends are found wherever they're promised.
+- When there's no verdict, the right trouble is named, and the search is right about whether its
+  work ran out. A check that fails gets its message and exit code 5.
+- Advice with no caution is right to one percentage point, and ordinary files don't get the caution.
+  src/advice.tests, test/bench_readings.py and test/hidden_peaks.py compare the advice with the true
+  narrowing. Confirming it takes a result that was worked out to 1,074 decimal places as true.
