@@ -259,8 +259,9 @@ without floats, if its answer is confirmed. A file of exact measurements never g
 
 These are **proved,** whatever the C code returns:
 - The title is PASS exactly when the range that's shown is all within tolerance, and FAIL exactly
-  when it's all outside. With points, the overall title is PASS exactly when every point passes, and
-  FAIL exactly when one fails. Once the report is printed, the exit code is the one for its title.
+  when it's all outside. Once the report is printed, the exit code is the one for that title.
+- With points, the overall title is PASS exactly when every point passes, and FAIL exactly when one
+  fails. Once the report is printed, the exit code is the first of 1, 4, 3 and 0 that any point has.
 - Each point that was read is assessed by its own calibration, unless one of the program's checks on
   itself fails.
 - Once a margin's terms are read and added up, its shares are worked out with no rounding. Each
